@@ -19,6 +19,8 @@ pub table Rank      | level: Int {
   president         | 8  // shachō
 }
 
+pub type Proxies = List<Id> where it.size <= 3
+
 // Any unit of the house, from a team to the head office, which alone has no parent.
 pub data Department { name: Name, parent: Id? = none, head: Id }
 
@@ -29,12 +31,79 @@ pub data Post {
   department: Id,
   rank: Rank,
   holder: Text? = none,
-  proxies: List<Id> = [],
+  proxies: Proxies = [],
 }
 
-pub data Chart { departments: Map<Text, Department> = Map(), posts: Map<Text, Post> = Map() }
+// An id that's in `merged_into` or `abolished_posts` is never used again, so an old seal or
+// proposal can't come to mean something else.
+pub data Chart {
+  departments: Map<Text, Department> = Map(),
+  posts: Map<Text, Post> = Map(),
+  merged_into: Map<Text, Id> = Map(),  // the department that now does each former one's work
+  abolished_posts: Set<Text> = Set(),
+}
+
 pub Chart is Json
 
 pub fn Chart.employs(self, person: Str) -> Bool {
   @posts.any((_, post) => post.holder is some(holder) and holder == person)
+}
+
+// Why a chart, or a change to it, is refused.
+pub table Flaw          | message: Literal {
+  no_such_department    | "names a department that doesn't exist"
+  no_such_post          | "names a post that doesn't exist"
+  id_retired            | "reuses the id of something that was abolished"
+  head_elsewhere        | "has to be headed by one of its own posts"
+  outranks_head         | "outranks the head of its department"
+  parent_not_senior     | "has to be under a department whose head outranks its own"
+  needs_one_head_office | "must have exactly one with no parent, headed by a president"
+  own_proxy             | "can't be its own proxy"
+  too_many              | "has too many entries"
+}
+
+// `path` is where to look, such as "posts.steel-chief".
+pub data Invalid { flaw: Flaw, path: Text }
+
+const max_posts = 5_000
+
+// Fails unless a route can be derived for every department. Ranks rise strictly from a department
+// to its parent, so there are no cycles, and every line ends at the president.
+pub fn Chart.validate(self) {
+  if @posts.size > max_posts { fail Invalid { flaw: :too_many, path: "posts" } }
+
+  for id, department in @departments {
+    if @department_flaw(id, department) is some(flaw) {
+      fail Invalid { flaw, path: "departments.{id}" }
+    }
+  }
+
+  for id, post in @posts {
+    if @post_flaw(id, post) is some(flaw) { fail Invalid { flaw, path: "posts.{id}" } }
+  }
+
+  if @departments.count((_, department) => department.parent is none) != 1 {
+    fail Invalid { flaw: :needs_one_head_office, path: "departments" }
+  }
+}
+
+fn Chart.department_flaw(self, id: Str, department: Department) -> Flaw? {
+  head = @posts.get(department.head) else return :no_such_post
+  if head.department != id { return :head_elsewhere }
+
+  parent_id = department.parent else {
+    return if head.rank is :president { none } else { :needs_one_head_office }
+  }
+
+  parent = @departments.get(parent_id) else return :no_such_department
+  senior = @posts.get(parent.head) else return :no_such_post
+  if senior.rank.level > head.rank.level { none } else { :parent_not_senior }
+}
+
+fn Chart.post_flaw(self, id: Str, post: Post) -> Flaw? {
+  department = @departments.get(post.department) else return :no_such_department
+  head = @posts.get(department.head) else return :no_such_post
+  if post.rank.level > head.rank.level { return :outranks_head }
+  if post.proxies.any(proxy => proxy == id) { return :own_proxy }
+  if post.proxies.all(proxy => @posts.has(proxy)) { none } else { :no_such_post }
 }
