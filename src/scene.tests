@@ -1,6 +1,8 @@
 // Helpers for the tests that run the real server on a simulated network, disk and clock.
 import json
 import server/scenarios { Reply, TestClient, anonymous, as_user }
+import ./changes { Change }
+import ./house
 import ./main
 
 // The secretariat's account is called "office".
@@ -26,3 +28,40 @@ pub fn join(invitation: Reply) -> Reply {
 
 // A refusal's status and code, as in "403 no_post".
 pub fn refusal(reply: Reply) -> Text { "{reply.status()} {reply.text_at("error")}" }
+
+// The house of house.tests, on the running server.
+pub data House {
+  office: TestClient,
+  ids: Map<Text, Text> = Map(),
+  clients: Map<Text, TestClient> = Map(),
+}
+
+pub fn found_house() -> House {
+  var founded = House { office: log_in("office") }
+  for (name, _) in house.staff {
+    invitation = invite(founded.office, name)
+    expect join(invitation).status() == 204
+    founded.ids[name] = invitation.text_at("id")
+    founded.clients[name] = log_in(name)
+  }
+
+  expect founded.reorganize(house.founding()).status() == 201
+  founded
+}
+
+pub fn with_house(scene: fn(House)) { with_server(() => scene(found_house())) }
+
+pub fn House.by(self, name: Str) -> TestClient { @clients[name] }
+
+// Sends these changes, with account ids in place of people's names.
+pub fn House.reorganize(self, changes: [Change]) -> Reply {
+  sent = changes.map(change => match change {
+    :appoint(it) => house.appoint(it.post, @ids.get(it.holder) else it.holder)
+    else => change
+  })
+
+  @office.post(
+    "/reorganizations",
+    json.object().put("title", "Spring").put("changes", sent).finish(),
+  )
+}

@@ -1,0 +1,25 @@
+// These tests break each rule in `State.rules` on purpose. The routes never do, so nothing else
+// would notice if a rule were weakened or removed.
+import ./house
+
+fn sample() -> State {
+  var state = State {}
+  state.set_chart(Frozen.of(house.after([])))
+  state
+}
+
+// Returns the name of the rule that this edit breaks, or "none". "office" is the secretariat.
+fn broken_rule(person: Str, make_edit: fn(edit State)) -> Text {
+  before = sample()
+  var after = copy before
+  var tx = saved_state.fake_tx(person, Moment.epoch(), if person == "office" { 1 } else { 0 })
+  make_edit(edit after)
+  saved_state.run_rules(before, after, edit tx)
+  if tx.broken_rule is some(rule) { "{rule.text()}" } else { "none" }
+}
+
+test "only the secretariat reorganizes" {
+  next = Frozen.of(house.after([house.appoint("president", "sato")]))
+  expect broken_rule("office", state => state.set_chart(next)) == "none"
+  expect broken_rule("sato", state => state.set_chart(next)) == "only the secretariat reorganizes"
+}
