@@ -1,5 +1,6 @@
 // The changes that a reorganization makes to the chart.
 import json { Json }
+import ./authority { Consultations, DealType, Tiers }
 import ./chart { Chart, Department, Flaw, Id, Invalid, Name, Post, Proxies, Rank }
 
 pub type Change =
@@ -9,12 +10,14 @@ pub type Change =
   | vacate(OnePost)
   | abolish_post(OnePost)
   | merge(Merge)
+  | set_deal_type(SetDealType)
 
 pub Change is Json { tag = :member("type") }
 
-// These two add what they name, or replace it. A post keeps its holder.
+// These three add what they name, or replace it. A post keeps its holder.
 pub data SetDepartment { department: Id, name: Name, parent: Id? = none, head: Id }
 pub data SetPost { post: Id, title: Name, department: Id, rank: Rank, proxies: Proxies = [] }
+pub data SetDealType { deal_type: Id, name: Name, tiers: Tiers, consultations: Consultations = [] }
 
 // Replaces the post's holder. The new one keeps any other posts, so a transfer also vacates one.
 pub data Appoint { post: Id, holder: Text }
@@ -46,6 +49,9 @@ fn apply(edit chart: Chart, change: Change) {
       if chart.abolished_posts.has(post) { fail Flaw.id_retired }
       holder = chart.posts.get(post)?.holder
       chart.posts[post] = Post { title, department, rank, holder, proxies }
+    }
+    :set_deal_type(SetDealType { deal_type, name, tiers, consultations }) => {
+      chart.deal_types[deal_type] = DealType { name, tiers, consultations }
     }
     :appoint(Appoint { post, holder }) => set_holder(edit chart, post, holder)
     :vacate(OnePost { post }) => set_holder(edit chart, post, none)

@@ -1,3 +1,4 @@
+import ./authority { Consultation }
 import ./house
 
 fn complaint(later: [Change]) -> Text {
@@ -74,6 +75,11 @@ test "a post has to fit its department, and its proxies have to exist" {
     == "posts.adviser: own_proxy"
   expect complaint([house.post("adviser", "plate", :staff, ["nobody"])])
     == "posts.adviser: no_such_post"
+}
+
+test "a type of deal can only consult a department that the house has had" {
+  rules = house.sales_rules([Consultation { department: "tax" }])
+  expect complaint([rules]) == "deal_types.sale: no_such_department"
 }
 
 test "a chart has at most 5,000 posts" {

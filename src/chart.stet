@@ -1,5 +1,6 @@
 // The organization chart: the house's departments, their posts, and who holds each post.
 import json { Json }
+import ./authority { DealType }
 
 // The secretariat chooses the ids of departments and posts, such as "steel-chief".
 pub type Id = Text
@@ -39,6 +40,7 @@ pub data Post {
 pub data Chart {
   departments: Map<Text, Department> = Map(),
   posts: Map<Text, Post> = Map(),
+  deal_types: Map<Text, DealType> = Map(),
   merged_into: Map<Text, Id> = Map(),  // the department that now does each former one's work
   abolished_posts: Set<Text> = Set(),
 }
@@ -47,6 +49,38 @@ pub Chart is Json
 
 pub fn Chart.employs(self, person: Str) -> Bool {
   @posts.any((_, post) => post.holder is some(holder) and holder == person)
+}
+
+pub fn Chart.holds(self, person: Str, post: Str) -> Bool {
+  @posts.get(post) is some(found) and found.holder is some(holder) and holder == person
+}
+
+// The department that does this one's work today, or none if the house never had it.
+pub fn Chart.successor(self, department: Id) -> Id? {
+  if @departments.has(department) { department } else { @merged_into.get(department) }
+}
+
+// A post as it is at one moment, for a record that has to outlast it.
+pub data PostRecord { id: Id, title: Name, rank: Rank, department: Id, department_name: Name }
+
+pub fn Chart.record_of(self, id: Id) -> PostRecord {
+  Post { title, rank, department, .. } = @posts[id]
+  PostRecord { id, title, rank, department, department_name: @departments[department].name }
+}
+
+pub fn Chart.head_of(self, department: Id) -> PostRecord {
+  current = @successor(department) else panic("a department only ends by merging")
+  @record_of(@departments[current].head)
+}
+
+// The head of this department, or of its successor, and each head above them.
+pub fn Chart.line(self, department: Id) -> List<PostRecord> {
+  var line: List<PostRecord> = [@head_of(department)]
+  while @departments[line[line.size - 1].department].parent is some(parent) {
+    line.push(@head_of(parent))
+  }
+
+  line
 }
 
 // Why a chart, or a change to it, is refused.
@@ -66,11 +100,13 @@ pub table Flaw          | message: Literal {
 pub data Invalid { flaw: Flaw, path: Text }
 
 const max_posts = 5_000
+const max_deal_types = 200
 
 // Fails unless a route can be derived for every department. Ranks rise strictly from a department
 // to its parent, so there are no cycles, and every line ends at the president.
 pub fn Chart.validate(self) {
   if @posts.size > max_posts { fail Invalid { flaw: :too_many, path: "posts" } }
+  if @deal_types.size > max_deal_types { fail Invalid { flaw: :too_many, path: "deal_types" } }
 
   for id, department in @departments {
     if @department_flaw(id, department) is some(flaw) {
@@ -80,6 +116,12 @@ pub fn Chart.validate(self) {
 
   for id, post in @posts {
     if @post_flaw(id, post) is some(flaw) { fail Invalid { flaw, path: "posts.{id}" } }
+  }
+
+  for id, deal_type in @deal_types {
+    if deal_type.consultations.any(it => @successor(it.department) is none) {
+      fail Invalid { flaw: :no_such_department, path: "deal_types.{id}" }
+    }
   }
 
   if @departments.count((_, department) => department.parent is none) != 1 {

@@ -7,8 +7,10 @@
 //         steel    ito, general manager, and abe, deputy and proxy
 //           plate  suzuki, section chief; ono, supervisor and proxy; and sato, clerk
 //           pipe   endo, section chief, and ueda, clerk
-import ./changes { Appoint, Change, Merge, OnePost, SetDepartment, SetPost }
+import ./authority { Consultation, Consultations, Tier, Yen }
+import ./changes { Appoint, Change, Merge, OnePost, SetDealType, SetDepartment, SetPost }
 import ./chart { Chart, Id, Proxies, Rank }
+import ./checks { Deal }
 
 pub fn department(id: Id, parent: Id?, head: Id) -> Change {
   :set_department(SetDepartment { department: id, name: "The {id} department", parent, head })
@@ -25,6 +27,22 @@ pub fn vacate(id: Id) -> Change { :vacate(OnePost { post: id }) }
 pub fn abolish(id: Id) -> Change { :abolish_post(OnePost { post: id }) }
 
 pub fn merge(id: Id, into: Id) -> Change { :merge(Merge { department: id, into }) }
+
+pub const million = 1_000_000
+
+pub fn sales_rules(consultations: Consultations) -> Change {
+  tiers: List<Tier> = [
+    Tier { from_yen: 0, decided_by: :section_chief, proxies: :allowed },
+    Tier { from_yen: 10 * million, decided_by: :general_manager, proxies: :except_decision },
+    Tier { from_yen: 100 * million, decided_by: :director, proxies: :except_decision },
+    Tier { from_yen: 1_000 * million, decided_by: :president, proxies: :forbidden },
+  ]
+
+  :set_deal_type(SetDealType { deal_type: "sale", name: "Sales", tiers, consultations })
+}
+
+// A sale by the plate section.
+pub fn sale(amount_yen: Yen) -> Deal { Deal { deal_type: "sale", amount_yen, department: "plate" } }
 
 // Each person, with the post that they start in.
 pub const staff: List<(Text, Id)> = [
@@ -61,6 +79,7 @@ pub fn founding() -> List<Change> {
     department("pipe", "steel", "pipe-chief"),
     post("pipe-chief", "pipe", :section_chief),
     post("pipe-clerk", "pipe", :staff),
+    sales_rules([Consultation { department: "credit", from_yen: 50 * million }]),
   ]
 
   structure + staff.map(((name, id)) => appoint(id, name))

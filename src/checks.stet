@@ -1,0 +1,74 @@
+// Derives the checks that a deal has to pass, from the chart and the rules of authority.
+import ./authority { ProxyRule, Yen }
+import ./chart { Chart, Id, PostRecord }
+
+pub type Departments = List<Id> where it.size <= 10
+
+// `department` is the one that proposes the deal, and `involves` are the others that it affects.
+pub data Deal { deal_type: Id, amount_yen: Yen, department: Id, involves: Departments = [] }
+
+pub type Duty = line | consultation | decision
+
+// In which capacity someone answers for a post.
+pub type Capacity = holder | proxy | senior
+
+// `post` is the one that the person holds, and so the one that their seal will record.
+pub data Signer { person: Text, post: Id, capacity: Capacity }
+
+// A post that has to pass the deal. Its stand-ins are in order of preference.
+pub data Check {
+  post: PostRecord,
+  duty: Duty,
+  holder: Text?,
+  proxies: List<Signer>,
+  seniors: List<Signer>,
+}
+
+// Returns the checks from the most junior upward, with the decision last. The chart has to know the
+// deal's type and departments, which may since have merged.
+pub fn derive(chart: Chart, deal: Deal, drafter: Str) -> List<Check> {
+  rules = chart.deal_types.get(deal.deal_type) else panic("a deal's type is never removed")
+  tier = rules.tier(deal.amount_yen)
+  line = line_above(chart, deal.department, drafter)
+  top = line.find_where(post => post.rank.level >= tier.decided_by.level)
+    else panic("every line ends at the president")
+
+  var checks = line[..top].map(post => check(chart, post, :line, tier.proxies, drafter))
+  for department in rules.consulted(deal.amount_yen) + deal.involves {
+    head = chart.head_of(department)
+    is_new = head.id != line[top].id and checks.all(it => it.post.id != head.id)
+    if is_new {
+      checks.push(check(chart, head, :consultation, tier.proxies, drafter))
+    }
+  }
+
+  checks.sort_by(it => it.post.rank.level)
+  checks.push(check(chart, line[top], :decision, tier.proxies, drafter))
+  checks
+}
+
+// A head who drafts for their own department starts with their superior, if they have one.
+fn line_above(chart: Chart, department: Id, drafter: Str) -> List<PostRecord> {
+  var line = chart.line(department)
+  if line.size > 1 and chart.holds(drafter, line[0].id) { _ = line.remove(0) }
+  line
+}
+
+table permits(rule: ProxyRule, duty: Duty) -> Bool {
+  :allowed         | _                      => true
+  :except_decision | :line or :consultation => true
+  _                | _                      => false
+}
+
+fn check(chart: Chart, post: PostRecord, duty: Duty, rule: ProxyRule, drafter: Str) -> Check {
+  // A proxy acts in the holder's name, so the drafter's proxy wouldn't be an independent check.
+  takes_proxies = permits(rule, duty) and not chart.holds(drafter, post.id)
+  proxies = if takes_proxies { signers(chart, chart.posts[post.id].proxies, :proxy) } else { [] }
+  seniors = signers(chart, chart.line(post.department)[1..].map(it => it.id), :senior)
+  Check { post, duty, holder: chart.posts[post.id].holder, proxies, seniors }
+}
+
+// The holders of those of these posts that aren't vacant.
+fn signers(chart: Chart, posts: [Id], capacity: Capacity) -> List<Signer> {
+  posts.filter_map(post => Signer { person: try chart.posts[post].holder, post, capacity })
+}
