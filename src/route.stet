@@ -1,0 +1,70 @@
+// A proposal's route: its checks, and the person who answers for each.
+import server/store
+import ./chart { PostRecord }
+import ./checks { Check, Duty, Signer }
+
+pub type Progress = unstaffed | waiting(Signer)
+
+// `proxies` may seal in place of the person whom the step is waiting on.
+pub data Step { post: PostRecord, duty: Duty, progress: Progress, proxies: List<Signer> }
+
+pub fn Step.signer(self) -> Signer? {
+  match @progress {
+    :unstaffed => none
+    :waiting(signer) => signer
+  }
+}
+
+fn Step.belongs_to(self, person: Str) -> Bool { @signer() is some(it) and it.person == person }
+
+// Each step is given its own person in advance. Otherwise someone could use up their one seal on a
+// step that had other candidates, and leave a later one with none.
+pub type Route { pub readonly drafter: Text, pub readonly steps: List<Step> }
+pub Route is store.Row
+pub Route is Equal
+
+// Whether this person could take a step.
+fn Route.is_free(self, person: Str) -> Bool {
+  person != @drafter and not @steps.any(step => step.belongs_to(person))
+}
+
+// Gives an unstaffed step to the signer, unless they have one already.
+fn Route.offer(edit self, index: Int, take signer: Signer) {
+  if @steps[index].progress is :unstaffed and @is_free(signer.person) {
+    @steps[index].progress = :waiting(signer)
+  }
+}
+
+// Holders are placed before stand-ins, and later steps before earlier ones. So someone who holds
+// two posts keeps the later check, and nobody is taken from their own post to stand in for another.
+pub fn Route.new(drafter: Str, checks: [Check]) -> Route {
+  var route = Route { drafter, steps: checks.map(check => unstaffed_step(check, checks)) }
+  for index, check in reverse checks {
+    if check.holder is some(person) {
+      route.offer(index, Signer { person, post: check.post.id, capacity: :holder })
+    }
+  }
+
+  for index, check in reverse checks {
+    for stand_in in route.steps[index].proxies + check.seniors { route.offer(index, stand_in) }
+  }
+
+  route
+}
+
+// Someone with a post of their own on the route isn't a proxy on it.
+fn unstaffed_step(check: Check, all: [Check]) -> Step {
+  proxies = check.proxies.filter(proxy => all.all(other => other.holder != some(proxy.person)))
+  Step { post: check.post, duty: check.duty, progress: :unstaffed, proxies }
+}
+
+// Everyone who may seal this step when its turn comes.
+pub fn Route.candidates(self, step: Step) -> List<Signer> {
+  :waiting(assigned) = step.progress else return []
+  [assigned] + step.proxies.filter(proxy => @is_free(proxy.person))
+}
+
+// The first step that nobody independent is left to take.
+pub fn Route.unstaffed_step(self) -> read Step? {
+  @steps.first_where(step => step.progress is :unstaffed)
+}
