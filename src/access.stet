@@ -2,7 +2,8 @@
 import error
 import server/http { SignedIn }
 import ./chart { Chart }
-import ./state { secretariat_role }
+import ./proposal { Proposal }
+import ./state { State, secretariat_role }
 
 // Someone who works at the house.
 pub check Viewer { pub readonly id: Text, is_secretariat: Bool }
@@ -15,4 +16,22 @@ pub fn viewer_for(chart: Chart, caller: SignedIn<Text>) -> Viewer {
   }
 
   Viewer { id: caller.id, is_secretariat }
+}
+
+// Those who hold a post on the route or above it today can read it, so that a new head inherits the
+// department's files.
+pub fn Viewer.may_read(self, chart: Chart, proposal: Proposal) -> Bool {
+  @is_secretariat
+    or proposal.route.names(@id)
+    or proposal.route.steps.any(step => chart.holds(@id, step.post.id))
+    or chart.line(proposal.deal.department).any(post => chart.holds(@id, post.id))
+}
+
+// A proposal that the caller has no part in gets 404, as if it didn't exist.
+pub fn find(state: State, caller: SignedIn<Text>, id: Str) -> Proposal {
+  chart = state.chart()
+  viewer = viewer_for(chart, caller)
+  found = error.found(state.proposals.get(id))
+  if not viewer.may_read(chart, found) { fail error.not_found() }
+  found
 }

@@ -55,6 +55,14 @@ pub fn Chart.holds(self, person: Str, post: Str) -> Bool {
   @posts.get(post) is some(found) and found.holder is some(holder) and holder == person
 }
 
+pub fn Chart.highest_post(self, person: Str, department: Str) -> Id? {
+  held = @posts.filter_map((id, post) => {
+    if post.department == department and @holds(person, id) { (id, post.rank.level) } else { none }
+  })
+
+  Id.of((try held.max_by(((_, level)) => level)).0)
+}
+
 // The department that does this one's work today, or none if the house never had it.
 pub fn Chart.successor(self, department: Id) -> Id? {
   if @departments.has(department) { department } else { @merged_into.get(department) }

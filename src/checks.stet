@@ -1,4 +1,5 @@
 // Derives the checks that a deal has to pass, from the chart and the rules of authority.
+import json { Json }
 import ./authority { ProxyRule, Yen }
 import ./chart { Chart, Id, PostRecord }
 
@@ -6,6 +7,7 @@ pub type Departments = List<Id> where it.size <= 10
 
 // `department` is the one that proposes the deal, and `involves` are the others that it affects.
 pub data Deal { deal_type: Id, amount_yen: Yen, department: Id, involves: Departments = [] }
+pub Deal is Json
 
 pub type Duty = line | consultation | decision
 

@@ -11,11 +11,13 @@ import server/members
 import server/saved_state
 import ./accounts
 import ./chart_routes
+import ./proposal_routes
 import ./state { database, secretariat_role }
 
 fn add_routes(edit router: http.Router<Text>) {
   accounts.add_routes(edit router)
   chart_routes.add_routes(edit router)
+  proposal_routes.add_routes(edit router)
   router.health("/healthz", () => true)
 }
 

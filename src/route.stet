@@ -64,7 +64,9 @@ pub fn Route.candidates(self, step: Step) -> List<Signer> {
   [assigned] + step.proxies.filter(proxy => @is_free(proxy.person))
 }
 
-// The first step that nobody independent is left to take.
-pub fn Route.unstaffed_step(self) -> read Step? {
-  @steps.first_where(step => step.progress is :unstaffed)
+// Whether there's a step that nobody independent is left to take.
+pub fn Route.is_stalled(self) -> Bool { @steps.any(step => step.progress is :unstaffed) }
+
+pub fn Route.names(self, person: Str) -> Bool {
+  not @is_free(person) or @steps.any(step => step.proxies.any(proxy => proxy.person == person))
 }

@@ -52,5 +52,5 @@ test "someone who has a check of their own isn't a proxy for another" {
 test "a check is left unstaffed, and not dropped, when nobody independent is left" {
   route = route_for(house.sale(1_000 * million), [house.appoint("credit-manager", "mori")])
   expect route.outline() == "suzuki, ito, nobody, kato, mori"
-  expect route.unstaffed_step()?.post.id == "credit-manager"
+  expect route.is_stalled()
 }

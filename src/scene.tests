@@ -2,6 +2,7 @@
 import json
 import server/scenarios { Reply, TestClient, anonymous, as_user }
 import ./changes { Change }
+import ./checks { Deal }
 import ./house
 import ./main
 
@@ -65,3 +66,13 @@ pub fn House.reorganize(self, changes: [Change]) -> Reply {
     json.object().put("title", "Spring").put("changes", sent).finish(),
   )
 }
+
+pub fn House.propose(self, name: Str, deal: Deal) -> Reply {
+  body = json.object().put("title", "Plate").put("description", "鋼板の販売").put("deal", deal)
+  @by(name).post("/proposals", body.finish())
+}
+
+// Sato submits this deal. Returns the proposal's id.
+pub fn House.submit(self, deal: Deal) -> Text { @propose("sato", deal).text_at("id") }
+
+pub fn House.show(self, id: Str) -> Reply { @office.get("/proposals/{id}") }

@@ -3,6 +3,7 @@ import server/saved_state { Tx }
 import server/store
 import ./changes { Change }
 import ./chart { Chart, Name }
+import ./proposal { Proposal }
 
 // The lowest role of the secretariat's accounts. Everyone else has role 0.
 pub const secretariat_role = 1
@@ -17,9 +18,15 @@ pub data Reorganization {
   effective_at: Moment,
 }
 
+pub type Description = Text where it.size <= 30_000
+
 pub type State {
   charts: store.Table<Text, Frozen<Chart>> = store.Table(),
   pub reorganizations: store.Table<Text, Reorganization> = store.Table(),
+  pub proposals: store.Table<Text, Proposal> = store.Table(),
+
+  // These are apart from their proposals, whose rows are saved again whenever they change.
+  pub descriptions: store.Table<Text, Description> = store.Table(),
 }
 
 pub State is store.Tables
@@ -38,11 +45,22 @@ pub State is saved_state.Stored {
   // saved.
   fn rules(before: State, after: State, edit tx: Tx) {
     // A new table won't compile until it's listed here.
-    State { charts, reorganizations } = after
+    State { charts, reorganizations, proposals, descriptions } = after
 
     is_secretariat = tx.role >= secretariat_role
     by_secretariat = charts.all_changes(before.charts, (_, _, _) => is_secretariat)
       and reorganizations.all_changes(before.reorganizations, (_, _, _) => is_secretariat)
     tx.guard_rule("only the secretariat reorganizes", by_secretariat)
+
+    is_as_proposed = descriptions.all_old_rows(before.descriptions, _ => false)
+      and proposals.all_changes(before.proposals, (_, earlier, later) => {
+        was = earlier else return true
+        later is some(now)
+          and now.title == was.title
+          and now.deal == was.deal
+          and now.route.drafter == was.route.drafter
+      })
+
+    tx.guard_rule("what was proposed is never edited or removed", is_as_proposed)
   }
 }

@@ -1,0 +1,55 @@
+// The routes that submit, show and seal proposals.
+import error
+import json { Json }
+import server/http { Created, Reply, Request, Response, SignedIn }
+import server/verbs { Verbs }
+import ./access
+import ./checks { Deal }
+import ./paging { Paging }
+import ./proposal { Refusal, Title }
+import ./state { Description, database }
+import ./views { Details, Summary }
+
+pub fn add_routes(edit router: http.Router<Text>) {
+  router.write("POST /proposals", submit)
+  router.read("GET /proposals", list)
+  router.read("GET /proposals/:id", show)
+}
+
+fn refused(why: Refusal) -> error.Error { error.new(why.status, "{why.message}", code: "{why}") }
+
+data Submission is Json { title: Title, description: Description = "", deal: Deal }
+
+fn submit(caller: SignedIn<Text>, request: Request, sent: Submission) -> Response {
+  database.write(request, caller, (state, tx) => {
+    chart = state.chart()
+    _ = access.viewer_for(chart, caller)
+    submitted = proposal.submit(chart, tx.user_id, sent.title, sent.deal, tx.now) catch why {
+      fail refused(why)
+    }
+
+    id = tx.new_id()
+    state.proposals.insert(id, submitted)
+    state.descriptions.insert(id, sent.description)
+    Created(views.details(state, id, submitted)).respond()
+  })
+}
+
+data Proposals is Json { proposals: List<Summary>, next: Text? }
+
+// Lists the newest first.
+fn list(caller: SignedIn<Text>, request: Request, paging: Paging) -> Proposals {
+  database.read(request, state => {
+    chart = state.chart()
+    viewer = access.viewer_for(chart, caller)
+    page = state.proposals.all().reversed().page(paging.from, paging.limit, (id, row) => {
+      if viewer.may_read(chart, row) { views.summary(id, row) } else { none }
+    })
+
+    Proposals { proposals: page.items, next: page.next }
+  })
+}
+
+fn show(caller: SignedIn<Text>, request: Request, id: Str) -> Details {
+  database.read(request, state => views.details(state, id, access.find(state, caller, id)))
+}
