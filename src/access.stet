@@ -35,3 +35,13 @@ pub fn find(state: State, caller: SignedIn<Text>, id: Str) -> Proposal {
   if not viewer.may_read(chart, found) { fail error.not_found() }
   found
 }
+
+// The secretariat may withdraw a proposal too, since its drafter may have left.
+pub fn find_to_withdraw(state: State, caller: SignedIn<Text>, id: Str) -> Proposal {
+  found = find(state, caller, id)
+  if caller.id != found.route.drafter and caller.role < secretariat_role {
+    fail error.forbidden("only its drafter or the secretariat can withdraw it", code: "not_drafter")
+  }
+
+  found
+}

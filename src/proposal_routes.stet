@@ -6,7 +6,9 @@ import server/verbs { Verbs }
 import ./access
 import ./checks { Deal }
 import ./paging { Paging }
-import ./proposal { Refusal, Title }
+import ./proposal { Title }
+import ./refusal { Refusal }
+import ./seal { Stamp }
 import ./state { Description, database }
 import ./views { Details, Summary }
 
@@ -14,6 +16,9 @@ pub fn add_routes(edit router: http.Router<Text>) {
   router.write("POST /proposals", submit)
   router.read("GET /proposals", list)
   router.read("GET /proposals/:id", show)
+  router.write("POST /proposals/:id/seals", add_seal)
+  router.write("POST /proposals/:id/withdrawal", withdraw)
+  router.read("GET /inbox", inbox)
 }
 
 fn refused(why: Refusal) -> error.Error { error.new(why.status, "{why.message}", code: "{why}") }
@@ -52,4 +57,33 @@ fn list(caller: SignedIn<Text>, request: Request, paging: Paging) -> Proposals {
 
 fn show(caller: SignedIn<Text>, request: Request, id: Str) -> Details {
   database.read(request, state => views.details(state, id, access.find(state, caller, id)))
+}
+
+// Lists what the caller could seal right now, oldest first.
+fn inbox(caller: SignedIn<Text>, request: Request, paging: Paging) -> Proposals {
+  database.read(request, state => {
+    viewer = access.viewer_for(state.chart(), caller)
+    rows = state.proposals.all_with_key(it => it.waiting_on, viewer.id)
+    page = rows.page(paging.from, paging.limit, (id, row) => views.summary(id, row))
+    Proposals { proposals: page.items, next: page.next }
+  })
+}
+
+fn add_seal(caller: SignedIn<Text>, request: Request, id: Str, stamp: Stamp) -> Response {
+  database.write(request, caller, (state, tx) => {
+    var found = access.find(state, caller, id)
+    made = found.seal(state.chart(), tx.user_id, stamp, tx.now) catch why { fail refused(why) }
+    state.seals.insert((id, found.seal_count), made)
+    state.proposals.put(id, found)
+    Created(views.details(state, id, found)).respond()
+  })
+}
+
+fn withdraw(caller: SignedIn<Text>, request: Request, id: Str) -> Response {
+  database.write(request, caller, (state, _) => {
+    var found = access.find_to_withdraw(state, caller, id)
+    found.withdraw() catch why { fail refused(why) }
+    state.proposals.put(id, found)
+    http.json_of(200, views.details(state, id, found))
+  })
 }

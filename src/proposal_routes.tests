@@ -1,3 +1,4 @@
+import tasks
 import server/scenarios { kill, start }
 import ./house { million }
 import ./scene { refusal, with_house }
@@ -46,5 +47,58 @@ test "a proposal is read only by its drafter, its route, the line above it and t
       expect firm.by(name).get("/proposals/{id}").status() == if has_part { 200 } else { 404 }
       expect firm.by(name).get("/proposals").contains(id) == has_part
     }
+  })
+}
+
+test "a proposal goes from inbox to inbox until it's approved" {
+  with_house(firm => {
+    id = firm.submit(house.sale(50 * million))
+    expect firm.inboxes(id) == ["suzuki", "ono"]
+    expect refusal(firm.seal("ito", id, "steel-manager")) == "409 out_of_turn"
+
+    by_proxy = firm.seal("ono", id, "plate-chief")
+    expect by_proxy.text_at("seals.0.held.id") == "plate-supervisor"
+    expect by_proxy.text_at("seals.0.for_post.id") == "plate-chief"
+    expect by_proxy.text_at("seals.0.capacity") == "proxy" and by_proxy.int_at("route.0.seal") == 1
+    expect firm.inboxes(id) == ["noda"]
+
+    expect firm.seal("noda", id, "credit-manager").text_at("status") == "circulating"
+    expect firm.seal("ito", id, "steel-manager").text_at("status") == "approved"
+    expect firm.inboxes(id).is_empty()
+    expect refusal(firm.by("sato").post("/proposals/{id}/withdrawal", "")) == "409 not_circulating"
+  })
+}
+
+test "a rejection needs a reason, and ends the proposal" {
+  with_house(firm => {
+    id = firm.submit(house.sale(10 * million))
+    unexplained = `{"post":"plate-chief","kind":"rejection","comment":"\u3000"}`
+    expect refusal(firm.by("suzuki").post("/proposals/{id}/seals", unexplained))
+      == "422 needs_comment"
+    expect firm.seal("suzuki", id, "plate-chief", :rejection).text_at("status") == "rejected"
+    expect refusal(firm.seal("ito", id, "steel-manager")) == "409 not_circulating"
+    expect firm.inboxes(id).is_empty()
+  })
+}
+
+test "the drafter or the secretariat can withdraw a proposal" {
+  with_house(firm => {
+    id = firm.submit(house.sale(1))
+    path = "/proposals/{id}/withdrawal"
+    expect refusal(firm.by("suzuki").post(path, "")) == "403 not_drafter"
+    withdrawer = if each(true, false) { firm.by("sato") } else { firm.office }
+    expect withdrawer.post(path, "").text_at("status") == "withdrawn"
+    expect refusal(firm.seal("suzuki", id, "plate-chief")) == "409 not_circulating"
+  })
+}
+
+test "when a holder and their proxy seal at once, only one succeeds" {
+  with_house(firm => {
+    id = firm.submit(house.sale(10 * million))
+    statuses = simulate(
+      only: [],
+      () => tasks.map(["suzuki", "ono"], name => firm.seal(name, id, "plate-chief").status()),
+    )
+    expect statuses.sorted() == [201, 409] and firm.show(id).int_at("seals.size") == 1
   })
 }

@@ -2,8 +2,9 @@
 import server/store
 import ./chart { PostRecord }
 import ./checks { Check, Duty, Signer }
+import ./refusal { Refusal }
 
-pub type Progress = unstaffed | waiting(Signer)
+pub type Progress = unstaffed | waiting(Signer) | sealed(Signer, number: Int)
 
 // `proxies` may seal in place of the person whom the step is waiting on.
 pub data Step { post: PostRecord, duty: Duty, progress: Progress, proxies: List<Signer> }
@@ -11,9 +12,15 @@ pub data Step { post: PostRecord, duty: Duty, progress: Progress, proxies: List<
 pub fn Step.signer(self) -> Signer? {
   match @progress {
     :unstaffed => none
-    :waiting(signer) => signer
+    :waiting(signer) | :sealed(signer, _) => signer
   }
 }
+
+pub fn Step.seal_number(self) -> Int? {
+  if @progress is :sealed(_, number) { number } else { none }
+}
+
+pub fn Step.is_sealed(self) -> Bool { @progress is :sealed(_, _) }
 
 fn Step.belongs_to(self, person: Str) -> Bool { @signer() is some(it) and it.person == person }
 
@@ -62,6 +69,30 @@ fn unstaffed_step(check: Check, all: [Check]) -> Step {
 pub fn Route.candidates(self, step: Step) -> List<Signer> {
   :waiting(assigned) = step.progress else return []
   [assigned] + step.proxies.filter(proxy => @is_free(proxy.person))
+}
+
+pub fn Route.is_decided(self) -> Bool {
+  @steps.any(step => step.duty is :decision and step.is_sealed())
+}
+
+// Whether it's this step's turn. A check waits for those of a lower rank, and goes side by side
+// with those of its own. The decision waits for them all.
+pub fn Route.is_due(self, index: Int) -> Bool {
+  step = @steps[index]
+  @steps[..index].all(earlier => {
+    earlier.is_sealed() or (step.duty is not :decision and earlier.post.rank == step.post.rank)
+  })
+}
+
+// Puts the seal with this number on a step, and returns how the person was entitled to.
+pub fn Route.seal(edit self, index: Int, person: Str, number: Int) -> Signer {
+  if @steps[index].is_sealed() { fail Refusal.already_sealed }
+  if not @is_free(person) and not @steps[index].belongs_to(person) { fail Refusal.not_independent }
+  signer = copy (@candidates(@steps[index]).first_where(it => it.person == person)
+    else fail Refusal.not_your_check)
+  if not @is_due(index) { fail Refusal.out_of_turn }
+  @steps[index].progress = :sealed(signer, number)
+  signer
 }
 
 // Whether there's a step that nobody independent is left to take.

@@ -11,6 +11,7 @@ fn Route.outline(self) -> Text {
   @steps
     .map(step => match step.progress {
       :unstaffed => "nobody"
+      :sealed(signer, number) => "{describe(signer)} #{number}"
       :waiting(_) => @candidates(step).map(describe).join(" or ")
     })
     .join(", ")
@@ -53,4 +54,39 @@ test "a check is left unstaffed, and not dropped, when nobody independent is lef
   route = route_for(house.sale(1_000 * million), [house.appoint("credit-manager", "mori")])
   expect route.outline() == "suzuki, ito, nobody, kato, mori"
   expect route.is_stalled()
+}
+
+test "checks of one rank go side by side, between their juniors and their seniors" {
+  var route = route_for(house.sale(100 * million))
+  expect route.seal(2, "noda", 1) fails :out_of_turn
+  _ = route.seal(0, "suzuki", 1)
+  _ = route.seal(2, "noda", 2)
+  expect route.seal(3, "kato", 3) fails :out_of_turn
+  _ = route.seal(1, "abe", 3)
+  expect route.outline() == "suzuki #1, proxy abe #3, noda #2, kato" and not route.is_decided()
+  _ = route.seal(3, "kato", 4)
+  expect route.is_decided()
+}
+
+test "the decision waits even for a consultation with someone who outranks it" {
+  var route = route_for(Deal { ..house.sale(1), involves: ["legal"] })
+  expect route.seal(1, "suzuki", 1) fails :out_of_turn
+  _ = route.seal(0, "hara", 1)
+  expect route.seal(1, "suzuki", 2).capacity == :holder
+}
+
+test "a step takes one seal, from one of its candidates" {
+  var route = route_for(house.sale(10 * million))
+  expect route.seal(0, "endo", 1) fails :not_your_check
+  expect route.seal(0, each("sato", "ito"), 1) fails :not_independent
+  _ = route.seal(0, "ono", 1)
+  expect route.seal(0, "suzuki", 2) fails :already_sealed
+  expect route.seal(1, "abe", 2) fails :not_your_check
+}
+
+test "a proxy for two posts seals for only one" {
+  var route = route_for(house.sale(100 * million), [house.appoint("steel-deputy", "ono")])
+  _ = route.seal(0, "ono", 1)
+  expect route.seal(1, "ono", 2) fails :not_independent
+  expect route.outline() == "proxy ono #1, ito, noda, kato"
 }

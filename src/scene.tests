@@ -5,6 +5,7 @@ import ./changes { Change }
 import ./checks { Deal }
 import ./house
 import ./main
+import ./seal { Kind }
 
 // The secretariat's account is called "office".
 pub fn with_server(scene: fn()) {
@@ -76,3 +77,13 @@ pub fn House.propose(self, name: Str, deal: Deal) -> Reply {
 pub fn House.submit(self, deal: Deal) -> Text { @propose("sato", deal).text_at("id") }
 
 pub fn House.show(self, id: Str) -> Reply { @office.get("/proposals/{id}") }
+
+pub fn House.seal(self, name: Str, id: Str, post: Str, kind: Kind = :approval) -> Reply {
+  body = json.object().put("post", post).put("kind", kind.name).put("comment", "確認済み")
+  @by(name).post("/proposals/{id}/seals", body.finish())
+}
+
+// The names of those whose inbox has this proposal.
+pub fn House.inboxes(self, id: Str) -> List<Text> {
+  house.staff.map(((name, _)) => name).filter(name => @by(name).get("/inbox").contains(id))
+}

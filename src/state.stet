@@ -4,6 +4,7 @@ import server/store
 import ./changes { Change }
 import ./chart { Chart, Name }
 import ./proposal { Proposal }
+import ./seal { Seal }
 
 // The lowest role of the secretariat's accounts. Everyone else has role 0.
 pub const secretariat_role = 1
@@ -20,13 +21,22 @@ pub data Reorganization {
 
 pub type Description = Text where it.size <= 30_000
 
+pub data ProposalIndexes { waiting_on: store.Index<Text> }
+
+pub ProposalIndexes is store.Indexes<Text, Proposal> {
+  fn add_keys(edit self, _id: Text, proposal: Proposal) {
+    for person in proposal.waiting_on() { @waiting_on.add(person) }
+  }
+}
+
 pub type State {
   charts: store.Table<Text, Frozen<Chart>> = store.Table(),
   pub reorganizations: store.Table<Text, Reorganization> = store.Table(),
-  pub proposals: store.Table<Text, Proposal> = store.Table(),
+  pub proposals: store.Table<Text, Proposal, store.InMemory, ProposalIndexes> = store.Table(),
 
   // These are apart from their proposals, whose rows are saved again whenever they change.
   pub descriptions: store.Table<Text, Description> = store.Table(),
+  pub seals: store.Table<(Text, Int), Seal> = store.Table(),  // by proposal and number
 }
 
 pub State is store.Tables
@@ -45,7 +55,7 @@ pub State is saved_state.Stored {
   // saved.
   fn rules(before: State, after: State, edit tx: Tx) {
     // A new table won't compile until it's listed here.
-    State { charts, reorganizations, proposals, descriptions } = after
+    State { charts, reorganizations, proposals, descriptions, seals } = after
 
     is_secretariat = tx.role >= secretariat_role
     by_secretariat = charts.all_changes(before.charts, (_, _, _) => is_secretariat)
@@ -62,5 +72,24 @@ pub State is saved_state.Stored {
       })
 
     tx.guard_rule("what was proposed is never edited or removed", is_as_proposed)
+
+    stays_closed = proposals.all_old_rows(before.proposals, was => was.is_open())
+    tx.guard_rule("a closed proposal never changes", stays_closed)
+
+    tx.guard_rule(
+      "a seal is never rewritten or removed",
+      seals.all_old_rows(before.seals, _ => false),
+    )
+
+    is_truthful = seals.all_changes(before.seals, (_, _, added) => {
+      seal = added else return true
+      chart = before.chart()
+      seal.owner == tx.user_id
+        and seal.sealed_at == tx.now
+        and chart.holds(seal.owner, seal.held.id)
+        and chart.record_of(seal.held.id) == seal.held
+    })
+
+    tx.guard_rule("a seal records its owner, and the post that they hold", is_truthful)
   }
 }

@@ -1,7 +1,9 @@
 // These tests break each rule in `State.rules` on purpose. The routes never do, so nothing else
 // would notice if a rule were weakened or removed.
+import ./chart { Id }
 import ./house { million }
 import ./proposal
+import ./seal { Stamp }
 
 fn sale(millions: u8) -> Proposal {
   proposal.submit(
@@ -13,12 +15,27 @@ fn sale(millions: u8) -> Proposal {
   )
 }
 
-// The house with one proposal, "a".
+// Stamps the proposal "a", and returns the seal without recording it.
+fn stamp(edit state: State, person: Str, post: Id, kind: seal.Kind = :approval) -> Seal {
+  var sealed = state.proposals.get("a") else panic("the sample has it")
+  made =
+    sealed.seal(state.chart().value, person, Stamp { post, kind, comment: "So" }, Moment.epoch())
+  state.proposals.put("a", sealed)
+  made
+}
+
+// The house with the proposal "a", which Suzuki has sealed, and "w", which was withdrawn.
 fn sample() -> State {
   var state = State {}
   state.set_chart(Frozen.of(house.after([])))
   state.proposals.insert("a", sale(50))
   state.descriptions.insert("a", "")
+  first = stamp(edit state, "suzuki", "plate-chief")
+  state.seals.insert(("a", 1), first)
+
+  var withdrawn = sale(50)
+  withdrawn.withdraw()
+  state.proposals.insert("w", withdrawn)
   state
 }
 
@@ -44,4 +61,35 @@ test "what was proposed is never edited or removed" {
   expect broken_rule("sato", state => state.proposals.put("a", sale(60))) == rule
   expect broken_rule("sato", state => state.proposals.remove("a")) == rule
   expect broken_rule("sato", state => state.descriptions.put("a", "More")) == rule
+}
+
+test "a closed proposal never changes" {
+  expect broken_rule("sato", state => state.proposals.put("w", sale(50)))
+    == "a closed proposal never changes"
+}
+
+test "a seal is never rewritten or removed" {
+  rule = "a seal is never rewritten or removed"
+  expect broken_rule("office", state => state.seals.remove(("a", 1))) == rule
+  expect broken_rule("suzuki", state => _ =
+      state.seals.update(("a", 1), it => { it.comment = "No" }))
+    == rule
+}
+
+// Records Noda's seal as `person`, after `forge` has edited it.
+fn rule_against_seal(person: Str, forge: fn(edit Seal)) -> Text {
+  broken_rule(person, state => {
+    var made = stamp(edit state, "noda", "credit-manager")
+    forge(edit made)
+    state.seals.insert(("a", 2), made)
+  })
+}
+
+test "a seal records its owner, and the post that they hold" {
+  rule = "a seal records its owner, and the post that they hold"
+  expect rule_against_seal("noda", _ => {}) == "none"
+  expect rule_against_seal("office", _ => {}) == rule
+  expect rule_against_seal("noda", it => it.held = house.after([]).record_of("president")) == rule
+  expect rule_against_seal("noda", it => it.held.rank = :president) == rule
+  expect rule_against_seal("noda", it => it.sealed_at += 1h) == rule
 }

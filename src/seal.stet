@@ -1,0 +1,31 @@
+// The record that a seal leaves.
+import json { Json }
+import ./chart { Id, PostRecord }
+import ./checks { Capacity, Duty }
+
+pub table Kind | needs_comment: Bool {
+  approval     | false
+  rejection    | true
+}
+
+pub type Comment = Text where it.size <= 3_000
+
+// What someone asks to stamp. They name the post, so that a seal which crosses with a
+// reorganization can't land on a check that they didn't mean.
+pub data Stamp { post: Id, kind: Kind, comment: Comment = "" }
+pub Stamp is Json
+
+// A proposal's seals are numbered from 1. `held` is the owner's own post at that moment, and
+// `for_post` is the one that they answered for, which differs for a proxy or a senior.
+pub data Seal {
+  kind: Kind,
+  owner: Text,
+  held: PostRecord,
+  capacity: Capacity,
+  for_post: PostRecord,
+  duty: Duty,
+  comment: Comment,
+  sealed_at: Moment,
+}
+
+pub Seal is Json  // Whoever may read a proposal may read all of each seal.
