@@ -71,6 +71,11 @@ pub fn Chart.successor(self, department: Id) -> Id? {
 // A post as it is at one moment, for a record that has to outlast it.
 pub data PostRecord { id: Id, title: Name, rank: Rank, department: Id, department_name: Name }
 
+// Whether these are the same post with the same powers. A new title or name changes nothing.
+pub fn PostRecord.has_authority_of(self, other: PostRecord) -> Bool {
+  @id == other.id and @rank == other.rank and @department == other.department
+}
+
 pub fn Chart.record_of(self, id: Id) -> PostRecord {
   Post { title, rank, department, .. } = @posts[id]
   PostRecord { id, title, rank, department, department_name: @departments[department].name }

@@ -71,7 +71,7 @@ fn order(caller: Staff<Text>, request: Request, sent: Order) -> Response {
       effective_at: tx.now,
     }
 
-    reorganize.take_effect(edit state, id, reorganization) catch invalid {
+    reorganize.take_effect(edit state, id, reorganization, tx.now) catch invalid {
       fail chart_error(invalid)
     }
 

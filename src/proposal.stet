@@ -4,6 +4,7 @@ import server/store
 import ./chart { Chart, PostRecord }
 import ./checks { Deal }
 import ./refusal { Refusal }
+import ./revision { Revision }
 import ./route { Route }
 import ./seal { Seal, Stamp }
 
@@ -22,6 +23,7 @@ pub type Proposal {
   pub readonly submitted_at: Moment,
   pub readonly route: Route,
   pub readonly seal_count: Int = 0,
+  pub readonly revision_count: Int = 0,
   ending: Ending? = none,
 }
 
@@ -52,6 +54,8 @@ pub fn Proposal.status(self) -> Status {
 
 pub fn Proposal.is_open(self) -> Bool { @status() is :circulating }
 
+pub fn Proposal.is_stalled(self) -> Bool { @is_open() and @route.is_stalled() }
+
 // Everyone who could seal it right now.
 pub fn Proposal.waiting_on(self) -> List<Text> {
   var people = List<Text>()
@@ -71,7 +75,7 @@ pub fn Proposal.seal(edit self, chart: Chart, person: Str, stamp: Stamp, now: Mo
     fail Refusal.needs_comment
   }
 
-  index = @route.steps.find_where(step => step.post.id == stamp.post) else fail Refusal.not_on_route
+  index = @route.position(stamp.post) else fail Refusal.not_on_route
   signer = @route.seal(index, person, @seal_count + 1)
   @seal_count += 1
   if stamp.kind is :rejection { @ending = :rejected }
@@ -91,4 +95,16 @@ pub fn Proposal.seal(edit self, chart: Chart, person: Str, stamp: Stamp, now: Mo
 pub fn Proposal.withdraw(edit self) {
   if @status() is not :circulating { fail Refusal.not_circulating }
   @ending = :withdrawn
+}
+
+// Gives an open proposal the route that it would get under this chart. Returns the explanation to
+// record, whose number is the new `revision_count`.
+pub fn Proposal.revise(edit self, chart: Chart, reorganization: Str, now: Moment) -> Revision {
+  require @is_open()
+
+  revised = @route.revised(checks.derive(chart, @deal, @route.drafter))
+  explanation = revision.explain(chart, @route, revised, reorganization, now)
+  @route = revised
+  @revision_count += 1
+  explanation
 }

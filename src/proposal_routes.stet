@@ -6,16 +6,17 @@ import server/verbs { Verbs }
 import ./access
 import ./checks { Deal }
 import ./paging { Paging }
-import ./proposal { Title }
+import ./proposal { Proposal, Status, Title }
 import ./refusal { Refusal }
 import ./seal { Stamp }
 import ./state { Description, database }
-import ./views { Details, Summary }
+import ./views { Details, RevisionView, Summary }
 
 pub fn add_routes(edit router: http.Router<Text>) {
   router.write("POST /proposals", submit)
   router.read("GET /proposals", list)
   router.read("GET /proposals/:id", show)
+  router.read("GET /proposals/:id/revisions", list_revisions)
   router.write("POST /proposals/:id/seals", add_seal)
   router.write("POST /proposals/:id/withdrawal", withdraw)
   router.read("GET /inbox", inbox)
@@ -42,13 +43,20 @@ fn submit(caller: SignedIn<Text>, request: Request, sent: Submission) -> Respons
 
 data Proposals is Json { proposals: List<Summary>, next: Text? }
 
+data Filter is http.Query { status: Status?, is_stalled: Bool? }
+
+fn Filter.admits(self, row: Proposal) -> Bool {
+  (@status is none or @status == row.status())
+    and (@is_stalled is none or @is_stalled == row.is_stalled())
+}
+
 // Lists the newest first.
-fn list(caller: SignedIn<Text>, request: Request, paging: Paging) -> Proposals {
+fn list(caller: SignedIn<Text>, request: Request, filter: Filter, paging: Paging) -> Proposals {
   database.read(request, state => {
     chart = state.chart()
     viewer = access.viewer_for(chart, caller)
     page = state.proposals.all().reversed().page(paging.from, paging.limit, (id, row) => {
-      if viewer.may_read(chart, row) { views.summary(id, row) } else { none }
+      if filter.admits(row) and viewer.may_read(chart, row) { views.summary(id, row) } else { none }
     })
 
     Proposals { proposals: page.items, next: page.next }
@@ -57,6 +65,18 @@ fn list(caller: SignedIn<Text>, request: Request, paging: Paging) -> Proposals {
 
 fn show(caller: SignedIn<Text>, request: Request, id: Str) -> Details {
   database.read(request, state => views.details(state, id, access.find(state, caller, id)))
+}
+
+data Revisions is Json { revisions: List<RevisionView>, next: Text? }
+
+fn list_revisions(caller: SignedIn<Text>, request: Request, id: Str, paging: Paging) -> Revisions {
+  database.read(request, state => {
+    _ = access.find(state, caller, id)
+    rows = state.revisions.all().under(id)
+    page =
+      rows.page(paging.from, paging.limit, ((_, number), row) => views.revision_view(number, row))
+    Revisions { revisions: page.items, next: page.next }
+  })
 }
 
 // Lists what the caller could seal right now, oldest first.

@@ -9,8 +9,8 @@ pub type Progress = unstaffed | waiting(Signer) | sealed(Signer, number: Int)
 // `proxies` may seal in place of the person whom the step is waiting on.
 pub data Step { post: PostRecord, duty: Duty, progress: Progress, proxies: List<Signer> }
 
-pub fn Step.signer(self) -> Signer? {
-  match @progress {
+fn Progress.signer(self) -> read Signer? {
+  match self {
     :unstaffed => none
     :waiting(signer) | :sealed(signer, _) => signer
   }
@@ -22,7 +22,9 @@ pub fn Step.seal_number(self) -> Int? {
 
 pub fn Step.is_sealed(self) -> Bool { @progress is :sealed(_, _) }
 
-fn Step.belongs_to(self, person: Str) -> Bool { @signer() is some(it) and it.person == person }
+fn Step.belongs_to(self, person: Str) -> Bool {
+  @progress.signer() is some(it) and it.person == person
+}
 
 // Each step is given its own person in advance. Otherwise someone could use up their one seal on a
 // step that had other candidates, and leave a later one with none.
@@ -35,28 +37,49 @@ fn Route.is_free(self, person: Str) -> Bool {
   person != @drafter and not @steps.any(step => step.belongs_to(person))
 }
 
-// Gives an unstaffed step to the signer, unless they have one already.
-fn Route.offer(edit self, index: Int, take signer: Signer) {
-  if @steps[index].progress is :unstaffed and @is_free(signer.person) {
-    @steps[index].progress = :waiting(signer)
+// Gives an unstaffed step to someone, unless they have one already.
+fn Route.offer(edit self, index: Int, take progress: Progress) {
+  if @steps[index].progress is :unstaffed
+      and progress.signer() is some(signer)
+      and @is_free(signer.person) {
+    @steps[index].progress = progress
   }
 }
 
-// Holders are placed before stand-ins, and later steps before earlier ones. So someone who holds
-// two posts keeps the later check, and nobody is taken from their own post to stand in for another.
-pub fn Route.new(drafter: Str, checks: [Check]) -> Route {
+pub fn Route.new(drafter: Str, checks: [Check]) -> Route { staff(drafter, checks, []) }
+
+// Returns the route for these checks, with those of this one's seals that still stand.
+pub fn Route.revised(self, checks: [Check]) -> Route { staff(@drafter, checks, @steps) }
+
+// Seals and holders are placed before stand-ins, and later steps before earlier ones. So someone
+// with a part in two checks keeps the later, and nobody leaves their own post to stand in
+// elsewhere.
+fn staff(drafter: Str, checks: [Check], earlier: [Step]) -> Route {
   var route = Route { drafter, steps: checks.map(check => unstaffed_step(check, checks)) }
   for index, check in reverse checks {
+    if earlier.first_where(step => step.satisfies(check)) is some(sealed) {
+      route.offer(index, sealed.progress)
+    }
+
     if check.holder is some(person) {
-      route.offer(index, Signer { person, post: check.post.id, capacity: :holder })
+      route.offer(index, :waiting(Signer { person, post: check.post.id, capacity: :holder }))
     }
   }
 
   for index, check in reverse checks {
-    for stand_in in route.steps[index].proxies + check.seniors { route.offer(index, stand_in) }
+    for stand_in in route.steps[index].proxies + check.seniors {
+      route.offer(index, :waiting(stand_in))
+    }
   }
 
   route
+}
+
+// Whether this step has a seal that's good for a check of a revised route.
+fn Step.satisfies(self, check: Check) -> Bool {
+  @is_sealed()
+    and @post.has_authority_of(check.post)
+    and (@duty is :decision) == (check.duty is :decision)
 }
 
 // Someone with a post of their own on the route isn't a proxy on it.
@@ -69,6 +92,13 @@ fn unstaffed_step(check: Check, all: [Check]) -> Step {
 pub fn Route.candidates(self, step: Step) -> List<Signer> {
   :waiting(assigned) = step.progress else return []
   [assigned] + step.proxies.filter(proxy => @is_free(proxy.person))
+}
+
+pub fn Route.position(self, post: Str) -> Int? { @steps.find_where(step => step.post.id == post) }
+
+// Whether the seal with this number satisfies one of the checks.
+pub fn Route.counts(self, seal: Int) -> Bool {
+  @steps.any(step => step.seal_number() == some(seal))
 }
 
 pub fn Route.is_decided(self) -> Bool {

@@ -4,6 +4,7 @@ import server/store
 import ./changes { Change }
 import ./chart { Chart, Name }
 import ./proposal { Proposal }
+import ./revision { Revision }
 import ./seal { Seal }
 
 // The lowest role of the secretariat's accounts. Everyone else has role 0.
@@ -21,10 +22,11 @@ pub data Reorganization {
 
 pub type Description = Text where it.size <= 30_000
 
-pub data ProposalIndexes { waiting_on: store.Index<Text> }
+pub data ProposalIndexes { is_open: store.Index<Bool>, waiting_on: store.Index<Text> }
 
 pub ProposalIndexes is store.Indexes<Text, Proposal> {
   fn add_keys(edit self, _id: Text, proposal: Proposal) {
+    @is_open.add(proposal.is_open())
     for person in proposal.waiting_on() { @waiting_on.add(person) }
   }
 }
@@ -36,7 +38,8 @@ pub type State {
 
   // These are apart from their proposals, whose rows are saved again whenever they change.
   pub descriptions: store.Table<Text, Description> = store.Table(),
-  pub seals: store.Table<(Text, Int), Seal> = store.Table(),  // by proposal and number
+  pub seals: store.Table<(Text, Int), Seal> = store.Table(),          // by proposal and number
+  pub revisions: store.Table<(Text, Int), Revision> = store.Table(),  // the same
 }
 
 pub State is store.Tables
@@ -48,6 +51,10 @@ pub fn State.chart(self) -> Frozen<Chart> { @charts.get(chart_key) else Frozen.o
 
 pub fn State.set_chart(edit self, chart: Frozen<Chart>) { @charts.put(chart_key, chart) }
 
+pub fn State.open_proposals(self) -> List<Text> {
+  @proposals.all_with_key(it => it.is_open, true).keys()
+}
+
 pub State is saved_state.Stored {
   keeps_members = true
 
@@ -55,7 +62,7 @@ pub State is saved_state.Stored {
   // saved.
   fn rules(before: State, after: State, edit tx: Tx) {
     // A new table won't compile until it's listed here.
-    State { charts, reorganizations, proposals, descriptions, seals } = after
+    State { charts, reorganizations, proposals, descriptions, seals, revisions } = after
 
     is_secretariat = tx.role >= secretariat_role
     by_secretariat = charts.all_changes(before.charts, (_, _, _) => is_secretariat)
@@ -81,9 +88,9 @@ pub State is saved_state.Stored {
       seals.all_old_rows(before.seals, _ => false),
     )
 
+    chart = after.chart()
     is_truthful = seals.all_changes(before.seals, (_, _, added) => {
       seal = added else return true
-      chart = before.chart()
       seal.owner == tx.user_id
         and seal.sealed_at == tx.now
         and chart.holds(seal.owner, seal.held.id)
@@ -91,5 +98,29 @@ pub State is saved_state.Stored {
     })
 
     tx.guard_rule("a seal records its owner, and the post that they hold", is_truthful)
+
+    // A new chart has to suit every open proposal, and not just those that the change touched.
+    is_same_chart = charts.all_changes(before.charts, (_, _, _) => false)
+    is_current = proposals.all_changes(
+      before.proposals,
+      (_, _, row) => waits_on_posts_of(chart, row else return true),
+    )
+      and (is_same_chart
+        or proposals
+          .all_with_key(it => it.is_open, true)
+          .values()
+          .all(row => waits_on_posts_of(chart, row)))
+    tx.guard_rule("no open proposal waits on an abolished post", is_current)
+
+    is_explained = revisions.all_old_rows(before.revisions, _ => false)
+      and (is_same_chart
+        or before.open_proposals()
+          .all(id => revisions.count_under(id) > before.revisions.count_under(id)))
+    tx.guard_rule("each open proposal keeps an explanation of each reorganization", is_explained)
   }
+}
+
+fn waits_on_posts_of(chart: Chart, proposal: Proposal) -> Bool {
+  not proposal.is_open()
+    or proposal.route.steps.all(step => step.is_sealed() or chart.posts.has(step.post.id))
 }

@@ -3,6 +3,7 @@
 import ./chart { Id }
 import ./house { million }
 import ./proposal
+import ./reorganize
 import ./seal { Stamp }
 
 fn sale(millions: u8) -> Proposal {
@@ -49,10 +50,21 @@ fn broken_rule(person: Str, make_edit: fn(edit State)) -> Text {
   if tx.broken_rule is some(rule) { "{rule.text()}" } else { "none" }
 }
 
+fn make(edit state: State, change: Change) {
+  order = Reorganization {
+    title: "Spring",
+    changes: [change],
+    ordered_by: "office",
+    effective_at: Moment.epoch(),
+  }
+
+  reorganize.take_effect(edit state, "r", order, Moment.epoch())
+}
+
 test "only the secretariat reorganizes" {
-  next = Frozen.of(house.after([house.appoint("president", "sato")]))
-  expect broken_rule("office", state => state.set_chart(next)) == "none"
-  expect broken_rule("sato", state => state.set_chart(next)) == "only the secretariat reorganizes"
+  coup = house.appoint("president", "sato")
+  expect broken_rule("office", state => make(edit state, coup)) == "none"
+  expect broken_rule("sato", state => make(edit state, coup)) == "only the secretariat reorganizes"
 }
 
 test "what was proposed is never edited or removed" {
@@ -92,4 +104,24 @@ test "a seal records its owner, and the post that they hold" {
   expect rule_against_seal("noda", it => it.held = house.after([]).record_of("president")) == rule
   expect rule_against_seal("noda", it => it.held.rank = :president) == rule
   expect rule_against_seal("noda", it => it.sealed_at += 1h) == rule
+}
+
+test "no open proposal waits on an abolished post" {
+  rule = "no open proposal waits on an abolished post"
+  merger = house.merge("credit", "legal")
+  expect broken_rule("office", state => make(edit state, merger)) == "none"
+  expect broken_rule("office", state => state.set_chart(Frozen.of(house.after([merger])))) == rule
+
+  other_chart = house.after([
+    house.post("boss", "plate", :section_chief),
+    house.department("plate", "steel", "boss"),
+  ])
+  stray = proposal.submit(other_chart, "sato", "Plate", house.sale(1), Moment.epoch())
+  expect broken_rule("sato", state => state.proposals.insert("b", stray)) == rule
+}
+
+test "each open proposal keeps an explanation of each reorganization" {
+  transferred = Frozen.of(house.after([house.vacate("pipe-clerk")]))
+  expect broken_rule("office", state => state.set_chart(transferred))
+    == "each open proposal keeps an explanation of each reorganization"
 }

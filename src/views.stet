@@ -1,9 +1,10 @@
 // How proposals are shown to callers.
 import format
 import json { Json }
-import ./chart { PostRecord }
+import ./chart { Id, PostRecord }
 import ./checks { Deal, Duty, Signer }
 import ./proposal { Proposal, Status }
+import ./revision { Outcome, Revision }
 import ./route { Step }
 import ./seal { Seal }
 import ./state { State }
@@ -15,6 +16,7 @@ pub data Summary {
   drafter: Text,
   submitted_at: Moment,
   status: Status,
+  is_stalled: Bool,
   waiting_on: List<Text>,
 }
 
@@ -28,6 +30,7 @@ pub fn summary(id: Str, proposal: Proposal) -> Summary {
     drafter: proposal.route.drafter,
     submitted_at: proposal.submitted_at,
     status: proposal.status(),
+    is_stalled: proposal.is_stalled(),
     waiting_on: proposal.waiting_on(),
   }
 }
@@ -39,7 +42,36 @@ fn step_view(proposal: Proposal, step: Step) -> StepView {
   StepView { post: step.post, duty: step.duty, candidates, seal: step.seal_number() }
 }
 
-pub data SealView { number: Int, seal: format.Flat<Seal> }
+pub data SealView { number: Int, stands: Bool, seal: format.Flat<Seal> }
+
+fn seal_view(proposal: Proposal, number: Int, seal: Seal) -> SealView {
+  SealView { number, stands: proposal.route.counts(number), seal: format.Flat(seal) }
+}
+
+pub data FindingView { seal: Int, post: Text, outcome: Outcome, explanation: Text }
+
+pub data RevisionView {
+  number: Int,
+  reorganization: Text,
+  revised_at: Moment,
+  seals: List<FindingView>,
+  added_posts: List<Id>,
+  removed_posts: List<Id>,
+}
+
+pub fn revision_view(number: Int, revision: Revision) -> RevisionView {
+  Revision { reorganization, revised_at, findings, added_posts, removed_posts } = revision
+  seals = findings.map(it => {
+    FindingView {
+      seal: it.seal,
+      post: it.post,
+      outcome: it.outcome,
+      explanation: "{it.outcome.explanation}",
+    }
+  })
+
+  RevisionView { number, reorganization, revised_at, seals, added_posts, removed_posts }
+}
 
 pub data Details {
   summary: format.Flat<Summary>,
@@ -47,18 +79,19 @@ pub data Details {
   drafted_as: PostRecord,
   route: List<StepView>,
   seals: List<SealView>,
+  last_revision: RevisionView?,
 }
 
 pub Details is Json
 
 pub fn details(state: State, id: Str, proposal: Proposal) -> Details {
+  last = proposal.revision_count
   Details {
     summary: format.Flat(summary(id, proposal)),
     description: state.descriptions.get(id) else panic("it's saved with its proposal"),
     drafted_as: proposal.drafted_as,
     route: proposal.route.steps.map(step => step_view(proposal, step)),
-    seals: state.seals.all()
-      .under(id)
-      .map(row => SealView { number: row.key().1, seal: format.Flat(row.value()) }),
+    seals: state.seals.all().under(id).map(row => seal_view(proposal, row.key().1, row.value())),
+    last_revision: state.revisions.get((id, last)).map(it => revision_view(last, it)),
   }
 }

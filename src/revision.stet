@@ -1,0 +1,59 @@
+// The explanation that comes with a revised route.
+import ./chart { Chart, Id }
+import ./route { Route, Step }
+
+// What became of a seal. It stays on record whatever happens, but only one that stands counts.
+pub table Outcome    | explanation: Literal {
+  stands             | "The post that it was given for is still on the route."
+  post_abolished     | "The post that it was given for has been abolished."
+  not_required       | "The revised route doesn't call for the post that it was given for."
+  post_changed       | "Its post now has another rank or department, so it has to seal again."
+  now_decides        | "It was given as a check, and its post now makes the decision."
+  owner_needed_later | "Its owner now answers for a later check, and nobody may satisfy two."
+}
+
+pub data Finding { seal: Int, post: Id, outcome: Outcome }
+
+// `findings` has each seal that stood before the revision.
+pub data Revision {
+  reorganization: Text,
+  revised_at: Moment,
+  findings: List<Finding>,
+  added_posts: List<Id>,
+  removed_posts: List<Id>,
+}
+
+pub fn explain(
+  chart: Chart,
+  before: Route,
+  after: Route,
+  reorganization: Str,
+  now: Moment,
+) -> Revision {
+  Revision {
+    reorganization,
+    revised_at: now,
+    findings: findings(chart, before, after),
+    added_posts: posts_only_in(after, before),
+    removed_posts: posts_only_in(before, after),
+  }
+}
+
+fn findings(chart: Chart, before: Route, after: Route) -> List<Finding> {
+  before.steps.filter_map(step => {
+    seal = try step.seal_number()
+    Finding { seal, post: step.post.id, outcome: outcome(chart, step, seal, after) }
+  })
+}
+
+fn outcome(chart: Chart, sealed: Step, seal: Int, after: Route) -> Outcome {
+  if after.counts(seal) { return :stands }
+  if not chart.posts.has(sealed.post.id) { return :post_abolished }
+  index = after.position(sealed.post.id) else return :not_required
+  if not after.steps[index].post.has_authority_of(sealed.post) { return :post_changed }
+  if after.steps[index].duty is :decision { :now_decides } else { :owner_needed_later }
+}
+
+fn posts_only_in(route: Route, other: Route) -> List<Id> {
+  route.steps.map(step => step.post.id).filter(id => other.position(id) is none)
+}

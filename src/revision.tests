@@ -1,0 +1,62 @@
+import ./authority
+import ./changes { Change }
+import ./house { million }
+import ./proposal
+import ./seal { Stamp }
+
+// Suzuki and Noda have sealed a sale that Ito is to decide, and then these changes are made.
+// Returns what became of the two seals, and who can seal next.
+fn fate(later: [Change]) -> Text {
+  (chart, now) = (house.after([]), Moment.epoch())
+  var sale = proposal.submit(chart, "sato", "Plate", house.sale(50 * million), now)
+  _ = sale.seal(chart, "suzuki", Stamp { post: "plate-chief", kind: :approval }, now)
+  _ = sale.seal(chart, "noda", Stamp { post: "credit-manager", kind: :approval }, now)
+  outcomes = sale.revise(house.after(later), "r", now).findings.map(it => it.outcome.name)
+  "{outcomes.join(", ")}; next {sale.waiting_on().join(" or ")}"
+}
+
+test "a seal stands when its owner is transferred, or its post is renamed" {
+  expect fate([]) == "stands, stands; next ito"
+  expect fate([house.appoint("plate-chief", "ueda"), house.appoint("steel-manager", "endo")])
+    == "stands, stands; next endo"
+
+  renamed = changes.SetPost {
+    post: "plate-chief",
+    title: "厚板課長",
+    department: "plate",
+    rank: :section_chief,
+  }
+
+  expect fate([:set_post(renamed)]) == "stands, stands; next ito"
+}
+
+test "a seal lapses with its post, even if its owner heads the merged department" {
+  expect fate([house.merge("plate", "pipe")]) == "post_abolished, stands; next endo"
+  expect fate([house.merge("plate", "pipe"), house.appoint("pipe-chief", "suzuki")])
+    == "post_abolished, stands; next suzuki"
+}
+
+test "a seal stands when its department takes over another" {
+  expect fate([house.merge("pipe", "plate")]) == "stands, stands; next ito"
+}
+
+test "a consultation that merges into the line is no longer a check of its own" {
+  expect fate([house.merge("credit", "steel")]) == "stands, post_abolished; next ito"
+}
+
+test "a seal lapses when its check is dropped, or its post is regraded" {
+  expect fate([house.sales_rules([])]) == "stands, not_required; next ito"
+  expect fate([house.post("plate-chief", "plate", :deputy_manager)])
+    == "post_changed, stands; next suzuki"
+}
+
+test "someone who is promoted to decide gives up their earlier check" {
+  promotion = [house.appoint("steel-manager", "suzuki"), house.appoint("plate-chief", "ueda")]
+  expect fate(promotion) == "owner_needed_later, stands; next ueda or ono"
+}
+
+test "a seal for a check doesn't become the decision when the rules are eased" {
+  tier = authority.Tier { from_yen: 0, decided_by: :section_chief, proxies: :forbidden }
+  eased = changes.SetDealType { deal_type: "sale", name: "Sales", tiers: [tier] }
+  expect fate([:set_deal_type(eased)]) == "now_decides, not_required; next suzuki"
+}
