@@ -49,6 +49,19 @@ pub fn derive(chart: Chart, deal: Deal, drafter: Str) -> List<Check> {
   checks
 }
 
+// The checks of a deal that `decider` has approved already. Those that are left to review it are
+// the consultations, and the line below the decider.
+pub fn after_decision(checks: [Check], decider: PostRecord) -> List<Check> {
+  reviews = checks
+    .filter(
+      it => it.post.id != decider.id
+        and (it.duty is :consultation or it.post.rank.level < decider.rank.level)
+    )
+    .map(it => Check { ..it, duty: if it.duty is :decision { :line } else { it.duty } })
+
+  reviews + [Check { post: decider, duty: :decision, holder: none, proxies: [], seniors: [] }]
+}
+
 // A head who drafts for their own department starts with their superior, if they have one.
 fn line_above(chart: Chart, department: Id, drafter: Str) -> List<PostRecord> {
   var line = chart.line(department)

@@ -6,11 +6,12 @@ import ./checks { Deal }
 import ./refusal { Refusal }
 import ./revision { Revision }
 import ./route { Route }
-import ./seal { Seal, Stamp }
+import ./seal { Emergency, Seal, Stamp }
 
 pub type Title = Text where not it.is_blank() and it.size <= 300, "must be 1 to 300 bytes of text"
 
-pub type Status = circulating | approved | rejected | withdrawn
+// A proposal that's `under_review` was approved early, and is waiting for those who were skipped.
+pub type Status = circulating | under_review | approved | rejected | withdrawn
 
 // The ways to end without approval.
 type Ending = rejected | withdrawn
@@ -24,6 +25,7 @@ pub type Proposal {
   pub readonly route: Route,
   pub readonly seal_count: Int = 0,
   pub readonly revision_count: Int = 0,
+  pub readonly has_objection: Bool = false,
   ending: Ending? = none,
 }
 
@@ -48,11 +50,12 @@ pub fn Proposal.status(self) -> Status {
   match @ending {
     some(:rejected) => :rejected
     some(:withdrawn) => :withdrawn
-    none => if @route.is_decided() { :approved } else { :circulating }
+    none if not @route.is_decided() => :circulating
+    none => if @route.is_complete() { :approved } else { :under_review }
   }
 }
 
-pub fn Proposal.is_open(self) -> Bool { @status() is :circulating }
+pub fn Proposal.is_open(self) -> Bool { @status() is :circulating | :under_review }
 
 pub fn Proposal.is_stalled(self) -> Bool { @is_open() and @route.is_stalled() }
 
@@ -70,18 +73,19 @@ pub fn Proposal.waiting_on(self) -> List<Text> {
 
 // Returns the seal to record, whose number is the new `seal_count`.
 pub fn Proposal.seal(edit self, chart: Chart, person: Str, stamp: Stamp, now: Moment) -> Seal {
-  if @status() is not :circulating { fail Refusal.not_circulating }
-  if stamp.kind.needs_comment and unicode.trim(stamp.comment).is_empty() {
-    fail Refusal.needs_comment
-  }
+  if stamp.kind.is_review and @status() is not :under_review { fail Refusal.not_under_review }
+  if not stamp.kind.is_review and @status() is not :circulating { fail Refusal.not_circulating }
+  if stamp.kind.needs_comment and is_blank(stamp.comment) { fail Refusal.needs_comment }
 
   index = @route.position(stamp.post) else fail Refusal.not_on_route
   signer = @route.seal(index, person, @seal_count + 1)
   @seal_count += 1
   if stamp.kind is :rejection { @ending = :rejected }
+  if stamp.kind is :objection { @has_objection = true }
 
   Seal {
     kind: stamp.kind,
+    is_early: false,
     owner: person,
     held: chart.record_of(signer.post),
     capacity: signer.capacity,
@@ -102,9 +106,59 @@ pub fn Proposal.withdraw(edit self) {
 pub fn Proposal.revise(edit self, chart: Chart, reorganization: Str, now: Moment) -> Revision {
   require @is_open()
 
-  revised = @route.revised(checks.derive(chart, @deal, @route.drafter))
+  @reroute(chart, @route.revised(checks.derive(chart, @deal, @route.drafter)), reorganization, now)
+}
+
+fn Proposal.reroute(
+  edit self,
+  chart: Chart,
+  take revised: Route,
+  take reorganization: Text?,
+  now: Moment,
+) -> Revision {
   explanation = revision.explain(chart, @route, revised, reorganization, now)
   @route = revised
   @revision_count += 1
   explanation
 }
+
+// Returns the seal and the explanation to record, which are numbered as any others are.
+pub fn Proposal.approve_early(
+  edit self,
+  chart: Chart,
+  person: Str,
+  emergency: Emergency,
+  now: Moment,
+) -> (Seal, Revision) {
+  if @status() is not :circulating { fail Refusal.not_circulating }
+  if is_blank(emergency.reason) { fail Refusal.needs_comment }
+  if not @may_approve_early(chart, person, emergency.post) { fail Refusal.not_senior_enough }
+
+  post = chart.record_of(emergency.post)
+  needed = checks.derive(chart, @deal, @route.drafter)
+  decided = @route.decided_early(needed, person, post, @seal_count + 1)
+  @seal_count += 1
+  made = Seal {
+    kind: :approval,
+    is_early: true,
+    owner: person,
+    held: post,
+    capacity: :holder,
+    for_post: post,
+    duty: :decision,
+    comment: emergency.reason,
+    sealed_at: now,
+  }
+
+  (made, @reroute(chart, decided, none, now))
+}
+
+fn Proposal.may_approve_early(self, chart: Chart, person: Str, post: Str) -> Bool {
+  lowest = @route.decision().post.rank
+  chart.holds(person, post)
+    and chart.line(@deal.department)
+      .any(head => head.id == post and head.rank.level >= lowest.level)
+}
+
+// Japanese text is often padded with full-width spaces.
+fn is_blank(comment: Str) -> Bool { unicode.trim(comment).is_empty() }

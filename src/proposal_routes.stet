@@ -8,7 +8,7 @@ import ./checks { Deal }
 import ./paging { Paging }
 import ./proposal { Proposal, Status, Title }
 import ./refusal { Refusal }
-import ./seal { Stamp }
+import ./seal { Emergency, Stamp }
 import ./state { Description, database }
 import ./views { Details, RevisionView, Summary }
 
@@ -18,6 +18,7 @@ pub fn add_routes(edit router: http.Router<Text>) {
   router.read("GET /proposals/:id", show)
   router.read("GET /proposals/:id/revisions", list_revisions)
   router.write("POST /proposals/:id/seals", add_seal)
+  router.write("POST /proposals/:id/early-approval", approve_early)
   router.write("POST /proposals/:id/withdrawal", withdraw)
   router.read("GET /inbox", inbox)
 }
@@ -94,6 +95,30 @@ fn add_seal(caller: SignedIn<Text>, request: Request, id: Str, stamp: Stamp) -> 
     var found = access.find(state, caller, id)
     made = found.seal(state.chart(), tx.user_id, stamp, tx.now) catch why { fail refused(why) }
     state.seals.insert((id, found.seal_count), made)
+    state.proposals.put(id, found)
+    Created(views.details(state, id, found)).respond()
+  })
+}
+
+fn approve_early(
+  caller: SignedIn<Text>,
+  request: Request,
+  id: Str,
+  emergency: Emergency,
+) -> Response {
+  database.write(request, caller, (state, tx) => {
+    var found = access.find(state, caller, id)
+    (made, explanation) = found.approve_early(
+      state.chart(),
+      tx.user_id,
+      emergency,
+      tx.now,
+    ) catch why {
+      fail refused(why)
+    }
+
+    state.seals.insert((id, found.seal_count), made)
+    state.revisions.insert((id, found.revision_count), explanation)
     state.proposals.put(id, found)
     Created(views.details(state, id, found)).respond()
   })

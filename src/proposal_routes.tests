@@ -102,3 +102,20 @@ test "when a holder and their proxy seal at once, only one succeeds" {
     expect statuses.sorted() == [201, 409] and firm.show(id).int_at("seals.size") == 1
   })
 }
+
+test "a senior approves early, and those who were skipped find it in their inboxes" {
+  with_house(firm => {
+    id = firm.submit(house.sale(10 * million))
+    expect refusal(firm.approve_early("kato", id, "metals-director", " ")) == "422 needs_comment"
+    expect refusal(firm.approve_early("suzuki", id, "plate-chief")) == "403 not_senior_enough"
+
+    early = firm.approve_early("kato", id, "metals-director")
+    expect early.text_at("status") == "under_review" and early.json_at("seals.0.is_early") == "true"
+    expect early.text_at("seals.0.held.id") == "metals-director"
+    expect firm.inboxes(id) == ["ito", "suzuki", "ono"]
+
+    _ = firm.seal("ito", id, "steel-manager", :objection)
+    reviewed = firm.seal("suzuki", id, "plate-chief", :concurrence)
+    expect reviewed.text_at("status") == "approved" and reviewed.json_at("has_objection") == "true"
+  })
+}

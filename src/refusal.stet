@@ -5,10 +5,12 @@ pub table Refusal    | status: u16 | message: Literal {
   not_in_department  | 403         | "you hold no post in the department that proposes this"
   unstaffed          | 409         | "nobody independent is left for one of this deal's checks"
   not_circulating    | 409         | "the proposal is no longer circulating"
+  not_under_review   | 409         | "the proposal isn't waiting for reviews of an early approval"
+  not_senior_enough  | 403         | "only the holder of the deciding post, or one above it, can do that"
   not_on_route       | 409         | "that post isn't on the proposal's route"
   already_sealed     | 409         | "that check has its seal already"
   not_independent    | 403         | "you drafted this proposal, or answer for another of its checks"
   not_your_check     | 403         | "you don't answer for that post on this route"
   out_of_turn        | 409         | "an earlier check is still waiting for its seal"
-  needs_comment      | 422         | "that kind of seal needs a comment that says why"
+  needs_comment      | 422         | "that needs a comment that says why"
 }

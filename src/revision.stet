@@ -14,9 +14,10 @@ pub table Outcome    | explanation: Literal {
 
 pub data Finding { seal: Int, post: Id, outcome: Outcome }
 
-// `findings` has each seal that stood before the revision.
+// `findings` has each seal that stood before the revision. There's no `reorganization` if an early
+// approval was its cause.
 pub data Revision {
-  reorganization: Text,
+  reorganization: Text?,
   revised_at: Moment,
   findings: List<Finding>,
   added_posts: List<Id>,
@@ -27,7 +28,7 @@ pub fn explain(
   chart: Chart,
   before: Route,
   after: Route,
-  reorganization: Str,
+  take reorganization: Text?,
   now: Moment,
 ) -> Revision {
   Revision {

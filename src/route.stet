@@ -26,6 +26,8 @@ fn Step.belongs_to(self, person: Str) -> Bool {
   @progress.signer() is some(it) and it.person == person
 }
 
+// The steps are in the order of `checks.derive`, so the decision is last.
+//
 // Each step is given its own person in advance. Otherwise someone could use up their one seal on a
 // step that had other candidates, and leave a later one with none.
 pub type Route { pub readonly drafter: Text, pub readonly steps: List<Step> }
@@ -46,17 +48,35 @@ fn Route.offer(edit self, index: Int, take progress: Progress) {
   }
 }
 
-pub fn Route.new(drafter: Str, checks: [Check]) -> Route { staff(drafter, checks, []) }
+pub fn Route.new(drafter: Str, needed: [Check]) -> Route { staff(drafter, needed, []) }
 
-// Returns the route for these checks, with those of this one's seals that still stand.
-pub fn Route.revised(self, checks: [Check]) -> Route { staff(@drafter, checks, @steps) }
+// Returns the route for these checks, with those of this one's seals that still stand. A decision
+// that has been made stands whatever became of its post, since the deal has gone ahead on it.
+pub fn Route.revised(self, needed: [Check]) -> Route {
+  if not @is_decided() { return staff(@drafter, needed, @steps) }
+  staff(@drafter, checks.after_decision(needed, @decision().post), @steps)
+}
+
+// Returns the route on which this person's seal, in their own post, is the decision.
+pub fn Route.decided_early(
+  self,
+  needed: [Check],
+  person: Str,
+  post: PostRecord,
+  number: Int,
+) -> Route {
+  if person == @drafter { fail Refusal.not_independent }
+  signer = Signer { person, post: post.id, capacity: :holder }
+  decision = Step { post, duty: :decision, progress: :sealed(signer, number), proxies: [] }
+  staff(@drafter, checks.after_decision(needed, post), [decision] + @steps)
+}
 
 // Seals and holders are placed before stand-ins, and later steps before earlier ones. So someone
 // with a part in two checks keeps the later, and nobody leaves their own post to stand in
 // elsewhere.
-fn staff(drafter: Str, checks: [Check], earlier: [Step]) -> Route {
-  var route = Route { drafter, steps: checks.map(check => unstaffed_step(check, checks)) }
-  for index, check in reverse checks {
+fn staff(drafter: Str, needed: [Check], earlier: [Step]) -> Route {
+  var route = Route { drafter, steps: needed.map(check => unstaffed_step(check, needed)) }
+  for index, check in reverse needed {
     if earlier.first_where(step => step.satisfies(check)) is some(sealed) {
       route.offer(index, sealed.progress)
     }
@@ -66,7 +86,7 @@ fn staff(drafter: Str, checks: [Check], earlier: [Step]) -> Route {
     }
   }
 
-  for index, check in reverse checks {
+  for index, check in reverse needed {
     for stand_in in route.steps[index].proxies + check.seniors {
       route.offer(index, :waiting(stand_in))
     }
@@ -101,13 +121,18 @@ pub fn Route.counts(self, seal: Int) -> Bool {
   @steps.any(step => step.seal_number() == some(seal))
 }
 
-pub fn Route.is_decided(self) -> Bool {
-  @steps.any(step => step.duty is :decision and step.is_sealed())
-}
+pub fn Route.decision(self) -> read Step { @steps[@steps.size - 1] }
+
+pub fn Route.is_decided(self) -> Bool { @decision().is_sealed() }
+
+pub fn Route.is_complete(self) -> Bool { @steps.all(step => step.is_sealed()) }
 
 // Whether it's this step's turn. A check waits for those of a lower rank, and goes side by side
-// with those of its own. The decision waits for them all.
+// with those of its own. The decision waits for them all, and the reviews after an early one for
+// nothing.
 pub fn Route.is_due(self, index: Int) -> Bool {
+  if @is_decided() { return true }
+
   step = @steps[index]
   @steps[..index].all(earlier => {
     earlier.is_sealed() or (step.duty is not :decision and earlier.post.rank == step.post.rank)

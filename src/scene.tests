@@ -87,3 +87,10 @@ pub fn House.seal(self, name: Str, id: Str, post: Str, kind: Kind = :approval) -
 pub fn House.inboxes(self, id: Str) -> List<Text> {
   house.staff.map(((name, _)) => name).filter(name => @by(name).get("/inbox").contains(id))
 }
+
+pub fn House.approve_early(self, name: Str, id: Str, post: Str, reason: Str = "本日出航") -> Reply {
+  @by(name).post(
+    "/proposals/{id}/early-approval",
+    json.object().put("post", post).put("reason", reason).finish(),
+  )
+}

@@ -3,9 +3,12 @@ import json { Json }
 import ./chart { Id, PostRecord }
 import ./checks { Capacity, Duty }
 
-pub table Kind | needs_comment: Bool {
-  approval     | false
-  rejection    | true
+// The last two are for the review that follows an early approval.
+pub table Kind | is_review: Bool | needs_comment: Bool {
+  approval     | false           | false
+  rejection    | false           | true
+  concurrence  | true            | false
+  objection    | true            | true
 }
 
 pub type Comment = Text where it.size <= 3_000
@@ -15,10 +18,15 @@ pub type Comment = Text where it.size <= 3_000
 pub data Stamp { post: Id, kind: Kind, comment: Comment = "" }
 pub Stamp is Json
 
+// A senior's request to approve early, in a post that they hold.
+pub data Emergency { post: Id, reason: Comment }
+pub Emergency is Json
+
 // A proposal's seals are numbered from 1. `held` is the owner's own post at that moment, and
 // `for_post` is the one that they answered for, which differs for a proxy or a senior.
 pub data Seal {
   kind: Kind,
+  is_early: Bool,
   owner: Text,
   held: PostRecord,
   capacity: Capacity,

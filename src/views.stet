@@ -17,6 +17,7 @@ pub data Summary {
   submitted_at: Moment,
   status: Status,
   is_stalled: Bool,
+  has_objection: Bool,
   waiting_on: List<Text>,
 }
 
@@ -31,6 +32,7 @@ pub fn summary(id: Str, proposal: Proposal) -> Summary {
     submitted_at: proposal.submitted_at,
     status: proposal.status(),
     is_stalled: proposal.is_stalled(),
+    has_objection: proposal.has_objection,
     waiting_on: proposal.waiting_on(),
   }
 }
@@ -52,7 +54,7 @@ pub data FindingView { seal: Int, post: Text, outcome: Outcome, explanation: Tex
 
 pub data RevisionView {
   number: Int,
-  reorganization: Text,
+  reorganization: Text?,
   revised_at: Moment,
   seals: List<FindingView>,
   added_posts: List<Id>,

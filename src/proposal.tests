@@ -1,0 +1,81 @@
+import ./changes { Change }
+import ./chart { Id }
+import ./house { million }
+import ./seal { Kind }
+
+const now = Moment.epoch()
+
+// A sale for Suzuki and Noda to check and Ito to decide, unless `later` changes who that is.
+fn sale(later: [Change] = []) -> Proposal {
+  submit(house.after(later), "sato", "Plate", house.sale(50 * million), now)
+}
+
+fn Proposal.stamp(edit self, person: Str, post: Id, kind: Kind, later: [Change] = []) {
+  _ = @seal(house.after(later), person, Stamp { post, kind, comment: "Seen" }, now)
+}
+
+fn Proposal.hurry(edit self, person: Str, post: Id, later: [Change] = []) -> Revision {
+  @approve_early(house.after(later), person, Emergency { post, reason: "The ship sails" }, now).1
+}
+
+test "those who were skipped review afterward, in any order" {
+  var it = sale()
+  expect it.stamp("suzuki", "plate-chief", :concurrence) fails :not_under_review
+  _ = it.hurry("ito", "steel-manager")
+  expect it.status() == :under_review and it.waiting_on() == ["suzuki", "ono", "noda"]
+  expect it.stamp("noda", "credit-manager", each(Kind.approval, :rejection)) fails :not_circulating
+  expect it.withdraw() fails :not_circulating
+  expect it.hurry("mori", "president") fails :not_circulating
+
+  it.stamp("noda", "credit-manager", :objection)
+  expect it.status() == :under_review and it.has_objection
+  it.stamp("suzuki", "plate-chief", :concurrence)
+  expect it.status() == :approved
+}
+
+test "a senior above the decider leaves the decider to review too" {
+  var it = sale()
+  it.stamp("suzuki", "plate-chief", :approval)
+  revised = it.hurry("mori", "president")
+  expect revised.added_posts == ["president"] and revised.findings[0].outcome == :stands
+  expect it.waiting_on() == ["noda", "ito"]
+}
+
+test "only the deciding post, or one above it in the line, approves early" {
+  var it = sale()
+  expect it.hurry("suzuki", "plate-chief") fails :not_senior_enough
+  expect it.hurry("noda", "credit-manager") fails :not_senior_enough
+  expect it.hurry("abe", each<Id>("steel-manager", "steel-deputy")) fails :not_senior_enough
+  expect it.hurry("ito", "president") fails :not_senior_enough
+  expect it == sale()
+}
+
+test "a drafter can't approve their own proposal early" {
+  concurrent = [house.appoint("president", "sato")]
+  var it = sale(concurrent)
+  expect it.hurry("sato", "president", concurrent) fails :not_independent
+}
+
+test "a senior who approves early gives up a check that they sealed in another post" {
+  concurrent = [house.appoint("plate-chief", "kato")]
+  var it = sale(concurrent)
+  it.stamp("kato", "plate-chief", :approval, concurrent)
+  expect it.hurry("kato", "metals-director", concurrent).findings[0].outcome == :owner_needed_later
+  expect it.waiting_on() == ["ono", "noda", "ito"]
+}
+
+test "an early approval outlasts its post, and its reviews pass to the successors" {
+  var it = sale()
+  _ = it.hurry("ito", "steel-manager")
+  mergers = [house.merge("steel", "metals"), house.merge("plate", "pipe")]
+  expect it.revise(house.after(mergers), "r", now).findings[0].outcome == :stands
+  expect it.status() == :under_review and it.waiting_on() == ["endo", "noda"]
+}
+
+test "a proposal is finished when a reorganization leaves no review to make" {
+  var it = sale()
+  it.stamp("suzuki", "plate-chief", :approval)
+  _ = it.hurry("ito", "steel-manager")
+  _ = it.revise(house.after([house.merge("credit", "steel")]), "r", now)
+  expect it.status() == :approved
+}
