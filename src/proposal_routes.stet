@@ -8,6 +8,7 @@ import ./checks { Deal }
 import ./paging { Paging }
 import ./proposal { Proposal, Status, Title }
 import ./refusal { Refusal }
+import ./reorganize
 import ./seal { Emergency, Stamp }
 import ./state { Description, database }
 import ./views { Details, RevisionView, Summary }
@@ -29,7 +30,7 @@ data Submission is Json { title: Title, description: Description = "", deal: Dea
 
 fn submit(caller: SignedIn<Text>, request: Request, sent: Submission) -> Response {
   database.write(request, caller, (state, tx) => {
-    chart = state.chart()
+    chart = reorganize.settled_chart(state, tx.now)
     _ = access.viewer_for(chart, caller)
     submitted = proposal.submit(chart, tx.user_id, sent.title, sent.deal, tx.now) catch why {
       fail refused(why)
@@ -92,8 +93,9 @@ fn inbox(caller: SignedIn<Text>, request: Request, paging: Paging) -> Proposals 
 
 fn add_seal(caller: SignedIn<Text>, request: Request, id: Str, stamp: Stamp) -> Response {
   database.write(request, caller, (state, tx) => {
+    chart = reorganize.settled_chart(state, tx.now)
     var found = access.find(state, caller, id)
-    made = found.seal(state.chart(), tx.user_id, stamp, tx.now) catch why { fail refused(why) }
+    made = found.seal(chart, tx.user_id, stamp, tx.now) catch why { fail refused(why) }
     state.seals.insert((id, found.seal_count), made)
     state.proposals.put(id, found)
     Created(views.details(state, id, found)).respond()
@@ -107,13 +109,9 @@ fn approve_early(
   emergency: Emergency,
 ) -> Response {
   database.write(request, caller, (state, tx) => {
+    chart = reorganize.settled_chart(state, tx.now)
     var found = access.find(state, caller, id)
-    (made, explanation) = found.approve_early(
-      state.chart(),
-      tx.user_id,
-      emergency,
-      tx.now,
-    ) catch why {
+    (made, explanation) = found.approve_early(chart, tx.user_id, emergency, tx.now) catch why {
       fail refused(why)
     }
 

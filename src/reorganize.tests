@@ -1,5 +1,5 @@
 import tasks
-import server/scenarios
+import server/scenarios { day, kill, start, wait }
 import ./house { million }
 import ./scene { refusal, with_house }
 
@@ -66,5 +66,64 @@ test "a seal that races a merger is either explained or refused" {
     expect firm.show(id).int_at("last_revision.seals.size")
       == if statuses[0] == 201 { 1 } else { 0 }
     expect firm.inboxes(id) == ["endo"]
+  })
+}
+
+test "a scheduled transfer takes effect at its time, and not before" {
+  with_house(firm => {
+    id = firm.submit(house.sale(1))
+    transfer = firm.reorganize([house.appoint("plate-chief", "ueda")], Clock.now() + day)
+    expect transfer.text_at("stage") == "scheduled"
+    wait(day - 10s)
+    expect firm.inboxes(id) == ["suzuki", "ono"]
+
+    wait(11s)
+    expect firm.inboxes(id) == ["ono", "ueda"]
+    expect refusal(firm.seal("suzuki", id, "plate-chief")) == "403 no_post"
+    expect refusal(firm.cancel(transfer)) == "409 not_scheduled"
+  })
+}
+
+test "reorganizations that fell due while the server was down take effect in order" {
+  with_house(firm => {
+    (id, tomorrow) = (firm.submit(house.sale(1)), Clock.now() + day)
+    _ = firm.reorganize([house.appoint("pipe-chief", "abe")], tomorrow + 1h)
+    _ = firm.reorganize([house.appoint("pipe-chief", "hara")], tomorrow + 1h)
+    _ = firm.reorganize([house.merge("plate", "pipe"), house.vacate("pipe-chief")], tomorrow)
+    kill()
+    wait(2 * day)
+    start([])
+
+    wait(1s)
+    expect firm.inboxes(id) == ["hara"] and firm.show(id).int_at("last_revision.number") == 3
+  })
+}
+
+test "nothing may be ordered or canceled that would break a scheduled reorganization" {
+  with_house(firm => {
+    tomorrow = Clock.now() + day
+    addition = firm.reorganize([house.post("adviser", "plate", :staff)], tomorrow)
+    expect refusal(firm.reorganize([house.appoint("adviser", "ueda")])) == "422 no_such_post"
+
+    appointment = firm.reorganize([house.appoint("adviser", "ueda")], tomorrow + day)
+    expect refusal(firm.cancel(addition)) == "409 breaks_schedule"
+    expect refusal(firm.reorganize([house.merge("plate", "pipe")])) == "409 breaks_schedule"
+
+    expect firm.cancel(appointment).text_at("stage") == "canceled"
+    expect firm.cancel(addition).status() == 200
+    wait(3 * day)
+    expect not firm.office.get("/chart").contains("adviser")
+  })
+}
+
+test "a reorganization can't be backdated, and a full schedule still takes one for today" {
+  with_house(firm => {
+    leaving = [house.vacate("pipe-clerk")]
+    expect refusal(firm.reorganize(leaving, Clock.now() - 1s)) == "422 backdated"
+
+    distant = Clock.now() + 365_000 * day
+    for _ in 0..50 { expect firm.reorganize(leaving, distant).status() == 201 }
+    expect refusal(firm.reorganize(leaving, distant)) == "409 schedule_full"
+    expect firm.reorganize(leaving).text_at("stage") == "in_effect"
   })
 }

@@ -56,16 +56,19 @@ pub fn with_house(scene: fn(House)) { with_server(() => scene(found_house())) }
 pub fn House.by(self, name: Str) -> TestClient { @clients[name] }
 
 // Sends these changes, with account ids in place of people's names.
-pub fn House.reorganize(self, changes: [Change]) -> Reply {
+pub fn House.reorganize(self, changes: [Change], at: Moment? = none) -> Reply {
   sent = changes.map(change => match change {
     :appoint(it) => house.appoint(it.post, @ids.get(it.holder) else it.holder)
     else => change
   })
 
-  @office.post(
-    "/reorganizations",
-    json.object().put("title", "Spring").put("changes", sent).finish(),
-  )
+  var order = json.object().put("title", "Spring").put("changes", sent)
+  if at is some(time) { order = order.put("effective_at", time) }
+  @office.post("/reorganizations", order.finish())
+}
+
+pub fn House.cancel(self, ordered: Reply) -> Reply {
+  @office.post("/reorganizations/{ordered.text_at("id")}/cancellation", "")
 }
 
 pub fn House.propose(self, name: Str, deal: Deal) -> Reply {

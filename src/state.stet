@@ -13,11 +13,22 @@ pub const secretariat_role = 1
 // The chart is one row, so that a change that leaves it alone doesn't copy or save it.
 const chart_key = "current"
 
+pub type Stage = scheduled | in_effect | canceled
+
 pub data Reorganization {
   title: Name,
   changes: List<Change>,
   ordered_by: Text,
   effective_at: Moment,
+  stage: Stage = :scheduled,
+}
+
+pub data ReorganizationIndexes { due: store.Due }
+
+pub ReorganizationIndexes is store.Indexes<Text, Reorganization> {
+  fn add_keys(edit self, _id: Text, reorganization: Reorganization) {
+    if reorganization.stage is :scheduled { @due.add(reorganization.effective_at) }
+  }
 }
 
 pub type Description = Text where it.size <= 30_000
@@ -33,7 +44,8 @@ pub ProposalIndexes is store.Indexes<Text, Proposal> {
 
 pub type State {
   charts: store.Table<Text, Frozen<Chart>> = store.Table(),
-  pub reorganizations: store.Table<Text, Reorganization> = store.Table(),
+  pub reorganizations: store.Table<Text, Reorganization, store.InMemory, ReorganizationIndexes> =
+    store.Table(),
   pub proposals: store.Table<Text, Proposal, store.InMemory, ProposalIndexes> = store.Table(),
 
   // These are apart from their proposals, whose rows are saved again whenever they change.
@@ -51,6 +63,13 @@ pub fn State.chart(self) -> Frozen<Chart> { @charts.get(chart_key) else Frozen.o
 
 pub fn State.set_chart(edit self, chart: Frozen<Chart>) { @charts.put(chart_key, chart) }
 
+// The ids of the reorganizations still to come, by their times and then as they were ordered.
+pub fn State.schedule(self) -> List<Text> { @reorganizations.all_by(it => it.due.index).keys() }
+
+pub fn State.has_reorganization_due(self, now: Moment) -> Bool {
+  @reorganizations.all_by(it => it.due.index).through(now).count() > 0
+}
+
 pub fn State.open_proposals(self) -> List<Text> {
   @proposals.all_with_key(it => it.is_open, true).keys()
 }
@@ -65,8 +84,15 @@ pub State is saved_state.Stored {
     State { charts, reorganizations, proposals, descriptions, seals, revisions } = after
 
     is_secretariat = tx.role >= secretariat_role
-    by_secretariat = charts.all_changes(before.charts, (_, _, _) => is_secretariat)
-      and reorganizations.all_changes(before.reorganizations, (_, _, _) => is_secretariat)
+    is_due = before.has_reorganization_due(tx.now)
+    by_secretariat = charts.all_changes(before.charts, (_, _, _) => is_secretariat or is_due)
+      and reorganizations.all_changes(before.reorganizations, (_, earlier, later) => {
+        is_secretariat
+          or (earlier is some(order)
+            and order.effective_at <= tx.now
+            and later == Reorganization { ..order, stage: :in_effect })
+      })
+
     tx.guard_rule("only the secretariat reorganizes", by_secretariat)
 
     is_as_proposed = descriptions.all_old_rows(before.descriptions, _ => false)
@@ -91,7 +117,8 @@ pub State is saved_state.Stored {
     chart = after.chart()
     is_truthful = seals.all_changes(before.seals, (_, _, added) => {
       seal = added else return true
-      seal.owner == tx.user_id
+      not is_due
+        and seal.owner == tx.user_id
         and seal.sealed_at == tx.now
         and chart.holds(seal.owner, seal.held.id)
         and chart.record_of(seal.held.id) == seal.held

@@ -1,5 +1,6 @@
 // These tests break each rule in `State.rules` on purpose. The routes never do, so nothing else
 // would notice if a rule were weakened or removed.
+import error
 import ./chart { Id }
 import ./house { million }
 import ./proposal
@@ -41,8 +42,7 @@ fn sample() -> State {
 }
 
 // Returns the name of the rule that this edit breaks, or "none". "office" is the secretariat.
-fn broken_rule(person: Str, make_edit: fn(edit State)) -> Text {
-  before = sample()
+fn broken_rule(person: Str, before: State = sample(), make_edit: fn(edit State)) -> Text {
   var after = copy before
   var tx = saved_state.fake_tx(person, Moment.epoch(), if person == "office" { 1 } else { 0 })
   make_edit(edit after)
@@ -50,15 +50,13 @@ fn broken_rule(person: Str, make_edit: fn(edit State)) -> Text {
   if tx.broken_rule is some(rule) { "{rule.text()}" } else { "none" }
 }
 
-fn make(edit state: State, change: Change) {
-  order = Reorganization {
-    title: "Spring",
-    changes: [change],
-    ordered_by: "office",
-    effective_at: Moment.epoch(),
-  }
+fn order_of(change: Change, effective_at: Moment) -> Reorganization {
+  Reorganization { title: "Spring", changes: [change], ordered_by: "office", effective_at }
+}
 
-  reorganize.take_effect(edit state, "r", order, Moment.epoch())
+fn make(edit state: State, change: Change) {
+  var tx = saved_state.fake_tx("office", Moment.epoch(), 1)
+  reorganize.order(edit state, edit tx, "r", order_of(change, Moment.epoch()))
 }
 
 test "only the secretariat reorganizes" {
@@ -124,4 +122,34 @@ test "each open proposal keeps an explanation of each reorganization" {
   transferred = Frozen.of(house.after([house.vacate("pipe-clerk")]))
   expect broken_rule("office", state => state.set_chart(transferred))
     == "each open proposal keeps an explanation of each reorganization"
+}
+
+// The sample, in which Noda's post is to be vacated at this time.
+fn with_schedule(effective_at: Moment) -> State {
+  var state = sample()
+  state.reorganizations.insert("r", order_of(house.vacate("credit-manager"), effective_at))
+  state
+}
+
+fn run_job(edit state: State) {
+  var tx = saved_state.fake_tx("", Moment.epoch())
+  reorganize.take_effect(edit state, edit tx, "r")
+}
+
+test "the job can carry out a reorganization only once it's due" {
+  expect broken_rule("", with_schedule(Moment.epoch()), run_job) == "none"
+  expect broken_rule("", with_schedule(Moment.epoch() + 1ms), run_job)
+    == "only the secretariat reorganizes"
+}
+
+test "nobody seals while a reorganization is overdue" {
+  overdue = with_schedule(Moment.epoch())
+  expect reorganize.settled_chart(overdue, Moment.epoch()) fails error.Error { status: 503, .. }
+
+  rule = broken_rule("noda", overdue, state => {
+    made = stamp(edit state, "noda", "credit-manager")
+    state.seals.insert(("a", 2), made)
+  })
+
+  expect rule == "a seal records its owner, and the post that they hold"
 }
