@@ -17,8 +17,10 @@ pub fn add_routes(edit router: http.Router<Text>) {
   router.read("GET /reorganizations", list)
   router.read("GET /reorganizations/:id", show)
   router.write("POST /reorganizations/:id/cancellation", cancel)
+
+  // An order can bring a whole chart, and revises every open proposal.
   router.with(
-    http.Options { max_body: 1 << 20 },
+    http.Options { max_body: 1 << 20, cpu: 10s },
     group => group.write("POST /reorganizations", order),
   )
 

@@ -10,7 +10,7 @@ import ./proposal { Proposal, Status, Title }
 import ./refusal { Refusal }
 import ./reorganize
 import ./seal { Emergency, Stamp }
-import ./state { Description, database }
+import ./state { Description, State, database }
 import ./views { Details, RevisionView, Summary }
 
 pub fn add_routes(edit router: http.Router<Text>) {
@@ -36,11 +36,27 @@ fn submit(caller: SignedIn<Text>, request: Request, sent: Submission) -> Respons
       fail refused(why)
     }
 
+    check_quotas(state, tx.user_id)
     id = tx.new_id()
     state.proposals.insert(id, submitted)
     state.descriptions.insert(id, sent.description)
     Created(views.details(state, id, submitted)).respond()
   })
+}
+
+// A reorganization saves every open proposal in one change, which may write 64 MiB. This many take
+// two thirds of that on the longest routes, as test/largest.stet tries.
+const max_open = 2_000
+const max_open_per_drafter = 200
+
+fn check_quotas(state: State, drafter: Str) {
+  if state.proposals.count_by(it => it.open_by_drafter, drafter) >= max_open_per_drafter {
+    fail error.conflict("you have {max_open_per_drafter} proposals open", code: "too_many_open")
+  }
+
+  if state.proposals.count_by(it => it.is_open, true) >= max_open {
+    fail error.conflict("the house has {max_open} proposals open", code: "too_many_open")
+  }
 }
 
 data Proposals is Json { proposals: List<Summary>, next: Text? }

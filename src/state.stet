@@ -33,11 +33,16 @@ pub ReorganizationIndexes is store.Indexes<Text, Reorganization> {
 
 pub type Description = Text where it.size <= 30_000
 
-pub data ProposalIndexes { is_open: store.Index<Bool>, waiting_on: store.Index<Text> }
+pub data ProposalIndexes {
+  is_open: store.Index<Bool>,
+  open_by_drafter: store.Index<Text>,
+  waiting_on: store.Index<Text>,
+}
 
 pub ProposalIndexes is store.Indexes<Text, Proposal> {
   fn add_keys(edit self, _id: Text, proposal: Proposal) {
     @is_open.add(proposal.is_open())
+    if proposal.is_open() { @open_by_drafter.add(proposal.route.drafter) }
     for person in proposal.waiting_on() { @waiting_on.add(person) }
   }
 }
