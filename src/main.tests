@@ -1,6 +1,10 @@
 // Tests of the server as a whole. Each feature's scenes are beside its routes.
-import server/scenarios { anonymous }
-import ./scene { log_in, with_server }
+import tasks
+import server/access_test { Customer }
+import server/request_search
+import server/scenarios { TestClient, anonymous, becomes_true, wait }
+import ./house { million }
+import ./scene { House, log_in, with_house, with_server }
 
 with scenarios
 
@@ -9,4 +13,79 @@ test "a new house has an empty chart, which a stranger can't read" {
     expect log_in("office").get("/chart").json_at("posts") == `{}`
     expect anonymous().get("/chart").status() == 401
   })
+}
+
+fn keyed(client: TestClient, key: Str) -> TestClient { client.with_header("idempotency-key", key) }
+
+// This runs many times, with a crash, a power loss or a disk fault at each write in turn.
+test "whatever fails, a merger is all or nothing, and a seal is saved once" {
+  set_time_limit(5m)
+  with_house(firm => {
+    ids = [firm.submit(house.sale(10 * million)), firm.submit(house.sale(50 * million))]
+    retrying = House {
+      ..firm,
+      office: keyed(firm.office, "merger"),
+      clients: Map.of_pairs([("suzuki", keyed(firm.by("suzuki"), "seal"))]),
+    }
+
+    merger = [house.merge("credit", "legal")]
+    replies = simulate(() => tasks.map_index(2, turn => {
+      if turn == 0 {
+        retrying.reorganize(merger)
+      } else {
+        retrying.seal("suzuki", ids[1], "plate-chief")
+      }
+    }))
+
+    has_merged = not firm.office.get("/chart").json_at("posts").contains("credit-manager")
+    if replies[0].end is :status(201) { expect has_merged }
+    if replies[1].end is :status(201) { expect firm.show(ids[1]).int_at("seals.size") == 1 }
+    expect firm.show(ids[1]).json_at("route").contains("credit-manager") == not has_merged
+    for id in ids { expect firm.show(id).contains("last_revision") == has_merged }
+
+    expect retrying.reorganize(merger).status() == 201
+    expect retrying.seal("suzuki", ids[1], "plate-chief").status() == 201
+    expect firm.show(ids[1]).int_at("seals.size") == 1
+    expect firm.show(ids[1]).int_at("last_revision.number") == 1
+  })
+}
+
+test "whatever fails, a scheduled merger takes effect once" {
+  set_time_limit(5m)
+  with_house(firm => {
+    id = firm.submit(house.sale(1))
+    _ = firm.reorganize([house.merge("plate", "pipe")], Clock.now() + 10s)
+    simulate(() => wait(20s))
+    expect becomes_true(5m, () => firm.show(id).text_at("route.0.post.id") == "pipe-chief")
+    expect firm.show(id).int_at("last_revision.number") == 1
+  })
+}
+
+// Takes proposals through each kind of step, for the search below to replay in other ways.
+fn busy_house(_name: Str) -> Customer {
+  // The search may set up a second customer, but a server has only one house.
+  if log_in("office").get("/chart").contains("president") {
+    return Customer { people: [log_in("ueda")] }
+  }
+
+  firm = scene.found_house()
+  (first, second) = (firm.submit(house.sale(50 * million)), firm.submit(house.sale(10 * million)))
+  _ = firm.seal("ono", first, "plate-chief")
+  _ = firm.approve_early("kato", second, "metals-director")
+  _ = firm.seal("ito", second, "steel-manager", :objection)
+  _ = firm.by("sato").post("/proposals/{firm.submit(house.sale(1))}/withdrawal", "")
+  _ = firm.by("endo")
+    .post("/password", `{"old_password":"endo password","new_password":"a longer one"}`)
+  _ = firm.cancel(firm.reorganize([house.vacate("president")], Clock.now() + 1h))
+  _ = firm.reorganize([house.merge("credit", "legal")], Clock.now() + 1h)
+  _ = firm.reorganize([house.appoint("plate-chief", "ito")])
+  Customer {
+    people: [firm.office] + ["sato", "ono", "noda", "ito", "kato"].map(name => firm.by(name)),
+  }
+}
+
+// This fails if a generated request breaks a rule in state.stet, causes a panic or gets a 500.
+test "no sequence of requests breaks a rule" (seed: request_search.Seed) {
+  set_time_limit(5m)
+  request_search.run(with_server, seed, busy_house, requests: 400)
 }
