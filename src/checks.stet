@@ -26,6 +26,11 @@ pub data Check {
   seniors: List<Signer>,
 }
 
+pub fn ends_in_decision(checks: [Check]) -> Bool {
+  checks.size >= 1
+    and every i in 0..checks.size { (checks[i].duty is :decision) == (i == checks.size - 1) }
+}
+
 // Returns the checks from the most junior upward, with the decision last. The chart has to know the
 // deal's type and departments, which may since have merged.
 pub fn derive(chart: Chart, deal: Deal, drafter: Str) -> List<Check> {

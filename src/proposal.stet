@@ -73,6 +73,28 @@ pub fn Proposal.waiting_on(self) -> List<Text> {
 
 // Returns the seal to record, whose number is the new `seal_count`.
 pub fn Proposal.seal(edit self, chart: Chart, person: Str, stamp: Stamp, now: Moment) -> Seal {
+  // A circulating proposal is approved only by a seal of approval that leaves no check unsealed.
+  claim if (old self).status() is :circulating and @status() is :approved | :under_review {
+    succeeds
+      and result.kind is :approval
+      and result.duty is :decision
+      and every step in @route.steps { step.progress is :sealed(_, _) }
+  }
+
+  // A review can't undo an approval, and a proposal that's closed takes no seal.
+  claim if (old self).status() is :under_review { @status() is :under_review | :approved }
+  claim if not (old self).is_open() { fails }
+
+  // The route credits the seal to its owner.
+  claim if succeeds {
+    result.owner == person and any step in @route.steps {
+      step.post == result.for_post
+        and step.progress is :sealed(signer, number)
+        and signer.person == person
+        and number == @seal_count
+    }
+  }
+
   if stamp.kind.is_review and @status() is not :under_review { fail Refusal.not_under_review }
   if not stamp.kind.is_review and @status() is not :circulating { fail Refusal.not_circulating }
   if stamp.kind.needs_comment and is_blank(stamp.comment) { fail Refusal.needs_comment }

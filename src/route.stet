@@ -31,6 +31,20 @@ fn Step.belongs_to(self, person: Str) -> Bool {
 // Each step is given its own person in advance. Otherwise someone could use up their one seal on a
 // step that had other candidates, and leave a later one with none.
 pub type Route { pub readonly drafter: Text, pub readonly steps: List<Step> }
+  claim @steps.size >= 1
+  claim every i in 0..@steps.size { (@steps[i].duty is :decision) == (i == @steps.size - 1) }
+
+  // Nobody answers for two checks, whether they've sealed them or are still to, and the drafter
+  // answers for none.
+  // allow(slow-guard): a route has at most 8 steps in its line, and 20 consultations
+  claim every i in 0..@steps.size {
+    if @steps[i].progress is :waiting(one) | :sealed(one, _) {
+      one.person != @drafter and every j in 0..i {
+        if @steps[j].progress is :waiting(other) | :sealed(other, _) { one.person != other.person }
+      }
+    }
+  }
+
 pub Route is store.Row
 pub Route is Equal
 
@@ -75,6 +89,8 @@ pub fn Route.decided_early(
 // with a part in two checks keeps the later, and nobody leaves their own post to stand in
 // elsewhere.
 fn staff(drafter: Str, needed: [Check], earlier: [Step]) -> Route {
+  require checks.ends_in_decision(needed)
+
   var route = Route { drafter, steps: needed.map(check => unstaffed_step(check, needed)) }
   for index, check in reverse needed {
     if earlier.first_where(step => step.satisfies(check)) is some(sealed) {
@@ -141,6 +157,30 @@ pub fn Route.is_due(self, index: Int) -> Bool {
 
 // Puts the seal with this number on a step, and returns how the person was entitled to.
 pub fn Route.seal(edit self, index: Int, person: Str, number: Int) -> Signer {
+  require 0 <= index < @steps.size
+
+  // It's sealed by the person who was assigned to it, or by one of its proxies.
+  claim if succeeds {
+    result.person == person
+      and @steps[index].progress == :sealed(result, number)
+      and (old @steps)[index].progress is :waiting(assigned)
+      and (result == assigned or (old @steps)[index].proxies.has(result))
+  }
+
+  // Until the decision, no check is passed over by a higher rank, or by the decision itself.
+  claim if succeeds and not (old self).is_decided() {
+    every i in 0..index {
+      @steps[i].is_sealed()
+        or (index < @steps.size - 1 and @steps[i].post.rank == @steps[index].post.rank)
+    }
+  }
+
+  claim @drafter == old @drafter and @steps.size == (old @steps).size
+  claim every i in 0..@steps.size {
+    @steps[i].post == (old @steps)[i].post
+      and (@steps[i] == (old @steps)[i] or (succeeds and i == index))
+  }
+
   if @steps[index].is_sealed() { fail Refusal.already_sealed }
   if not @is_free(person) and not @steps[index].belongs_to(person) { fail Refusal.not_independent }
   signer = copy (@candidates(@steps[index]).first_where(it => it.person == person)
