@@ -82,12 +82,20 @@ pub fn Chart.record_of(self, id: Id) -> PostRecord {
 }
 
 pub fn Chart.head_of(self, department: Id) -> PostRecord {
+  claim @posts.has(result.id) and @posts[result.id].rank == result.rank
+  claim result.id
+    == @departments[
+      if @departments.has(department) { department } else { @merged_into[department] }
+    ].head
+
   current = @successor(department) else panic("a department only ends by merging")
   @record_of(@departments[current].head)
 }
 
 // The head of this department, or of its successor, and each head above them.
 pub fn Chart.line(self, department: Id) -> List<PostRecord> {
+  claim every head in result { @posts.has(head.id) and @posts[head.id].rank == head.rank }
+
   var line: List<PostRecord> = [@head_of(department)]
   while @departments[line[line.size - 1].department].parent is some(parent) {
     line.push(@head_of(parent))

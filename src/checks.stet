@@ -34,6 +34,27 @@ pub fn ends_in_decision(checks: [Check]) -> Bool {
 // Returns the checks from the most junior upward, with the decision last. The chart has to know the
 // deal's type and departments, which may since have merged.
 pub fn derive(chart: Chart, deal: Deal, drafter: Str) -> List<Check> {
+  claim ends_in_decision(result)
+  claim every it in result { chart.posts.has(it.post.id) }
+
+  // No tier that the deal has reached calls for a higher rank than the one that decides it.
+  claim every tier in chart.deal_types[deal.deal_type].tiers {
+    if tier.from_yen <= deal.amount_yen {
+      tier.decided_by.level <= result[result.size - 1].post.rank.level
+    }
+  }
+
+  // No department that has to be consulted is left out.
+  claim every id in deal.involves {
+    any it in result { it.post.id == chart.head_of(id).id }
+  }
+
+  claim every rule in chart.deal_types[deal.deal_type].consultations {
+    if rule.from_yen <= deal.amount_yen {
+      any it in result { it.post.id == chart.head_of(rule.department).id }
+    }
+  }
+
   rules = chart.deal_types.get(deal.deal_type) else panic("a deal's type is never removed")
   tier = rules.tier(deal.amount_yen)
   line = line_above(chart, deal.department, drafter)
@@ -41,7 +62,14 @@ pub fn derive(chart: Chart, deal: Deal, drafter: Str) -> List<Check> {
     else panic("every line ends at the president")
 
   var checks = line[..top].map(post => check(chart, post, :line, tier.proxies, drafter))
-  for department in rules.consulted(deal.amount_yen) + deal.involves {
+  consulted = rules.consulted(deal.amount_yen) + deal.involves
+  for done, department in consulted {
+    invariant every it in checks { it.duty is not :decision and chart.posts.has(it.post.id) }
+    invariant every id in consulted[..done] {
+      chart.head_of(id).id == line[top].id
+        or any it in checks { it.post.id == chart.head_of(id).id }
+    }
+
     head = chart.head_of(department)
     is_new = head.id != line[top].id and checks.all(it => it.post.id != head.id)
     if is_new {
@@ -69,6 +97,8 @@ pub fn after_decision(checks: [Check], decider: PostRecord) -> List<Check> {
 
 // A head who drafts for their own department starts with their superior, if they have one.
 fn line_above(chart: Chart, department: Id, drafter: Str) -> List<PostRecord> {
+  claim every head in result { chart.posts.has(head.id) }
+
   var line = chart.line(department)
   if line.size > 1 and chart.holds(drafter, line[0].id) { _ = line.remove(0) }
   line
@@ -81,6 +111,8 @@ table permits(rule: ProxyRule, duty: Duty) -> Bool {
 }
 
 fn check(chart: Chart, post: PostRecord, duty: Duty, rule: ProxyRule, drafter: Str) -> Check {
+  claim result.post == post and result.duty == duty
+
   // A proxy acts in the holder's name, so the drafter's proxy wouldn't be an independent check.
   takes_proxies = permits(rule, duty) and not chart.holds(drafter, post.id)
   proxies = if takes_proxies { signers(chart, chart.posts[post.id].proxies, :proxy) } else { [] }

@@ -128,6 +128,29 @@ pub fn Proposal.withdraw(edit self) {
 pub fn Proposal.revise(edit self, chart: Chart, reorganization: Str, now: Moment) -> Revision {
   require @is_open()
 
+  // It doesn't wait on a post that the chart lacks.
+  claim every step in @route.steps {
+    step.progress is :sealed(_, _) or chart.posts.has(step.post.id)
+  }
+
+  // No decision is made or undone, and no seal is made up or moved to another post.
+  claim (@status() is :circulating) == ((old self).status() is :circulating)
+  claim @status() is not :rejected | :withdrawn
+  claim @route.has_only_seals_of((old @route).steps)
+
+  // Each seal that stood is explained, and is said to stand just if it's still on the route.
+  claim every was in (old @route).steps {
+    if was.progress is :sealed(_, number) {
+      any finding in result.findings { finding.seal == number }
+    }
+  }
+
+  claim every finding in result.findings {
+    (finding.outcome is :stands) == any step in @route.steps {
+      step.progress is :sealed(_, number) and number == finding.seal
+    }
+  }
+
   @reroute(chart, @route.revised(checks.derive(chart, @deal, @route.drafter)), reorganization, now)
 }
 
@@ -152,6 +175,15 @@ pub fn Proposal.approve_early(
   emergency: Emergency,
   now: Moment,
 ) -> (Seal, Revision) {
+  // It takes the holder of a post that ranks at least as high as the deciding one.
+  claim if succeeds {
+    chart.posts[emergency.post].holder == some(person)
+      and chart.posts[emergency.post].rank.level >= (old @route).decision().post.rank.level
+      and person != (old @route).drafter
+      and @route.decision().progress is :sealed(signer, _)
+      and signer.person == person
+  }
+
   if @status() is not :circulating { fail Refusal.not_circulating }
   if is_blank(emergency.reason) { fail Refusal.needs_comment }
   if not @may_approve_early(chart, person, emergency.post) { fail Refusal.not_senior_enough }

@@ -90,9 +90,18 @@ pub fn Route.decided_early(
 // elsewhere.
 fn staff(drafter: Str, needed: [Check], earlier: [Step]) -> Route {
   require checks.ends_in_decision(needed)
+  claim result.drafter == drafter and result.follows(needed)
+  claim result.has_only_seals_of(earlier)
+  claim result.keeps_decision(needed, earlier)
 
   var route = Route { drafter, steps: needed.map(check => unstaffed_step(check, needed)) }
   for index, check in reverse needed {
+    invariant if index == needed.size {
+      every step in route.steps { step.progress is :unstaffed }
+    } else {
+      route.keeps_decision(needed, earlier)
+    }
+
     if earlier.first_where(step => step.satisfies(check)) is some(sealed) {
       route.offer(index, sealed.progress)
     }
@@ -103,12 +112,45 @@ fn staff(drafter: Str, needed: [Check], earlier: [Step]) -> Route {
   }
 
   for index, check in reverse needed {
+    invariant route.keeps_decision(needed, earlier)
+
     for stand_in in route.steps[index].proxies + check.seniors {
+      invariant route.keeps_decision(needed, earlier)
+
       route.offer(index, :waiting(stand_in))
     }
   }
 
   route
+}
+
+// Whether a decision that had been made is still there.
+spec fn Route.keeps_decision(self, needed: [Check], earlier: [Step]) -> Bool {
+  last = needed.size - 1
+  made = earlier.first_where(step => step.satisfies(needed[last])) else return true
+  made.belongs_to(@drafter) or @steps[last].progress == made.progress
+}
+
+spec fn Route.follows(self, needed: [Check]) -> Bool {
+  @steps.size == needed.size and every i in 0..needed.size {
+    @steps[i].post == needed[i].post and @steps[i].duty == needed[i].duty
+  }
+}
+
+// Whether each seal here was given for the same post, at the same rank and in the same department,
+// and no seal for a check has become the decision.
+pub spec fn Route.has_only_seals_of(self, earlier: [Step]) -> Bool {
+  every step in @steps {
+    if step.progress is :sealed(_, _) {
+      any was in earlier {
+        was.progress == step.progress
+          and was.post.id == step.post.id
+          and was.post.rank == step.post.rank
+          and was.post.department == step.post.department
+          and (was.duty is :decision) == (step.duty is :decision)
+      }
+    }
+  }
 }
 
 // Whether this step has a seal that's good for a check of a revised route.
