@@ -3,7 +3,7 @@ import error
 import server/saved_state { Tx }
 import ./changes
 import ./chart { Chart, Invalid }
-import ./state { Reorganization, State }
+import ./state { Reorganization, State, waits_on_posts_of }
 
 // A reorganization that wouldn't fit the chart when its time came.
 pub data Misfit { id: Text, invalid: Invalid }
@@ -35,12 +35,15 @@ pub fn cancel(edit state: State, id: Str) {
 pub fn take_effect(edit state: State, edit tx: Tx, id: Str) {
   schedule = state.schedule()
   last = schedule.find_where(it => it == id) else panic("only a scheduled one takes effect")
-  for next in schedule[..last + 1] { carry_out(edit state, next, tx.now) }
+  for earlier in schedule[..last] { carry_out(edit state, earlier, tx.now) }
+  carry_out(edit state, id, tx.now)
 }
 
 // Changes the chart and revises every open proposal, all in one change, so that nobody ever sees or
 // seals a route that's out of date.
 fn carry_out(edit state: State, id: Str, now: Moment) {
+  claim is_rerouted(state)
+
   reorganization = state.reorganizations.get(id) else panic("it's in the schedule")
   chart = Frozen.of(changes.applied(state.chart(), reorganization.changes) catch _ {
     panic("it was rehearsed")
@@ -49,11 +52,24 @@ fn carry_out(edit state: State, id: Str, now: Moment) {
   state.set_chart(chart)
   state.reorganizations.put(id, Reorganization { ..reorganization, stage: :in_effect })
 
-  for key in state.open_proposals() {
+  open = state.open_proposals()
+  for done, key in open {
+    invariant every other: Text {
+      if state.proposals.row(other) is some(row) {
+        open[done..].has(other) or waits_on_posts_of(chart, row)
+      }
+    }
+
     var proposal = state.proposals.get(key) else panic("a row that's in an index is there")
     explanation = proposal.revise(chart, id, now)
     state.revisions.insert((key, proposal.revision_count), explanation)
     state.proposals.put(key, proposal)
+  }
+}
+
+spec fn is_rerouted(state: State) -> Bool {
+  every key: Text {
+    if state.proposals.row(key) is some(row) { waits_on_posts_of(state.chart(), row) }
   }
 }
 

@@ -41,6 +41,8 @@ pub data ProposalIndexes {
 
 pub ProposalIndexes is store.Indexes<Text, Proposal> {
   fn add_keys(edit self, _id: Text, proposal: Proposal) {
+    claim @is_open.has(proposal.is_open())
+
     @is_open.add(proposal.is_open())
     if proposal.is_open() { @open_by_drafter.add(proposal.route.drafter) }
     for person in proposal.waiting_on() { @waiting_on.add(person) }
@@ -76,6 +78,10 @@ pub fn State.has_reorganization_due(self, now: Moment) -> Bool {
 }
 
 pub fn State.open_proposals(self) -> List<Text> {
+  claim every key: Text {
+    if @proposals.row(key) is some(row) and row.is_open() { result.has(key) }
+  }
+
   @proposals.all_with_key(it => it.is_open, true).keys()
 }
 
@@ -85,74 +91,111 @@ pub State is saved_state.Stored {
   // This runs after every change, whichever route or job made it. If a rule is broken, nothing is
   // saved.
   fn rules(before: State, after: State, edit tx: Tx) {
-    // A new table won't compile until it's listed here.
-    State { charts, reorganizations, proposals, descriptions, seals, revisions } = after
+    // A new table won't compile until it's listed here, so that it isn't left without a rule.
+    State { charts: _, reorganizations: _, proposals, descriptions: _, seals, revisions: _ } = after
 
-    is_secretariat = tx.role >= secretariat_role
-    is_due = before.has_reorganization_due(tx.now)
-    by_secretariat = charts.all_changes(before.charts, (_, _, _) => is_secretariat or is_due)
-      and reorganizations.all_changes(before.reorganizations, (_, earlier, later) => {
-        is_secretariat
-          or (earlier is some(order)
-            and order.effective_at <= tx.now
-            and later == Reorganization { ..order, stage: :in_effect })
-      })
-
-    tx.guard_rule("only the secretariat reorganizes", by_secretariat)
-
-    is_as_proposed = descriptions.all_old_rows(before.descriptions, _ => false)
-      and proposals.all_changes(before.proposals, (_, earlier, later) => {
-        was = earlier else return true
-        later is some(now)
-          and now.title == was.title
-          and now.deal == was.deal
-          and now.route.drafter == was.route.drafter
-      })
-
-    tx.guard_rule("what was proposed is never edited or removed", is_as_proposed)
-
-    stays_closed = proposals.all_old_rows(before.proposals, was => was.is_open())
-    tx.guard_rule("a closed proposal never changes", stays_closed)
-
-    tx.guard_rule(
+    keeps_seals = tx.keeps_rule(
       "a seal is never rewritten or removed",
       seals.all_old_rows(before.seals, _ => false),
     )
+    proved require keeps_seals
 
-    chart = after.chart()
-    is_truthful = seals.all_changes(before.seals, (_, _, added) => {
-      seal = added else return true
-      not is_due
-        and seal.owner == tx.user_id
-        and seal.sealed_at == tx.now
-        and chart.holds(seal.owner, seal.held.id)
-        and chart.record_of(seal.held.id) == seal.held
-    })
+    keeps_terms =
+      tx.keeps_rule("what was proposed is never edited or removed", after.is_as_proposed(before))
+    proved require keeps_terms
 
-    tx.guard_rule("a seal records its owner, and the post that they hold", is_truthful)
-
-    // A new chart has to suit every open proposal, and not just those that the change touched.
-    is_same_chart = charts.all_changes(before.charts, (_, _, _) => false)
-    is_current = proposals.all_changes(
-      before.proposals,
-      (_, _, row) => waits_on_posts_of(chart, row else return true),
+    stays_closed = tx.keeps_rule(
+      "a closed proposal never changes",
+      proposals.all_old_rows(before.proposals, was => was.is_open()),
     )
-      and (is_same_chart
-        or proposals
-          .all_with_key(it => it.is_open, true)
-          .values()
-          .all(row => waits_on_posts_of(chart, row)))
-    tx.guard_rule("no open proposal waits on an abolished post", is_current)
+    proved require stays_closed
 
-    is_explained = revisions.all_old_rows(before.revisions, _ => false)
-      and (is_same_chart
-        or before.open_proposals()
-          .all(id => revisions.count_under(id) > before.revisions.count_under(id)))
-    tx.guard_rule("each open proposal keeps an explanation of each reorganization", is_explained)
+    is_current = tx.keeps_rule(
+      "a new chart leaves no open proposal waiting on an abolished post",
+      after.has_current_routes(before),
+    )
+    proved require is_current
+
+    tx.guard_rule("a route is saved only with posts that exist", after.saves_current_routes(before))
+    tx.guard_rule(
+      "only the secretariat reorganizes",
+      tx.role >= secretariat_role or after.follows_schedule(before, tx.now),
+    )
+    tx.guard_rule(
+      "a seal records its owner, and the post that they hold",
+      after.has_true_seals(before, tx),
+    )
+    tx.guard_rule(
+      "each open proposal keeps an explanation of each reorganization",
+      after.explains_reorganization(before),
+    )
   }
 }
 
-fn waits_on_posts_of(chart: Chart, proposal: Proposal) -> Bool {
+fn State.has_same_chart(self, before: State) -> Bool {
+  @charts.all_changes(before.charts, (_, _, _) => false)
+}
+
+fn State.is_as_proposed(self, before: State) -> Bool {
+  @descriptions.all_old_rows(before.descriptions, _ => false)
+    and @proposals.all_changes(before.proposals, (_, earlier, later) => {
+      was = earlier else return true
+      later is some(now)
+        and now.title == was.title
+        and now.deal == was.deal
+        and now.route.drafter == was.route.drafter
+    })
+}
+
+// A new chart has to suit every open proposal, and not just those that the change touched.
+fn State.has_current_routes(self, before: State) -> Bool {
+  chart = @chart()
+  @has_same_chart(before)
+    or @proposals
+      .all_with_key(it => it.is_open, true)
+      .values()
+      .all(row => waits_on_posts_of(chart, row))
+}
+
+fn State.saves_current_routes(self, before: State) -> Bool {
+  chart = @chart()
+  @proposals.all_changes(
+    before.proposals,
+    (_, _, row) => waits_on_posts_of(chart, row else return true),
+  )
+}
+
+pub fn waits_on_posts_of(chart: Chart, proposal: Proposal) -> Bool {
   not proposal.is_open()
     or proposal.route.steps.all(step => step.is_sealed() or chart.posts.has(step.post.id))
+}
+
+// Whether the change does no more to the chart than carry out an order whose time has come.
+fn State.follows_schedule(self, before: State, now: Moment) -> Bool {
+  (@has_same_chart(before) or before.has_reorganization_due(now))
+    and @reorganizations.all_changes(before.reorganizations, (_, earlier, later) => {
+      earlier is some(order)
+        and order.effective_at <= now
+        and later == Reorganization { ..order, stage: :in_effect }
+    })
+}
+
+// While a reorganization is overdue, the chart doesn't say truly who holds a post.
+fn State.has_true_seals(self, before: State, tx: Tx) -> Bool {
+  chart = @chart()
+  @seals.all_changes(before.seals, (_, _, added) => {
+    seal = added else return true
+    not @has_reorganization_due(tx.now)
+      and seal.owner == tx.user_id
+      and seal.sealed_at == tx.now
+      and chart.holds(seal.owner, seal.held.id)
+      and chart.record_of(seal.held.id) == seal.held
+  })
+}
+
+fn State.explains_reorganization(self, before: State) -> Bool {
+  @revisions.all_old_rows(before.revisions, _ => false)
+    and (@has_same_chart(before)
+      or before.open_proposals()
+        .all(id => @revisions.count_under(id) > before.revisions.count_under(id)))
 }

@@ -105,7 +105,7 @@ test "a seal records its owner, and the post that they hold" {
 }
 
 test "no open proposal waits on an abolished post" {
-  rule = "no open proposal waits on an abolished post"
+  rule = "a new chart leaves no open proposal waiting on an abolished post"
   merger = house.merge("credit", "legal")
   expect broken_rule("office", state => make(edit state, merger)) == "none"
   expect broken_rule("office", state => state.set_chart(Frozen.of(house.after([merger])))) == rule
@@ -115,7 +115,8 @@ test "no open proposal waits on an abolished post" {
     house.department("plate", "steel", "boss"),
   ])
   stray = proposal.submit(other_chart, "sato", "Plate", house.sale(1), Moment.epoch())
-  expect broken_rule("sato", state => state.proposals.insert("b", stray)) == rule
+  expect broken_rule("sato", state => state.proposals.insert("b", stray))
+    == "a route is saved only with posts that exist"
 }
 
 test "each open proposal keeps an explanation of each reorganization" {
