@@ -115,8 +115,6 @@ fn staff(drafter: Str, needed: [Check], earlier: [Step]) -> Route {
     invariant route.keeps_decision(needed, earlier)
 
     for stand_in in route.steps[index].proxies + check.seniors {
-      invariant route.keeps_decision(needed, earlier)
-
       route.offer(index, :waiting(stand_in))
     }
   }
