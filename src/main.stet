@@ -30,7 +30,7 @@ pub fn main() {
   host = settings.host("HOST") else "127.0.0.1"
   port = settings.port("PORT") else 8080
   http_config = http.Config {
-    max_body: 65_536,
+    max_body: 200_000,  // enough for the longest description, with every character escaped
     staff_role: secretariat_role,
     logged_params: ["id"],
   }

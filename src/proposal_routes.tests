@@ -119,3 +119,15 @@ test "a senior approves early, and those who were skipped find it in their inbox
     expect reviewed.text_at("status") == "approved" and reviewed.json_at("has_objection") == "true"
   })
 }
+
+test "the longest description fits in a request, however it's escaped" {
+  with_house(firm => {
+    body = `{"title":"Plate","description":"TEXT","deal":{"deal_type":"sale","department":"plate","amount_yen":1}}`
+    expect firm.by("sato")
+        .post("/proposals", body.replace("TEXT", `\u0041`.repeat(30_000)))
+        .status()
+      == 201
+    expect firm.by("sato").post("/proposals", body.replace("TEXT", "A".repeat(30_001))).status()
+      == 400
+  })
+}
