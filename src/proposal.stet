@@ -33,6 +33,12 @@ pub Proposal is store.Row
 pub Proposal is Equal
 
 pub fn submit(chart: Chart, drafter: Str, title: Title, deal: Deal, now: Moment) -> Proposal {
+  claim if succeeds {
+    result.deal == deal
+      and result.route.drafter == drafter
+      and result.route.follows(checks.derive(chart, deal, drafter))
+  }
+
   if not chart.deal_types.has(deal.deal_type) { fail Refusal.no_such_deal_type }
   if not chart.departments.has(deal.department)
       or not deal.involves.all(id => chart.departments.has(id)) {
@@ -127,6 +133,8 @@ pub fn Proposal.withdraw(edit self) {
 // record, whose number is the new `revision_count`.
 pub fn Proposal.revise(edit self, chart: Chart, reorganization: Str, now: Moment) -> Revision {
   require @is_open()
+
+  claim if @status() is :circulating { @route.follows(checks.derive(chart, @deal, @route.drafter)) }
 
   // It doesn't wait on a post that the chart lacks.
   claim every step in @route.steps {

@@ -129,7 +129,8 @@ spec fn Route.keeps_decision(self, needed: [Check], earlier: [Step]) -> Bool {
   made.belongs_to(@drafter) or @steps[last].progress == made.progress
 }
 
-spec fn Route.follows(self, needed: [Check]) -> Bool {
+// Whether this route has exactly these checks, in this order.
+pub spec fn Route.follows(self, needed: [Check]) -> Bool {
   @steps.size == needed.size and every i in 0..needed.size {
     @steps[i].post == needed[i].post and @steps[i].duty == needed[i].duty
   }
