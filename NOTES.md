@@ -6,7 +6,8 @@ The spec is a brief, so these were decided here. Each says what the service does
 
 - **Does a seal survive its owner's transfer?** Yes, while the post that it answered for is still on
   the route. It lapses if that post is abolished, even when the same person heads the merged
-  department, since they sealed with another authority.
+  department, since they sealed with another authority. It also lapses if its owner is promoted to a
+  later check on the same route, so that they can take that one.
 - **Who takes the second check when one person holds two posts on a route?** They keep the later
   check. The other goes to a permitted proxy, or else to the nearest senior who has no check yet. It
   is never dropped.
@@ -15,6 +16,10 @@ The spec is a brief, so these were decided here. Each says what the service does
   doesn't undo the approval.
 - **Do new rules of authority apply to proposals that are already open?** Yes. They change in a
   reorganization, which revises every open route.
+- **What if someone forgets their password, or has it stolen?** There's no reset, since the service
+  sends no mail and a secretariat that could set a password could forge a seal. It can only invite
+  them under a new name and move their posts. The service takes each account for one person, so
+  they could then seal again on a proposal that they'd sealed or drafted before.
 
 ## Rules that must always hold
 
@@ -26,3 +31,32 @@ The spec is a brief, so these were decided here. Each says what the service does
 5. A reorganization never makes or undoes a decision. Every open proposal gets its revised route in
    the same moment, and is told which seals stand and why the others don't.
 6. Only the secretariat changes the chart, and nobody reads a proposal that they have no part in.
+
+## Other rules that a user would notice
+
+- The secretariat is trusted to give each person one account. An invitation lasts a week, and
+  inviting the same name again replaces it.
+- Someone who holds no post can't read or do anything with a proposal, even one that they drafted.
+  It stays with its department, and the secretariat can withdraw it.
+- A proposal can't be edited, and a rejection is final. Submit a new one instead. One that has been
+  approved early can't be withdrawn.
+- A post that the drafter holds has no proxy, and someone who holds a post on a route isn't a proxy
+  on it.
+- A seal that has lapsed never stands again, even if a later reorganization restores its check.
+- An early approval stands whatever becomes of its post. The reviews that are owed follow the chart:
+  they're the consultations, and the line below the rank that approved. If a reorganization leaves
+  none, the proposal is `approved`.
+- A chart has one head office, headed by a president. A department's head is one of its own posts,
+  which none of the others outranks, and is outranked by the head above.
+- The id of an abolished post or a merged department is never used again. A type of deal can be
+  redefined, but not removed. A new proposal can't name a department that has merged.
+- A reorganization can't be backdated. Those for the same time take effect as they were ordered. An
+  order or a cancellation is refused if a scheduled one would no longer fit the chart.
+- Between a reorganization's time and its taking effect, which is usually under a second, submitting
+  and sealing get 503 `reorganizing`.
+- The house may have 2,000 proposals open, and each drafter 200. A chart has up to 5,000 posts and
+  200 types of deal, a post 3 proxies, and a type 20 tiers and 10 consultations. A deal involves up
+  to 10 other departments, and is worth up to 10^15 yen. An order has up to 2,000 changes, and 50
+  may be scheduled.
+- In bytes, an id takes up to 40, a name 120, a proposal's title 300, a comment 3,000 and a
+  description 30,000.

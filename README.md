@@ -1,3 +1,141 @@
 # Ringi
 
-An HTTP service that circulates a trading house's proposals for their approval seals.
+An HTTP service that circulates a trading house's proposals (*ringi*) for their seals. It derives
+each route from the deal's type, size and departments, and collects the seals from junior staff
+upward. When people are transferred or departments merge, it gives every open proposal a revised
+route, and says which seals still stand.
+
+## Running it
+
+    stet build
+    ADMIN_NAME=office ADMIN_PASSWORD='a long password' tmp/main
+
+Those two settings make the secretariat's account, which invites people and keeps the chart. The
+server listens on `HOST` and `PORT` (127.0.0.1:8080), and keeps its data in the folder `DATA`
+(data/). With curl and jq, this takes a proposal through a merger:
+
+```sh
+call() { curl -sS "127.0.0.1:8080$2" -H "Authorization: Bearer $1" --json "$3"; }
+send() { curl -sS "127.0.0.1:8080$1" --json "$2"; }
+log_in() { send /login '{"name": "'$1'", "password": "a long password"}' | jq -r .token; }
+hire() {
+  invitation=$(call $office /people '{"name": "'$1'"}')
+  send /join "$(echo "$invitation" | jq '{code, password: "a long password"}')"
+  echo "$invitation" | jq .id
+}
+
+office=$(log_in office)
+call $office /reorganizations '{"title": "Founding", "changes": [
+  {"type": "set_department", "department": "head-office", "name": "本社", "head": "president"},
+  {"type": "set_department", "department": "steel", "name": "鉄鋼部", "parent": "head-office", "head": "steel-manager"},
+  {"type": "set_department", "department": "metals", "name": "金属部", "parent": "head-office", "head": "metals-manager"},
+  {"type": "set_post", "post": "president", "title": "社長", "department": "head-office", "rank": "president"},
+  {"type": "set_post", "post": "steel-manager", "title": "鉄鋼部長", "department": "steel", "rank": "general_manager"},
+  {"type": "set_post", "post": "metals-manager", "title": "金属部長", "department": "metals", "rank": "general_manager"},
+  {"type": "set_post", "post": "steel-clerk", "title": "担当", "department": "steel", "rank": "staff"},
+  {"type": "appoint", "post": "president", "holder": '$(hire mori)'},
+  {"type": "appoint", "post": "steel-manager", "holder": '$(hire ito)'},
+  {"type": "appoint", "post": "metals-manager", "holder": '$(hire kato)'},
+  {"type": "appoint", "post": "steel-clerk", "holder": '$(hire sato)'},
+  {"type": "set_deal_type", "deal_type": "sale", "name": "販売", "tiers": [
+    {"from_yen": 0, "decided_by": "general_manager", "proxies": "allowed"},
+    {"from_yen": 100000000, "decided_by": "president", "proxies": "except_decision"}]}]}' | jq .stage
+
+id=$(call $(log_in sato) /proposals '{"title": "厚板の輸出",
+  "deal": {"deal_type": "sale", "amount_yen": 250000000, "department": "steel"}}' | jq -r .id)
+call $(log_in ito) /proposals/$id/seals '{"post": "steel-manager", "kind": "approval"}' | jq .status
+
+call $office /reorganizations '{"title": "Merger",
+  "changes": [{"type": "merge", "department": "steel", "into": "metals"}]}' | jq .stage
+curl -sS 127.0.0.1:8080/proposals/$id -H "Authorization: Bearer $office" | jq .last_revision
+
+call $(log_in kato) /proposals/$id/seals '{"post": "metals-manager", "kind": "approval"}' | jq .status
+call $(log_in mori) /proposals/$id/seals '{"post": "president", "kind": "approval"}' | jq .status
+```
+
+## How a route works
+
+- **The line** is the head of the proposing department, and each head above, up to the first whose
+  rank the deal's tier calls for. That post decides. A head who drafts for their own department
+  starts with their superior.
+- **Consultations** are with the head of each department that the deal `involves`, or that its type
+  names at that amount. A post is on a route only once.
+- **Order.** A check waits for those of a lower rank, and goes side by side with those of its own.
+  The decision waits for them all.
+- **Who seals.** A post's holder does, or one of its proxies if the tier permits. If the post is
+  vacant, or its holder is the drafter or has a later check, it goes to a proxy, or else to the
+  nearest senior who has no check yet. If nobody is left, a new proposal is refused, and an open one
+  `is_stalled` until the secretariat changes the chart.
+- **In an emergency,** the decider or a head above them approves early, and gives a reason. The
+  proposal is then `under_review` until each check that was skipped has concurred or objected.
+- **A reorganization** derives each open proposal's route again. Each seal that stood then `stands`,
+  or lapses as `post_abolished`, `not_required`, `post_changed`, `now_decides` or
+  `owner_needed_later`. A seal that lapses stays on record.
+
+## The API
+
+Bodies are JSON, and `?` marks an optional field. Send the token from `/login` as a bearer token. A
+person is named by their account's id. An error is `{"error": code, "message": …}`. A write may be
+retried with an `idempotency-key` header. A list that has a `next` goes on at `?from=NEXT`, and
+`limit` is up to 200.
+
+| Request | Who | Body or query |
+|-|-|-|
+| `POST /people` | secretariat | `name`. Replies with a `code` to hand over |
+| `POST /join` | anyone | `code`, `password` |
+| `POST /login` | anyone | `name`, `password` |
+| `POST /logout`, `POST /password` | signed in | For the second, `old_password`, `new_password` |
+| `GET /people`, `GET /chart` | any post's holder, secretariat | |
+| `POST /reorganizations` | secretariat | `title`, `changes`, `effective_at`? (RFC 3339, or else at once) |
+| `GET /reorganizations`, `GET /reorganizations/:id` | secretariat | |
+| `POST /reorganizations/:id/cancellation` | secretariat | |
+| `POST /proposals` | a member of its department | `title`, `description`?, and `deal`: `deal_type`, `amount_yen`, `department`, `involves`? |
+| `GET /proposals` | its readers | `status`?, `is_stalled`? |
+| `GET /proposals/:id`, `GET /proposals/:id/revisions` | its readers | |
+| `GET /inbox` | any post's holder | Lists what the caller can seal now |
+| `POST /proposals/:id/seals` | a step's candidates | `post` (the step's), `kind`, `comment`? |
+| `POST /proposals/:id/early-approval` | the decider or above | `post` (the caller's), `reason` |
+| `POST /proposals/:id/withdrawal` | its drafter, secretariat | |
+
+A proposal's readers are its drafter, those on its route, the heads of its line and the secretariat.
+Its `status` is `circulating`, `under_review`, `approved`, `rejected` or `withdrawn`. A seal's `kind`
+is `approval` or `rejection`, or in a review `concurrence` or `objection`. A rejection or an
+objection needs a comment.
+
+| A change's `type` | Fields | What it does |
+|-|-|-|
+| `set_department` | `department`, `name`, `parent`?, `head` | Adds or redefines a department |
+| `set_post` | `post`, `title`, `department`, `rank`, `proxies`? | Adds or redefines a post, which keeps its holder. Proxies are posts |
+| `appoint` | `post`, `holder` | Replaces the holder. For a transfer, vacate their old post too |
+| `vacate`, `abolish_post` | `post` | |
+| `merge` | `department`, `into` | Abolishes a department and its head's post, and moves the rest |
+| `set_deal_type` | `deal_type`, `name`, `tiers`, `consultations`? | A tier has `from_yen`, `decided_by` and `proxies` (`forbidden`, `except_decision` or `allowed`). A consultation has `department` and `from_yen`? |
+
+The ranks are `staff`, `supervisor`, `section_chief`, `deputy_manager`, `general_manager`,
+`director`, `managing_director` and `president`.
+
+## What's proved, and what isn't
+
+**Proved,** taking the store and the rest of the server library on trust:
+
+- No route or job rewrites or removes a seal, changes a closed proposal, or edits a proposal's
+  title, description, deal or drafter.
+- No account answers for two checks of a route, and the drafter's answers for none.
+- After a reorganization, no open proposal waits on a post that isn't in the chart.
+- A route is derived with a deciding post of at least the rank that the amount calls for, and with
+  the head of every department that has to be consulted.
+- An ordinary seal approves a proposal only if it's an approval for the deciding post, and leaves no
+  check unsealed. An early approval takes the holder of a post of at least that rank.
+- Revising a route doesn't decide a circulating proposal or undo an early approval. It keeps a seal
+  only for the same post, at the same rank and in the same department. Its explanation has each seal
+  that stood, and says `stands` of just those that are still on the route.
+
+**Checked on every change,** which isn't saved if it fails: a seal has its caller, the time and a
+post that they hold; only the secretariat, or its schedule, changes the chart; and a reorganization
+adds an explanation to each open proposal.
+
+**Only tested,** by examples, generated histories, simulated crashes and the built server at its
+limits: what each change does to the chart; which posts make up the line; that lower ranks go first;
+who is chosen as a proxy or a senior; that every skipped check owes a review; that a seal isn't lost
+needlessly, and the reason that's given when it lapses; that a route which isn't stalled can be
+finished; the schedule; who may read a proposal; and that an acknowledged write outlasts a crash.
