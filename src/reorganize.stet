@@ -61,6 +61,8 @@ fn carry_out(edit state: State, id: Str, now: Moment) {
     }
 
     var proposal = state.proposals.get(key) else panic("a row that's in an index is there")
+
+    // allow(slow-guard): the test that it is open reads one route, of at most 28 steps
     explanation = proposal.revise(chart, id, now)
     state.revisions.insert((key, proposal.revision_count), explanation)
     state.proposals.put(key, proposal)
