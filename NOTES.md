@@ -20,6 +20,8 @@ The spec is a brief, so these were decided here. Each says what the service does
   sends no mail and a secretariat that could set a password could forge a seal. It can only invite
   them under a new name and move their posts. The service takes each account for one person, so
   they could then seal again on a proposal that they'd sealed or drafted before.
+- **May a drafter learn that the house is at its limit of open proposals?** They do, by being
+  refused, and so they can tell when one that they can't read is closed. They aren't told which.
 
 ## Rules that must always hold
 

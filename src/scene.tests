@@ -1,7 +1,7 @@
 // Helpers for the tests that run the real server on a simulated network, disk and clock.
 import json
 import server/scenarios { Reply, TestClient, anonymous, as_user }
-import ./changes { Change }
+import ./changes { Appoint, Change }
 import ./checks { Deal }
 import ./house
 import ./main
@@ -38,16 +38,17 @@ pub data House {
   clients: Map<Text, TestClient> = Map(),
 }
 
-pub fn found_house() -> House {
+pub fn found_house(founding: [Change] = house.founding()) -> House {
   var founded = House { office: log_in("office") }
-  for (name, _) in house.staff {
+  for change in founding {
+    :appoint(Appoint { holder: name, .. }) = change else continue
     invitation = invite(founded.office, name)
     expect join(invitation).status() == 204
     founded.ids[name] = invitation.text_at("id")
     founded.clients[name] = log_in(name)
   }
 
-  expect founded.reorganize(house.founding()).status() == 201
+  expect founded.reorganize(founding).status() == 201
   founded
 }
 
