@@ -17,10 +17,12 @@ pub type Capacity = holder | proxy | senior
 // `post` is the one that the person holds, and so the one that their seal will record.
 pub data Signer { person: Text, post: Id, capacity: Capacity }
 
-// A post that has to pass the deal. Its stand-ins are in order of preference.
+// A post that has to pass the deal. Its stand-ins are in order of preference. A post is on a route
+// only once, so one that `is_consulted` has another duty if it's also in the line.
 pub data Check {
   post: PostRecord,
   duty: Duty,
+  is_consulted: Bool,
   holder: Text?,
   proxies: List<Signer>,
   seniors: List<Signer>,
@@ -61,38 +63,45 @@ pub fn derive(chart: Chart, deal: Deal, drafter: Str) -> List<Check> {
   top = line.find_where(post => post.rank.level >= tier.decided_by.level)
     else panic("every line ends at the president")
 
-  var checks = line[..top].map(post => check(chart, post, :line, tier.proxies, drafter))
-  consulted = rules.consulted(deal.amount_yen) + deal.involves
-  for done, department in consulted {
+  consulted = (rules.consulted(deal.amount_yen) + deal.involves).map(id => chart.head_of(id))
+  terms = Terms { drafter, proxies: tier.proxies, consulted: consulted.map(head => head.id) }
+  var checks = line[..top].map(post => check(chart, post, :line, terms))
+  for done, head in consulted {
     invariant every it in checks { it.duty is not :decision and chart.posts.has(it.post.id) }
-    invariant every id in consulted[..done] {
-      chart.head_of(id).id == line[top].id
-        or any it in checks { it.post.id == chart.head_of(id).id }
+    invariant every earlier in consulted[..done] {
+      earlier.id == line[top].id or any it in checks { it.post.id == earlier.id }
     }
 
-    head = chart.head_of(department)
     is_new = head.id != line[top].id and checks.all(it => it.post.id != head.id)
-    if is_new {
-      checks.push(check(chart, head, :consultation, tier.proxies, drafter))
-    }
+    if is_new { checks.push(check(chart, head, :consultation, terms)) }
   }
 
   checks.sort_by(it => it.post.rank.level)
-  checks.push(check(chart, line[top], :decision, tier.proxies, drafter))
+  checks.push(check(chart, line[top], :decision, terms))
   checks
 }
 
 // The checks of a deal that `decider` has approved already. Those that are left to review it are
 // the consultations, and the line below the decider.
 pub fn after_decision(checks: [Check], decider: PostRecord) -> List<Check> {
-  reviews = checks
-    .filter(
-      it => it.post.id != decider.id
-        and (it.duty is :consultation or it.post.rank.level < decider.rank.level)
-    )
-    .map(it => Check { ..it, duty: if it.duty is :decision { :line } else { it.duty } })
+  reviews = checks.filter_map(it => Check { ..it, duty: try it.duty_after(decider) })
+  decision = Check {
+    post: decider,
+    duty: :decision,
+    is_consulted: false,
+    holder: none,
+    proxies: [],
+    seniors: [],
+  }
 
-  reviews + [Check { post: decider, duty: :decision, holder: none, proxies: [], seniors: [] }]
+  reviews + [decision]
+}
+
+// Returns none if this check owes no review of the decider's approval.
+fn Check.duty_after(self, decider: PostRecord) -> Duty? {
+  if @post.id == decider.id { return none }
+  if @duty is not :consultation and @post.rank.level < decider.rank.level { return :line }
+  if @is_consulted { :consultation } else { none }
 }
 
 // A head who drafts for their own department starts with their superior, if they have one.
@@ -110,14 +119,18 @@ table permits(rule: ProxyRule, duty: Duty) -> Bool {
   _                | _                      => false
 }
 
-fn check(chart: Chart, post: PostRecord, duty: Duty, rule: ProxyRule, drafter: Str) -> Check {
+// What all the checks of one deal have in common. `consulted` are posts.
+data Terms { drafter: Str, proxies: ProxyRule, consulted: List<Id> }
+
+fn check(chart: Chart, post: PostRecord, duty: Duty, terms: Terms) -> Check {
   claim result.post == post and result.duty == duty
 
   // A proxy acts in the holder's name, so the drafter's proxy wouldn't be an independent check.
-  takes_proxies = permits(rule, duty) and not chart.holds(drafter, post.id)
+  takes_proxies = permits(terms.proxies, duty) and not chart.holds(terms.drafter, post.id)
   proxies = if takes_proxies { signers(chart, chart.posts[post.id].proxies, :proxy) } else { [] }
   seniors = signers(chart, chart.line(post.department)[1..].map(it => it.id), :senior)
-  Check { post, duty, holder: chart.posts[post.id].holder, proxies, seniors }
+  is_consulted = terms.consulted.has(post.id)
+  Check { post, duty, is_consulted, holder: chart.posts[post.id].holder, proxies, seniors }
 }
 
 // The holders of those of these posts that aren't vacant.

@@ -1,36 +1,134 @@
 // Takes one proposal through generated histories of seals and reorganizations. After each event it
 // checks the rules in NOTES.md from the chart and the seals, with none of the code's own helpers.
-import ./authority { Consultation, Yen }
-import ./changes { Change }
-import ./chart { Chart, Id, Rank }
-import ./checks { Deal }
+import ./authority { Consultation, ProxyRule, Tier, Yen }
+import ./changes { Change, SetDealType }
+import ./chart { Chart, Id, PostRecord, Rank }
+import ./checks { Deal, Duty, Signer }
 import ./house { million }
 import ./proposal { Proposal }
+import ./revision { Outcome }
+import ./route { Step }
 import ./seal { Emergency, Kind, Seal, Stamp }
 
 // Each of these picks an item of a list, counting round it.
 type Pick = Int where 0 <= it < 11
 
-type Event =
-  | seal_in_turn(step: Pick, candidate: Pick)
-  | any_seal(person: Pick, step: Pick, Kind)
-  | approve_early(post: Pick)
+// One item of an order, which may take several changes.
+type Measure =
   | appoint(post: Pick, person: Pick)
   | give_second_post(from_step: Pick, to_step: Pick)
   | vacate(post: Pick)
   | regrade(post: Pick, Rank)
+  | move_post(post: Pick, department: Pick)
+  | set_proxies(step: Pick, first: Pick, second: Pick?)
+  | abolish(post: Pick)
+  | abolish_stand_in(step: Pick)
+  | replace_head(department: Pick, abolishes_post: Bool)
+  | move_department(department: Pick, parent: Pick)
   | merge(department: Pick, into: Pick)
-  | consult(department: Pick)
+  | consult(department: Pick, from: Pick)
+  | set_tier(from: Pick, Rank, ProxyRule)
+
+type Measures = List<Measure> where it.size <= 3
+
+type Event =
+  | seal_in_turn(step: Pick, candidate: Pick)
+  | any_seal(person: Pick, step: Pick, Kind)
+  | approve_early(post: Pick)
+  | reorganize(Measure)
+  | reorganize_widely(Measure, Measures)
 
 type Events = List<Event> where it.size <= 24
 
-const departments: List<Id> = ["plate", "pipe", "steel", "credit", "legal", "metals"]
+const departments: List<Id> = ["plate", "pipe", "steel", "credit", "legal", "metals", "head-office"]
 const amounts: List<Yen> = [0, 10 * million, 50 * million, 100 * million, 1_000 * million]
 const now = Moment.epoch()
 
 fn pick<T: Copy>(items: [T], at: Pick) -> T { items[at % items.size] }
 
+fn pick_post(chart: Chart, at: Pick) -> Id { pick(chart.posts.keys(), at) }
+
+// The changes that carry out a measure. They may not suit the chart.
+fn changes_for(chart: Chart, steps: [Step], measure: Measure) -> List<Change> {
+  rules = chart.deal_types["sale"]
+  match measure {
+    :appoint(post, person) => [house.appoint(pick_post(chart, post), pick(house.staff, person).0)]
+    :give_second_post(from, to) => {
+      person = chart.posts.get(pick(steps, from).post.id)?.holder else return []
+      [house.appoint(pick(steps, to).post.id, person)]
+    }
+    :vacate(post) => [house.vacate(pick_post(chart, post))]
+    :regrade(post, rank) => {
+      id = pick_post(chart, post)
+      [house.post(id, chart.posts[id].department, rank, chart.posts[id].proxies)]
+    }
+    :move_post(post, department) => {
+      id = pick_post(chart, post)
+      [house.post(id, pick(departments, department), chart.posts[id].rank, chart.posts[id].proxies)]
+    }
+    :set_proxies(step, first, second) => {
+      id = pick(steps, step).post.id
+      post = chart.posts.get(id) else return []
+      var proxies: List<Id> = [pick_post(chart, first)]
+      if second is some(at) { proxies.push(pick_post(chart, at)) }
+      [house.post(id, post.department, post.rank, proxies)]
+    }
+    :abolish(post) => [house.abolish(pick_post(chart, post))]
+    :abolish_stand_in(step) => pick(steps, step).proxies.map(proxy => house.abolish(proxy.post))
+    :replace_head(department, abolishes_post) =>
+      replace_head(chart, pick(departments, department), abolishes_post)
+    :move_department(department, parent) => {
+      id = pick(departments, department)
+      moved = chart.departments.get(id) else return []
+      [house.department(id, pick(departments, parent), moved.head)]
+    }
+    :merge(from, into) => [house.merge(pick(departments, from), pick(departments, into))]
+    :consult(id, from) => {
+      rule = Consultation { department: pick(departments, id), from_yen: pick(amounts, from) }
+      [sales_rules(rules.tiers, [rule])]
+    }
+    :set_tier(from, decided_by, proxies) => {
+      // The other tiers give way, so that the ranks still rise.
+      set = Tier { from_yen: pick(amounts, from), decided_by, proxies }
+      lower = rules.tiers
+        .filter(it => it.from_yen < set.from_yen)
+        .map(it => if it.decided_by.level > decided_by.level {
+          Tier { ..it, decided_by }
+        } else {
+          it
+        })
+
+      higher = rules.tiers.filter(
+        it => it.from_yen > set.from_yen and it.decided_by.level >= decided_by.level
+      )
+      [sales_rules(lower + [set] + higher, rules.consultations)]
+    }
+  }
+}
+
+// Moves a department's head to a new post. The chart isn't valid until the last of these changes.
+fn replace_head(chart: Chart, id: Id, abolishes_post: Bool) -> List<Change> {
+  department = chart.departments.get(id) else return []
+  former = chart.posts[department.head]
+  head: Id = "head-{chart.posts.size + chart.abolished_posts.size}"
+  var made: List<Change> = [house.department(id, department.parent, head)]
+  if abolishes_post { made.push(house.abolish(department.head)) }
+  made.push(house.post(head, id, former.rank, former.proxies))
+  if former.holder is some(person) { made.push(house.appoint(head, person)) }
+  made
+}
+
+fn sales_rules(tiers: List<Tier>, consultations: List<Consultation>) -> Change {
+  :set_deal_type(SetDealType { deal_type: "sale", name: "Sales", tiers, consultations })
+}
+
 data History { chart: Chart, proposal: Proposal, seals: List<Seal> = [] }
+
+fn History.new(amount: Yen, involved: Id) -> History {
+  chart = house.after([])
+  deal = Deal { ..house.sale(amount), involves: [involved] }
+  History { chart, proposal: proposal.submit(chart, "sato", "Plate", deal, now) }
+}
 
 fn History.happen(edit self, event: Event) {
   steps = copy @proposal.route.steps
@@ -38,24 +136,12 @@ fn History.happen(edit self, event: Event) {
     :seal_in_turn(step, candidate) => _ = @seal_in_turn(step, candidate)
     :any_seal(person, step, kind) =>
       _ = @stamp(pick(house.staff, person).0, pick(steps, step).post.id, kind)
-    :approve_early(post) => @approve_early(pick(house.staff, post).1)
-    :appoint(post, person) =>
-      @reorganize(house.appoint(pick(house.staff, post).1, pick(house.staff, person).0))
-    :give_second_post(from, to) => if @chart.posts.get(pick(steps, from).post.id)?.holder
-        is some(person) {
-      @reorganize(house.appoint(pick(steps, to).post.id, person))
-    }
-    :vacate(post) => @reorganize(house.vacate(pick(house.staff, post).1))
-    :regrade(post, rank) => {
-      id = pick(house.staff, post).1
-      if @chart.posts.get(id) is some(it) {
-        @reorganize(house.post(id, it.department, rank, it.proxies))
-      }
-    }
-    :merge(from, into) => @reorganize(house.merge(pick(departments, from), pick(departments, into)))
-    :consult(id) =>
-      @reorganize(house.sales_rules([Consultation { department: pick(departments, id) }]))
+    :approve_early(post) => @approve_early(pick_post(@chart, post))
+    :reorganize(measure) => @reorganize([measure])
+    :reorganize_widely(first, rest) => @reorganize([first] + rest)
   }
+
+  @check_rules()
 }
 
 // Returns false if no step would take a seal.
@@ -114,33 +200,36 @@ fn History.approve_early(edit self, post: Id) {
 }
 
 fn History.record(edit self, person: Str, made: Seal) {
-  held = @chart.posts[made.held.id]
-  expect made.owner == person and held.holder == person
-  expect made.held.rank == held.rank and made.held.department == held.department
-  if made.capacity is :proxy {
-    expect @chart.posts[made.for_post.id].proxies.has(made.held.id)
-    expect @proposal.deal.amount_yen < (if made.duty is :decision { 10 } else { 1_000 }) * million
-  } else {
-    expect made.held.rank.level >= made.for_post.rank.level
-  }
-
-  if made.duty is :decision {
-    expect made.for_post.rank.level >= level_to_decide(@proposal.deal.amount_yen)
-  }
-
+  expect made.owner == person and made.sealed_at == now
+  expect @is_as_charted(made.held) and @is_as_charted(made.for_post)
+  signer = Signer { person, post: made.held.id, capacity: made.capacity }
+  expect @may_answer(signer, made.for_post.id, made.duty)
+  if made.duty is :decision { expect made.for_post.rank.level >= @tier().decided_by.level }
   @seals.push(made)
 }
 
-fn level_to_decide(amount: Yen) -> Int {
-  if amount >= 1_000 * million {
-    8
-  } else if amount >= 100 * million {
-    6
-  } else if amount >= 10 * million {
-    5
-  } else {
-    3
+fn History.is_as_charted(self, record: PostRecord) -> Bool {
+  post = @chart.posts.get(record.id) else return false
+  (record.title, record.rank, record.department) == (post.title, post.rank, post.department)
+}
+
+fn History.may_answer(self, signer: Signer, post: Id, duty: Duty) -> Bool {
+  if @chart.posts.get(signer.post)?.holder != signer.person { return false }
+  match signer.capacity {
+    :holder => signer.post == post
+    :senior => @heads_from(@chart.posts[post].department)[1..].has(signer.post)
+    :proxy => {
+      rule = @tier().proxies
+      @chart.posts[post].proxies.has(signer.post)
+        and @chart.posts[post].holder != "sato"
+        and (rule is :allowed or (rule is :except_decision and duty is not :decision))
+    }
   }
+}
+
+fn History.tier(self) -> Tier {
+  reached = @chart.deal_types["sale"].tiers.filter(it => it.from_yen <= @proposal.deal.amount_yen)
+  reached[reached.size - 1]
 }
 
 fn History.standing(self) -> List<Int> {
@@ -149,37 +238,87 @@ fn History.standing(self) -> List<Int> {
     .sorted()
 }
 
-fn History.reorganize(edit self, change: Change) {
-  @chart = changes.applied(@chart, [change]) catch _ { return }
+// Orders those of these measures that the chart can take, all at once.
+fn History.reorganize(edit self, measures: [Measure]) {
+  var order = List<Change>(), next = copy @chart
+  for measure in measures {
+    longer = order + changes_for(next, @proposal.route.steps, measure)
+    next = changes.applied(@chart, longer) catch _ { continue }
+    order = longer
+  }
+
+  @chart = next
   if not @proposal.is_open() { return }
 
-  (stood, was_circulating) = (@standing(), @proposal.status() is :circulating)
+  before = copy @proposal
+  stood = @standing()
   findings = @proposal.revise(@chart, "r", now).findings
   expect findings.map(it => it.seal).sorted() == stood
   expect findings.filter(it => it.outcome is :stands).map(it => it.seal).sorted() == @standing()
-  expect (@proposal.status() is :circulating) == was_circulating
+  expect findings.all(it => it.outcome == @fate_of(@seals[it.seal - 1]))
+  expect (@proposal.status() is :circulating) == (before.status() is :circulating)
+  @check_posts()
 }
 
-// The posts that the README says a circulating proposal needs.
-fn History.needed_posts(self) -> Set<Text> {
-  deal = @proposal.deal
-  own = @chart.merged_into.get(deal.department) else deal.department
-  var posts = Set<Text>(), at: Id? = own
+// What should have become of a seal that stood until the route was last revised.
+fn History.fate_of(self, seal: Seal) -> Outcome {
+  if seal.is_early { return :stands }
+  post = @chart.posts.get(seal.for_post.id) else return :post_abolished
+  steps = @proposal.route.steps
+  at = steps.find_where(step => step.post.id == seal.for_post.id) else return :not_required
+  if (post.rank, post.department) != (seal.for_post.rank, seal.for_post.department) {
+    return :post_changed
+  }
+
+  if at == steps.size - 1 { return :now_decides }
+  is_needed = steps[at + 1..].any(step => {
+    step.progress is :waiting(it) | :sealed(it, _) and it.person == seal.owner
+  })
+
+  if is_needed { :owner_needed_later } else { :stands }
+}
+
+// The head of this department, or of the one that took it over, and each head above.
+fn History.heads_from(self, department: Id) -> List<Id> {
+  var heads = List<Id>(), at: Id? = @chart.merged_into.get(department) else department
   while at is some(id) {
-    department = @chart.departments[id]
-    head = @chart.posts[department.head]
-    is_own_draft = id == own and head.holder == "sato" and department.parent is not none
-    if not is_own_draft { posts.add(department.head) }
-    if not is_own_draft and head.rank.level >= level_to_decide(deal.amount_yen) { break }
-    at = department.parent
+    heads.push(@chart.departments[id].head)
+    at = @chart.departments[id].parent
   }
 
+  heads
+}
+
+// The proposal's line as the README describes it, which ends with the deciding post.
+fn History.line(self) -> List<Id> {
+  heads = @heads_from(@proposal.deal.department)
+  is_own_draft = heads.size > 1 and @chart.posts[heads[0]].holder == "sato"
+  var line = List<Id>()
+  for head in heads[(if is_own_draft { 1 } else { 0 })..] {
+    line.push(head)
+    if @chart.posts[head].rank.level >= @tier().decided_by.level { break }
+  }
+
+  line
+}
+
+fn History.consulted(self) -> List<Id> {
+  deal = @proposal.deal
   required = @chart.deal_types["sale"].consultations.filter(it => it.from_yen <= deal.amount_yen)
-  for id in required.map(it => it.department) + deal.involves {
-    posts.add(@chart.departments[@chart.merged_into.get(id) else id].head)
+  (required.map(it => it.department) + deal.involves).map(id => @heads_from(id)[0])
+}
+
+// Checks that the route has just the posts that today's chart calls for, once each.
+fn History.check_posts(self) {
+  var line = @line()
+  if @seals.first_where(it => it.is_early) is some(early) {
+    line.retain(id => @chart.posts[id].rank.level < early.held.rank.level)
+    line.push(early.held.id)
   }
 
-  posts
+  posts = @proposal.route.steps.map(it => it.post.id)
+  expect posts.sorted() == Set.of(line + @consulted()).keys().sorted()
+  expect posts.last() == line.last()
 }
 
 fn History.check_rules(self) {
@@ -188,41 +327,66 @@ fn History.check_rules(self) {
   expect Set.of(owners).size == owners.size and not owners.has("sato")
 
   for step in route.steps {
-    if step.progress is :sealed(_, number) {
-      expect @seals[number - 1].for_post.id == step.post.id
-      expect (@seals[number - 1].duty is :decision) == (step.duty is :decision)
+    if step.progress is :sealed(signer, number) {
+      seal = @seals[number - 1]
+      expect signer == Signer { person: seal.owner, post: seal.held.id, capacity: seal.capacity }
+      expect seal.for_post.id == step.post.id
+      expect (seal.duty is :decision) == (step.duty is :decision)
     } else if @proposal.is_open() {
-      expect @chart.posts.has(step.post.id)
-      expect route.candidates(step).all(it => @chart.posts[it.post].holder == it.person)
+      expect @is_as_charted(step.post)
+      expect route.candidates(step).all(it => @may_answer(it, step.post.id, step.duty))
     }
   }
 
   status = @proposal.status()
   if status is :approved { expect owners.size == route.steps.size }
   if status is :under_review { expect @seals.any(it => it.is_early) }
-  if status is :circulating {
-    expect Set.of(route.steps.map(it => Text(it.post.id))) == @needed_posts()
-  }
 
   // A reorganization that changes nothing costs no seal.
   if @proposal.is_open() {
+    @check_posts()
     var untouched = copy @proposal
     expect untouched.revise(@chart, "r", now).findings.all(it => it.outcome is :stands)
   }
 }
 
-test "no history breaks a rule" (amount: Pick, involved: Pick, events: Events) {
-  chart = house.after([])
-  deal = Deal { ..house.sale(pick(amounts, amount)), involves: [pick(departments, involved)] }
-  var history = History { chart, proposal: proposal.submit(chart, "sato", "Plate", deal, now) }
-  for event in events {
-    history.happen(event)
-    history.check_rules()
-  }
+fn History.play(edit self, events: [Event], first: Pick, candidate: Pick) {
+  for event in events { @happen(event) }
 
   // Whoever seals first, a route that isn't stalled can be finished.
-  if history.proposal.is_open() and not history.proposal.is_stalled() {
-    while history.seal_in_turn(amount, involved) { history.check_rules() }
-    expect history.proposal.status() == :approved
+  if @proposal.is_open() and not @proposal.is_stalled() {
+    while @seal_in_turn(first, candidate) { @check_rules() }
+    expect @proposal.status() == :approved
   }
+}
+
+test "no history breaks a rule" (first: Pick, candidate: Pick, events: Events) {
+  for amount in amounts {
+    for involved in departments {
+      var history = History(amount, involved)
+      history.play(events, first, candidate)
+    }
+  }
+}
+
+// Generated histories seldom have an early approval and then just the change that matters to it.
+test "no merger or move after an early approval loses a review" {
+  var approved = History(each(amounts), each(departments))
+  approved.approve_early(each<Id>("plate-chief", "steel-manager", "metals-director", "president"))
+  for from in 0..departments.size {
+    for to in 0..departments.size {
+      for measure in [Measure.merge(from, to), :move_department(from, to)] {
+        var history = copy approved
+        history.play([:reorganize(measure)], from, to)
+      }
+    }
+  }
+}
+
+test "a consultation is still owed when a merger and a new tier put its post in the line" {
+  var history = History(50 * million, "plate")
+  history.reorganize([:merge(3, 6)])  // Credit into the head office
+  history.approve_early("metals-director")
+  history.reorganize([:set_tier(0, :managing_director, :except_decision)])
+  expect history.proposal.waiting_on().has("mori")
 }

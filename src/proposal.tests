@@ -79,3 +79,15 @@ test "a proposal is finished when a reorganization leaves no review to make" {
   _ = it.revise(house.after([house.merge("credit", "steel")]), "r", now)
   expect it.status() == :approved
 }
+
+test "a consultation that was skipped still owes its review once its post is in the line" {
+  var it = sale()
+  _ = it.hurry("ito", "steel-manager")
+  it.stamp("suzuki", "plate-chief", :concurrence)
+  moved = [each(house.merge("steel", "credit"), house.department("plate", "credit", "plate-chief"))]
+  _ = it.revise(house.after(moved), "r", now)
+  expect it.status() == :under_review and it.waiting_on() == ["noda"]
+
+  it.stamp("noda", "credit-manager", :objection, moved)
+  expect it.status() == :approved and it.has_objection
+}
