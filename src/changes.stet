@@ -30,6 +30,8 @@ pub data Merge { department: Id, into: Id }
 // Returns the chart after all of the changes. Only that one has to be valid, so a department and
 // the post that heads it can be added in either order.
 pub fn applied(chart: Chart, changes: [Change]) -> Chart {
+  claim if succeeds { result.is_sound() }
+
   var next = copy chart
   for index, change in changes {
     apply(edit next, change) catch flaw { fail Invalid { flaw, path: "changes[{index}]" } }

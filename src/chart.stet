@@ -76,13 +76,33 @@ pub fn PostRecord.has_authority_of(self, other: PostRecord) -> Bool {
   @id == other.id and @rank == other.rank and @department == other.department
 }
 
+// Whether this is how the chart has the post today.
+pub fn Chart.agrees_with(self, record: PostRecord) -> Bool {
+  @posts.get(record.id) is some(post)
+    and post.title == record.title
+    and post.rank == record.rank
+    and post.department == record.department
+    and @departments.get(post.department) is some(department)
+    and department.name == record.department_name
+}
+
+// Whether this post heads a department, at a higher rank than the other's.
+pub fn Chart.is_senior_to(self, post: Str, other: PostRecord) -> Bool {
+  @posts.get(post) is some(senior)
+    and senior.rank.level > other.rank.level
+    and @departments.get(senior.department) is some(department)
+    and department.head == post
+}
+
 pub fn Chart.record_of(self, id: Id) -> PostRecord {
+  claim result.id == id and @agrees_with(result)
+
   Post { title, rank, department, .. } = @posts[id]
   PostRecord { id, title, rank, department, department_name: @departments[department].name }
 }
 
 pub fn Chart.head_of(self, department: Id) -> PostRecord {
-  claim @posts.has(result.id) and @posts[result.id].rank == result.rank
+  claim @agrees_with(result)
   claim result.id
     == @departments[
       if @departments.has(department) { department } else { @merged_into[department] }
@@ -94,14 +114,43 @@ pub fn Chart.head_of(self, department: Id) -> PostRecord {
 
 // The head of this department, or of its successor, and each head above them.
 pub fn Chart.line(self, department: Id) -> List<PostRecord> {
-  claim every head in result { @posts.has(head.id) and @posts[head.id].rank == head.rank }
+  claim every head in result { @agrees_with(head) }
+  claim result.size >= 1 and result[0] == @head_of(department)
+  claim if @is_sound() { @rises(result) }
 
   var line: List<PostRecord> = [@head_of(department)]
   while @departments[line[line.size - 1].department].parent is some(parent) {
+    invariant line.size >= 1 and line[0] == @head_of(department)
+    invariant every head in line { @agrees_with(head) }
+    invariant if @is_sound() { @rises(line) }
+
     line.push(@head_of(parent))
   }
 
   line
+}
+
+// Whether each of these posts is senior to all those before it.
+pub spec fn Chart.rises(self, line: [PostRecord]) -> Bool {
+  every later in 0..line.size {
+    every earlier in 0..later { @is_senior_to(line[later].id, line[earlier]) }
+  }
+}
+
+// Whether each department's head is its own highest post, and is outranked by the head above.
+pub spec fn Chart.is_sound(self) -> Bool {
+  every id, department in @departments {
+    @posts.get(department.head) is some(head)
+      and head.department == id
+      and if department.parent is some(parent) { @level_of_head(parent) > head.rank.level }
+  } and every _, post in @posts { @level_of_head(post.department) >= post.rank.level }
+}
+
+// This is below every rank if there's no such department.
+spec fn Chart.level_of_head(self, department: Str) -> Int {
+  found = @departments.get(department) else return 0
+  head = @posts.get(found.head) else return 0
+  head.rank.level
 }
 
 // Why a chart, or a change to it, is refused.
@@ -126,6 +175,8 @@ const max_deal_types = 200
 // Fails unless a route can be derived for every department. Ranks rise strictly from a department
 // to its parent, so there are no cycles, and every line ends at the president.
 pub fn Chart.validate(self) {
+  claim if succeeds { @is_sound() }
+
   if @posts.size > max_posts { fail Invalid { flaw: :too_many, path: "posts" } }
   if @deal_types.size > max_deal_types { fail Invalid { flaw: :too_many, path: "deal_types" } }
 

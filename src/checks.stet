@@ -17,6 +17,15 @@ pub type Capacity = holder | proxy | senior
 // `post` is the one that the person holds, and so the one that their seal will record.
 pub data Signer { person: Text, post: Id, capacity: Capacity }
 
+// Whether they hold their post today, and it gives them that capacity for the other.
+pub fn Signer.may_answer_for(self, chart: Chart, post: PostRecord) -> Bool {
+  chart.holds(@person, @post) and match @capacity {
+    :holder => @post == post.id
+    :proxy => chart.posts.get(post.id) is some(principal) and principal.proxies.has(@post)
+    :senior => chart.is_senior_to(@post, post)
+  }
+}
+
 // A post that has to pass the deal. Its stand-ins are in order of preference. A post is on a route
 // only once, so one that `is_consulted` has another duty if it's also in the line.
 pub data Check {
@@ -26,6 +35,14 @@ pub data Check {
   holder: Text?,
   proxies: List<Signer>,
   seniors: List<Signer>,
+}
+
+// Whether the chart has this check's post, and entitles everyone whom it names.
+pub spec fn Check.is_current(self, chart: Chart) -> Bool {
+  chart.agrees_with(@post)
+    and (if @holder is some(person) { chart.holds(person, @post.id) })
+    and (every proxy in @proxies { proxy.may_answer_for(chart, @post) })
+    and (every senior in @seniors { senior.may_answer_for(chart, @post) })
 }
 
 pub fn ends_in_decision(checks: [Check]) -> Bool {
@@ -38,6 +55,9 @@ pub fn ends_in_decision(checks: [Check]) -> Bool {
 pub fn derive(chart: Chart, deal: Deal, drafter: Str) -> List<Check> {
   claim ends_in_decision(result)
   claim every it in result { chart.posts.has(it.post.id) }
+  claim if chart.is_sound() {
+    every it in result { it.is_current(chart) }
+  }
 
   // No tier that the deal has reached calls for a higher rank than the one that decides it.
   claim every tier in chart.deal_types[deal.deal_type].tiers {
@@ -68,6 +88,10 @@ pub fn derive(chart: Chart, deal: Deal, drafter: Str) -> List<Check> {
   var checks = line[..top].map(post => check(chart, post, :line, terms))
   for done, head in consulted {
     invariant every it in checks { it.duty is not :decision and chart.posts.has(it.post.id) }
+    invariant if chart.is_sound() {
+      every it in checks { it.is_current(chart) }
+    }
+
     invariant every earlier in consulted[..done] {
       earlier.id == line[top].id or any it in checks { it.post.id == earlier.id }
     }
@@ -106,7 +130,7 @@ fn Check.duty_after(self, decider: PostRecord) -> Duty? {
 
 // A head who drafts for their own department starts with their superior, if they have one.
 fn line_above(chart: Chart, department: Id, drafter: Str) -> List<PostRecord> {
-  claim every head in result { chart.posts.has(head.id) }
+  claim every head in result { chart.agrees_with(head) }
 
   var line = chart.line(department)
   if line.size > 1 and chart.holds(drafter, line[0].id) { _ = line.remove(0) }
@@ -124,6 +148,7 @@ data Terms { drafter: Str, proxies: ProxyRule, consulted: List<Id> }
 
 fn check(chart: Chart, post: PostRecord, duty: Duty, terms: Terms) -> Check {
   claim result.post == post and result.duty == duty
+  claim if chart.is_sound() and chart.agrees_with(post) { result.is_current(chart) }
 
   // A proxy acts in the holder's name, so the drafter's proxy wouldn't be an independent check.
   takes_proxies = permits(terms.proxies, duty) and not chart.holds(terms.drafter, post.id)
@@ -135,5 +160,9 @@ fn check(chart: Chart, post: PostRecord, duty: Duty, terms: Terms) -> Check {
 
 // The holders of those of these posts that aren't vacant.
 fn signers(chart: Chart, posts: [Id], capacity: Capacity) -> List<Signer> {
+  claim every it in result {
+    posts.has(it.post) and chart.holds(it.person, it.post) and it.capacity == capacity
+  }
+
   posts.filter_map(post => Signer { person: try chart.posts[post].holder, post, capacity })
 }

@@ -141,6 +141,9 @@ pub fn Proposal.revise(edit self, chart: Chart, reorganization: Str, now: Moment
     step.progress is :sealed(_, _) or chart.posts.has(step.post.id)
   }
 
+  // Nor on a holder, a proxy or a senior who has lost their post, or its right to answer.
+  claim if chart.is_sound() { @route.is_current(chart) }
+
   // No decision is made or undone, and no seal is made up or moved to another post.
   claim (@status() is :circulating) == ((old self).status() is :circulating)
   claim @status() is not :rejected | :withdrawn

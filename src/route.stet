@@ -1,6 +1,6 @@
 // A proposal's route: its checks, and the person who answers for each.
 import server/store
-import ./chart { PostRecord }
+import ./chart { Chart, PostRecord }
 import ./checks { Check, Duty, Signer }
 import ./refusal { Refusal }
 
@@ -24,6 +24,13 @@ pub fn Step.is_sealed(self) -> Bool { @progress is :sealed(_, _) }
 
 fn Step.belongs_to(self, person: Str) -> Bool {
   @progress.signer() is some(it) and it.person == person
+}
+
+// Whether the chart has this step's post, and entitles everyone who could seal it.
+fn Step.is_current(self, chart: Chart) -> Bool {
+  chart.agrees_with(@post)
+    and @proxies.all(proxy => proxy.may_answer_for(chart, @post))
+    and if @progress is :waiting(signer) { signer.may_answer_for(chart, @post) } else { true }
 }
 
 // The steps are in the order of `checks.derive`, so the decision is last.
@@ -93,6 +100,7 @@ fn staff(drafter: Str, needed: [Check], earlier: [Step]) -> Route {
   claim result.drafter == drafter and result.follows(needed)
   claim result.has_only_seals_of(earlier)
   claim result.keeps_decision(needed, earlier)
+  claim result.has_only_people_of(needed)
 
   var route = Route { drafter, steps: needed.map(check => unstaffed_step(check, needed)) }
   for index, check in reverse needed {
@@ -101,6 +109,8 @@ fn staff(drafter: Str, needed: [Check], earlier: [Step]) -> Route {
     } else {
       route.keeps_decision(needed, earlier)
     }
+
+    invariant route.has_only_people_of(needed)
 
     if earlier.first_where(step => step.satisfies(check)) is some(sealed) {
       route.offer(index, sealed.progress)
@@ -113,6 +123,7 @@ fn staff(drafter: Str, needed: [Check], earlier: [Step]) -> Route {
 
   for index, check in reverse needed {
     invariant route.keeps_decision(needed, earlier)
+    invariant route.has_only_people_of(needed)
 
     for stand_in in route.steps[index].proxies + check.seniors {
       route.offer(index, :waiting(stand_in))
@@ -127,6 +138,21 @@ spec fn Route.keeps_decision(self, needed: [Check], earlier: [Step]) -> Bool {
   last = needed.size - 1
   made = earlier.first_where(step => step.satisfies(needed[last])) else return true
   made.belongs_to(@drafter) or @steps[last].progress == made.progress
+}
+
+// Whether each step waits only on people whom its check names.
+spec fn Route.has_only_people_of(self, needed: [Check]) -> Bool {
+  @steps.size == needed.size
+    and every i in 0..needed.size { @steps[i].has_only_people_of(needed[i]) }
+}
+
+spec fn Step.has_only_people_of(self, check: Check) -> Bool {
+  (every proxy in @proxies { check.proxies.has(proxy) })
+    and if @progress is :waiting(it) {
+      (it.capacity is :holder and it.post == check.post.id and check.holder == some(it.person))
+        or check.proxies.has(it)
+        or check.seniors.has(it)
+    }
 }
 
 // Whether this route has exactly these checks, in this order.
@@ -229,6 +255,11 @@ pub fn Route.seal(edit self, index: Int, person: Str, number: Int) -> Signer {
   if not @is_due(index) { fail Refusal.out_of_turn }
   @steps[index].progress = :sealed(signer, number)
   signer
+}
+
+// Whether all that's still to be sealed suits this chart.
+pub fn Route.is_current(self, chart: Chart) -> Bool {
+  @steps.all(step => step.is_sealed() or step.is_current(chart))
 }
 
 // Whether there's a step that nobody independent is left to take.

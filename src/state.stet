@@ -165,9 +165,10 @@ fn State.saves_current_routes(self, before: State) -> Bool {
   )
 }
 
+// This covers the posts of the holders, proxies and seniors that it waits on, as well as the
+// steps'.
 pub fn waits_on_posts_of(chart: Chart, proposal: Proposal) -> Bool {
-  not proposal.is_open()
-    or proposal.route.steps.all(step => step.is_sealed() or chart.posts.has(step.post.id))
+  not proposal.is_open() or proposal.route.is_current(chart)
 }
 
 // Whether the change does no more to the chart than carry out an order whose time has come.

@@ -119,6 +119,33 @@ test "no open proposal waits on an abolished post" {
     == "a route is saved only with posts that exist"
 }
 
+test "no open proposal waits on a proxy, a senior or a holder who has lost their right to seal" {
+  var before = sample()
+  make(edit before, house.vacate("credit-manager"))  // Mori stands in for it, as a senior.
+  before.proposals.insert(
+    "b",
+    proposal.submit(before.chart(), "sato", "Plate", house.sale(1), Moment.epoch()),
+  )
+
+  lost: List<Change> = each<List<Change>>(
+    [house.abolish("plate-supervisor")],
+    [house.appoint("plate-supervisor", "ueda")],
+    [house.post("plate-chief", "plate", :section_chief)],
+    [house.appoint("steel-manager", "abe")],
+    [house.post("steel-manager", "steel", :deputy_manager)],
+    [house.post("ceo", "head-office", :president), house.department("head-office", none, "ceo")],
+    [
+      house.post("ceo", "head-office", :president),
+      house.department("head-office", none, "ceo"),
+      house.abolish("president"),
+    ],
+  )
+
+  unrevised = Frozen.of(changes.applied(before.chart(), lost))
+  expect broken_rule("office", before, state => state.set_chart(unrevised))
+    == "a new chart leaves no open proposal waiting on an abolished post"
+}
+
 test "each open proposal keeps an explanation of each reorganization" {
   transferred = Frozen.of(house.after([house.vacate("pipe-clerk")]))
   expect broken_rule("office", state => state.set_chart(transferred))
