@@ -108,6 +108,11 @@ pub fn derive(chart: Chart, deal: Deal, drafter: Str) -> List<Check> {
 // The checks of a deal that `decider` has approved already. Those that are left to review it are
 // the consultations, and the line below the decider.
 pub fn after_decision(checks: [Check], decider: PostRecord) -> List<Check> {
+  claim ends_in_decision(result) and result[result.size - 1].post == decider
+  claim every review in result[..result.size - 1] {
+    any it in checks { review == Check { ..it, duty: review.duty } }
+  }
+
   reviews = checks.filter_map(it => Check { ..it, duty: try it.duty_after(decider) })
   decision = Check {
     post: decider,

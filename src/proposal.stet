@@ -39,6 +39,8 @@ pub fn submit(chart: Chart, drafter: Str, title: Title, deal: Deal, now: Moment)
       and result.route.follows(checks.derive(chart, deal, drafter))
   }
 
+  claim if succeeds and chart.is_sound() { result.route.is_current(chart) }
+
   if not chart.deal_types.has(deal.deal_type) { fail Refusal.no_such_deal_type }
   if not chart.departments.has(deal.department)
       or not deal.involves.all(id => chart.departments.has(id)) {
@@ -99,6 +101,11 @@ pub fn Proposal.seal(edit self, chart: Chart, person: Str, stamp: Stamp, now: Mo
         and signer.person == person
         and number == @seal_count
     }
+  }
+
+  // The seal has the post that its owner holds, the one that they answer for, and their capacity.
+  claim if succeeds and (old @route).is_current(chart) {
+    result.is_true_to(chart) and result.sealed_at == now and @route.is_current(chart)
   }
 
   if stamp.kind.is_review and @status() is not :under_review { fail Refusal.not_under_review }
@@ -194,6 +201,21 @@ pub fn Proposal.approve_early(
       and @route.decision().progress is :sealed(signer, _)
       and signer.person == person
   }
+
+  // The seal is an early approval by that person, in that post.
+  claim if succeeds {
+    made = result.0
+    made.kind is :approval
+      and made.is_early
+      and made.duty is :decision
+      and made.capacity is :holder
+      and made.owner == person
+      and made.held.id == emergency.post
+      and made.sealed_at == now
+      and made.is_true_to(chart)
+  }
+
+  claim if succeeds and chart.is_sound() { @route.is_current(chart) }
 
   if @status() is not :circulating { fail Refusal.not_circulating }
   if is_blank(emergency.reason) { fail Refusal.needs_comment }

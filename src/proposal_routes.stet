@@ -134,6 +134,7 @@ fn approve_early(
     state.seals.insert((id, found.seal_count), made)
     state.revisions.insert((id, found.revision_count), explanation)
     state.proposals.put(id, found)
+    prove not state.has_reorganization_due(tx.now)
     Created(views.details(state, id, found)).respond()
   })
 }

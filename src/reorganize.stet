@@ -42,7 +42,7 @@ pub fn take_effect(edit state: State, edit tx: Tx, id: Str) {
 // Changes the chart and revises every open proposal, all in one change, so that nobody ever sees or
 // seals a route that's out of date.
 fn carry_out(edit state: State, id: Str, now: Moment) {
-  claim is_rerouted(state)
+  claim is_rerouted(state) and state.chart().is_sound()
 
   reorganization = state.reorganizations.get(id) else panic("it's in the schedule")
   chart = Frozen.of(changes.applied(state.chart(), reorganization.changes) catch _ {

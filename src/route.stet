@@ -74,6 +74,8 @@ pub fn Route.new(drafter: Str, needed: [Check]) -> Route { staff(drafter, needed
 // Returns the route for these checks, with those of this one's seals that still stand. A decision
 // that has been made stands whatever became of its post, since the deal has gone ahead on it.
 pub fn Route.revised(self, needed: [Check]) -> Route {
+  claim result.is_current_if(needed)
+
   if not @is_decided() { return staff(@drafter, needed, @steps) }
   staff(@drafter, checks.after_decision(needed, @decision().post), @steps)
 }
@@ -86,6 +88,8 @@ pub fn Route.decided_early(
   post: PostRecord,
   number: Int,
 ) -> Route {
+  claim if succeeds { result.is_decided() and result.is_current_if(needed) }
+
   if person == @drafter { fail Refusal.not_independent }
   signer = Signer { person, post: post.id, capacity: :holder }
   decision = Step { post, duty: :decision, progress: :sealed(signer, number), proxies: [] }
@@ -138,6 +142,13 @@ spec fn Route.keeps_decision(self, needed: [Check], earlier: [Step]) -> Bool {
   last = needed.size - 1
   made = earlier.first_where(step => step.satisfies(needed[last])) else return true
   made.belongs_to(@drafter) or @steps[last].progress == made.progress
+}
+
+// Whether this route suits any chart that these checks do.
+pub spec fn Route.is_current_if(self, needed: [Check]) -> Bool {
+  every chart: Chart {
+    if every check in needed { check.is_current(chart) } { @is_current(chart) }
+  }
 }
 
 // Whether each step waits only on people whom its check names.

@@ -1,7 +1,7 @@
 // The record that a seal leaves.
 import json { Json }
-import ./chart { Id, PostRecord }
-import ./checks { Capacity, Duty }
+import ./chart { Chart, Id, PostRecord }
+import ./checks { Capacity, Duty, Signer }
 
 // The last two are for the review that follows an early approval.
 pub table Kind | is_review: Bool | needs_comment: Bool {
@@ -37,3 +37,14 @@ pub data Seal {
 }
 
 pub Seal is Json  // Whoever may read a proposal may read all of each seal.
+
+pub fn Seal.signer(self) -> Signer {
+  Signer { person: @owner, post: @held.id, capacity: @capacity }
+}
+
+// Whether it has both posts as this chart does, and the chart entitles its owner to give it.
+pub fn Seal.is_true_to(self, chart: Chart) -> Bool {
+  chart.agrees_with(@held)
+    and chart.agrees_with(@for_post)
+    and @signer().may_answer_for(chart, @for_post)
+}

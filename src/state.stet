@@ -116,14 +116,22 @@ pub State is saved_state.Stored {
     )
     proved require is_current
 
-    tx.guard_rule("a route is saved only with posts that exist", after.saves_current_routes(before))
+    saves_current_routes = after.saves_current_routes(before)
+    tx.guard_rule("a route is saved only with posts that exist", saves_current_routes)
+
+    has_true_seals = after.has_true_seals(before, tx)
+    tx.guard_rule("a seal records its owner, and the post that they hold", has_true_seals)
+
+    // Those depend on what earlier changes saved, so they're proved of a valid state.
+    if not tx.skips_proof {
+      proved require if before.is_valid() { saves_current_routes }
+      proved require if before.is_valid() { has_true_seals }
+      proved require if before.is_valid() { after.is_valid() }
+    }
+
     tx.guard_rule(
       "only the secretariat reorganizes",
       tx.role >= secretariat_role or after.follows_schedule(before, tx.now),
-    )
-    tx.guard_rule(
-      "a seal records its owner, and the post that they hold",
-      after.has_true_seals(before, tx),
     )
     tx.guard_rule(
       "each open proposal keeps an explanation of each reorganization",
@@ -131,6 +139,15 @@ pub State is saved_state.Stored {
     )
   }
 }
+
+// What's true of a new server, and stays true through every change.
+pub spec fn State.is_valid(self) -> Bool {
+  @chart().is_sound() and every id: Text {
+    if @proposals.row(id) is some(row) { waits_on_posts_of(@chart(), row) }
+  }
+}
+
+pub proof fn new_state_is_valid() { claim State {}.is_valid() }
 
 fn State.has_same_chart(self, before: State) -> Bool {
   @charts.all_changes(before.charts, (_, _, _) => false)
@@ -189,8 +206,7 @@ fn State.has_true_seals(self, before: State, tx: Tx) -> Bool {
     not @has_reorganization_due(tx.now)
       and seal.owner == tx.user_id
       and seal.sealed_at == tx.now
-      and chart.holds(seal.owner, seal.held.id)
-      and chart.record_of(seal.held.id) == seal.held
+      and seal.is_true_to(chart)
   })
 }
 

@@ -2,6 +2,7 @@
 // would notice if a rule were weakened or removed.
 import error
 import ./chart { Id }
+import ./checks
 import ./house { million }
 import ./proposal
 import ./reorganize
@@ -102,6 +103,22 @@ test "a seal records its owner, and the post that they hold" {
   expect rule_against_seal("noda", it => it.held = house.after([]).record_of("president")) == rule
   expect rule_against_seal("noda", it => it.held.rank = :president) == rule
   expect rule_against_seal("noda", it => it.sealed_at += 1h) == rule
+}
+
+test "a seal records the post that it answers for, and its owner's capacity" {
+  rule = "a seal records its owner, and the post that they hold"
+  other = house.after([]).record_of("legal-manager")
+  expect rule_against_seal("noda", it => it.for_post = other) == rule
+  expect rule_against_seal("noda", it => it.for_post.rank = :president) == rule
+  expect rule_against_seal("noda", it => it.for_post.title = "Treasurer") == rule
+  expect rule_against_seal("noda", it => it.held.department_name = "Treasury") == rule
+  for capacity in [checks.Capacity.proxy, :senior] {
+    expect rule_against_seal("noda", it => it.capacity = capacity) == rule
+    expect rule_against_seal("noda", it => {
+      it.capacity = capacity
+      it.for_post = other
+    }) == rule
+  }
 }
 
 test "no open proposal waits on an abolished post" {
