@@ -93,15 +93,17 @@ pub fn Proposal.seal(edit self, chart: Chart, person: Str, stamp: Stamp, now: Mo
   claim if (old self).status() is :under_review { @status() is :under_review | :approved }
   claim if not (old self).is_open() { fails }
 
-  // The route credits the seal to its owner.
+  // The route credits the seal to its owner, and gains no other.
   claim if succeeds {
     result.owner == person and any step in @route.steps {
       step.post == result.for_post
-        and step.progress is :sealed(signer, number)
-        and signer.person == person
-        and number == @seal_count
+        and step.seal_number() == some(@seal_count)
+        and result.is_for(step)
     }
   }
+
+  claim if succeeds { @adds_only(result, old @route) }
+  claim if succeeds { (result.kind is :rejection) == (@status() is :rejected) }
 
   // The seal has the post that its owner holds, the one that they answer for, and their capacity.
   claim if succeeds and (old @route).is_current(chart) {
@@ -128,6 +130,15 @@ pub fn Proposal.seal(edit self, chart: Chart, person: Str, stamp: Stamp, now: Mo
     duty: @route.steps[index].duty,
     comment: stamp.comment,
     sealed_at: now,
+  }
+}
+
+// Whether each step that's sealed has the latest seal, or else one that stood on the earlier route.
+pub spec fn Proposal.adds_only(self, latest: Seal, earlier: Route) -> Bool {
+  every step in @route.steps {
+    if step.progress is :sealed(_, number) {
+      (number == @seal_count and latest.is_for(step)) or step.has_a_seal_of(earlier.steps)
+    }
   }
 }
 
@@ -213,6 +224,14 @@ pub fn Proposal.approve_early(
       and made.held.id == emergency.post
       and made.sealed_at == now
       and made.is_true_to(chart)
+  }
+
+  claim if succeeds {
+    @route.decision().seal_number() == some(@seal_count) and result.0.is_for(@route.decision())
+  }
+
+  claim if succeeds {
+    (old self).status() is :circulating and @adds_only(result.0, old @route)
   }
 
   claim if succeeds and chart.is_sound() { @route.is_current(chart) }

@@ -112,8 +112,7 @@ fn add_seal(caller: SignedIn<Text>, request: Request, id: Str, stamp: Stamp) -> 
     chart = reorganize.settled_chart(state, tx.now)
     var found = access.find(state, caller, id)
     made = found.seal(chart, tx.user_id, stamp, tx.now) catch why { fail refused(why) }
-    state.seals.insert((id, found.seal_count), made)
-    state.proposals.put(id, found)
+    state.save_sealed(id, found, made)
     Created(views.details(state, id, found)).respond()
   })
 }
@@ -131,10 +130,8 @@ fn approve_early(
       fail refused(why)
     }
 
-    state.seals.insert((id, found.seal_count), made)
     state.revisions.insert((id, found.revision_count), explanation)
-    state.proposals.put(id, found)
-    prove not state.has_reorganization_due(tx.now)
+    state.save_sealed(id, found, made)
     Created(views.details(state, id, found)).respond()
   })
 }

@@ -43,6 +43,7 @@ pub fn take_effect(edit state: State, edit tx: Tx, id: Str) {
 // seals a route that's out of date.
 fn carry_out(edit state: State, id: Str, now: Moment) {
   claim is_rerouted(state) and state.chart().is_sound()
+  claim if (old state).is_valid() { state.is_valid() }
 
   reorganization = state.reorganizations.get(id) else panic("it's in the schedule")
   chart = Frozen.of(changes.applied(state.chart(), reorganization.changes) catch _ {
@@ -57,6 +58,12 @@ fn carry_out(edit state: State, id: Str, now: Moment) {
     invariant every other: Text {
       if state.proposals.row(other) is some(row) {
         open[done..].has(other) or waits_on_posts_of(chart, row)
+      }
+    }
+
+    invariant if (old state).is_valid() {
+      every other: Text {
+        if state.proposals.row(other) is some(row) { state.has_seals_of(other, row) }
       }
     }
 
@@ -78,6 +85,10 @@ spec fn is_rerouted(state: State) -> Bool {
 // The chart to submit or seal under. The job that carries out a reorganization may run a little
 // late, and until it has, nobody may act in a post that they should have lost.
 pub fn settled_chart(state: State, now: Moment) -> Frozen<Chart> {
+  claim if succeeds {
+    identical(result, state.chart()) and not state.has_reorganization_due(now)
+  }
+
   if state.has_reorganization_due(now) {
     busy = error.unavailable("a reorganization is taking effect", code: "reorganizing")
     fail error.with_retry_after(busy, 1s)

@@ -88,7 +88,18 @@ pub fn Route.decided_early(
   post: PostRecord,
   number: Int,
 ) -> Route {
-  claim if succeeds { result.is_decided() and result.is_current_if(needed) }
+  claim if succeeds { result.is_current_if(needed) }
+  claim if succeeds {
+    result.decision().post == post
+      and result.decision().progress
+        == :sealed(Signer { person, post: post.id, capacity: :holder }, number)
+  }
+
+  claim if succeeds {
+    every step in result.steps {
+      if step.is_sealed() and step.duty is not :decision { step.has_a_seal_of(@steps) }
+    }
+  }
 
   if person == @drafter { fail Refusal.not_independent }
   signer = Signer { person, post: post.id, capacity: :holder }
@@ -173,19 +184,21 @@ pub spec fn Route.follows(self, needed: [Check]) -> Bool {
   }
 }
 
-// Whether each seal here was given for the same post, at the same rank and in the same department,
-// and no seal for a check has become the decision.
 pub spec fn Route.has_only_seals_of(self, earlier: [Step]) -> Bool {
   every step in @steps {
-    if step.progress is :sealed(_, _) {
-      any was in earlier {
-        was.progress == step.progress
-          and was.post.id == step.post.id
-          and was.post.rank == step.post.rank
-          and was.post.department == step.post.department
-          and (was.duty is :decision) == (step.duty is :decision)
-      }
-    }
+    if step.progress is :sealed(_, _) { step.has_a_seal_of(earlier) }
+  }
+}
+
+// Whether its seal was given for the same post, at the same rank and in the same department, and
+// isn't one for a check that has become the decision.
+pub spec fn Step.has_a_seal_of(self, earlier: [Step]) -> Bool {
+  any was in earlier {
+    was.progress == @progress
+      and was.post.id == @post.id
+      and was.post.rank == @post.rank
+      and was.post.department == @post.department
+      and (was.duty is :decision) == (@duty is :decision)
   }
 }
 
@@ -256,6 +269,7 @@ pub fn Route.seal(edit self, index: Int, person: Str, number: Int) -> Signer {
   claim @drafter == old @drafter and @steps.size == (old @steps).size
   claim every i in 0..@steps.size {
     @steps[i].post == (old @steps)[i].post
+      and @steps[i].duty == (old @steps)[i].duty
       and (@steps[i] == (old @steps)[i] or (succeeds and i == index))
   }
 

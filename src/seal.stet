@@ -2,6 +2,7 @@
 import json { Json }
 import ./chart { Chart, Id, PostRecord }
 import ./checks { Capacity, Duty, Signer }
+import ./route { Step }
 
 // The last two are for the review that follows an early approval.
 pub table Kind | is_review: Bool | needs_comment: Bool {
@@ -47,4 +48,12 @@ pub fn Seal.is_true_to(self, chart: Chart) -> Bool {
   chart.agrees_with(@held)
     and chart.agrees_with(@for_post)
     and @signer().may_answer_for(chart, @for_post)
+}
+
+// Whether this is the record of how that step was sealed.
+pub fn Seal.is_for(self, step: Step) -> Bool {
+  step.progress is :sealed(signer, _)
+    and signer == @signer()
+    and @for_post.has_authority_of(step.post)
+    and (@duty is :decision) == (step.duty is :decision)
 }

@@ -85,6 +85,25 @@ pub fn State.open_proposals(self) -> List<Text> {
   @proposals.all_with_key(it => it.is_open, true).keys()
 }
 
+// Saves a proposal, and the seal that it has just been given.
+pub fn State.save_sealed(edit self, id: Str, proposal: Proposal, seal: Seal) {
+  proved require @proposals.row(id) is some(was)
+    and was.is_open()
+    and proposal.adds_only(seal, was.route)
+  proved require if seal.kind is :rejection { proposal.status() is :rejected }
+
+  claim if (old self).is_valid() {
+    every key: Text {
+      if @proposals.row(key) is some(row) { @has_seals_of(key, row) }
+    }
+  }
+
+  claim identical(self, State { ..old self, seals: @seals, proposals: @proposals })
+
+  @seals.insert((id, proposal.seal_count), seal)
+  @proposals.put(id, proposal)
+}
+
 pub State is saved_state.Stored {
   keeps_members = true
 
@@ -122,12 +141,20 @@ pub State is saved_state.Stored {
     has_true_seals = after.has_true_seals(before, tx)
     tx.guard_rule("a seal records its owner, and the post that they hold", has_true_seals)
 
+    backs_routes = after.backs_saved_routes(before)
+    tx.guard_rule("a sealed step has its seal on record", backs_routes)
+
     // Those depend on what earlier changes saved, so they're proved of a valid state.
     if not tx.skips_proof {
       proved require if before.is_valid() { saves_current_routes }
       proved require if before.is_valid() { has_true_seals }
+      proved require if before.is_valid() { backs_routes }
       proved require if before.is_valid() { after.is_valid() }
     }
+
+    are_counted =
+      tx.keeps_rule("a new seal goes on its proposal's route", after.counts_new_seals(before))
+    proved require are_counted
 
     tx.guard_rule(
       "only the secretariat reorganizes",
@@ -143,11 +170,28 @@ pub State is saved_state.Stored {
 // What's true of a new server, and stays true through every change.
 pub spec fn State.is_valid(self) -> Bool {
   @chart().is_sound() and every id: Text {
-    if @proposals.row(id) is some(row) { waits_on_posts_of(@chart(), row) }
+    if @proposals.row(id) is some(row) {
+      waits_on_posts_of(@chart(), row) and @has_seals_of(id, row)
+    }
   }
 }
 
 pub proof fn new_state_is_valid() { claim State {}.is_valid() }
+
+// Of the saved seals that a reader is told still stand, no two have one owner, and none is the
+// drafter's. Only a rejected proposal has a rejection among them.
+pub proof fn standing_seals_are_independent(state: State, id: Str, first: Int, second: Int) {
+  require state.is_valid()
+
+  claim if state.proposals.row(id) is some(row) and row.route.counts(first) {
+    state.seals.row((id, first)) is some(seal)
+      and seal.owner != row.route.drafter
+      and (seal.kind is not :rejection or row.status() is :rejected)
+      and if second != first and row.route.counts(second) {
+        state.seals.row((id, second)) is some(other) and other.owner != seal.owner
+      }
+  }
+}
 
 fn State.has_same_chart(self, before: State) -> Bool {
   @charts.all_changes(before.charts, (_, _, _) => false)
@@ -207,6 +251,25 @@ fn State.has_true_seals(self, before: State, tx: Tx) -> Bool {
       and seal.owner == tx.user_id
       and seal.sealed_at == tx.now
       and seal.is_true_to(chart)
+  })
+}
+
+fn State.backs_saved_routes(self, before: State) -> Bool {
+  @proposals.all_changes(before.proposals, (id, _, row) => @has_seals_of(id, row else return true))
+}
+
+pub fn State.has_seals_of(self, id: Str, proposal: Proposal) -> Bool {
+  proposal.route.steps.all(step => {
+    number = step.seal_number() else return true
+    @seals.get((id, number)) is some(seal)
+      and seal.is_for(step)
+      and (seal.kind is not :rejection or proposal.status() is :rejected)
+  })
+}
+
+fn State.counts_new_seals(self, before: State) -> Bool {
+  @seals.all_changes(before.seals, ((id, number), _, _) => {
+    @proposals.get(id) is some(proposal) and proposal.route.counts(number)
   })
 }
 

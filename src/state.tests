@@ -121,6 +121,40 @@ test "a seal records the post that it answers for, and its owner's capacity" {
   }
 }
 
+test "a sealed step has its seal on record" {
+  rule = "a sealed step has its seal on record"
+  expect broken_rule("noda", state => _ = stamp(edit state, "noda", "credit-manager")) == rule
+  expect rule_against_seal("noda", it => it.duty = :decision) == rule
+  expect rule_against_seal("noda", it => it.kind = :rejection) == rule
+
+  // Each of these records a seal that would be true of another step, or of another candidate.
+  president = house.after([]).record_of("president")
+  expect rule_against_seal("mori", it => {
+    it.owner = "mori"
+    it.held = president
+    it.capacity = :senior
+  }) == rule
+
+  var before = sample()
+  make(edit before, house.appoint("legal-manager", "noda"))
+  legal = before.chart().record_of("legal-manager")
+  expect broken_rule("noda", before, state => {
+    made = stamp(edit state, "noda", "credit-manager")
+    state.seals.insert(("a", 2), Seal { ..made, held: legal, for_post: legal })
+  }) == rule
+}
+
+test "a new seal goes on its proposal's route" {
+  key = each<(Text, Int)>(("a", 3), ("w", 1), ("none", 1))
+  rule = broken_rule("noda", state => {
+    made = stamp(edit state, "noda", "credit-manager")
+    state.seals.insert(("a", 2), made)
+    state.seals.insert(key, made)
+  })
+
+  expect rule == "a new seal goes on its proposal's route"
+}
+
 test "no open proposal waits on an abolished post" {
   rule = "a new chart leaves no open proposal waiting on an abolished post"
   merger = house.merge("credit", "legal")
