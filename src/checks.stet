@@ -66,14 +66,34 @@ pub fn derive(chart: Chart, deal: Deal, drafter: Str) -> List<Check> {
     }
   }
 
+  // The decider is in the deal's own line, and no head between them and the drafter is left out.
+  claim chart.line(deal.department).has(result[result.size - 1].post)
+  claim if chart.is_sound() {
+    every head in chart.line(deal.department) {
+      if head.rank.level < result[result.size - 1].post.rank.level
+          and not chart.holds(drafter, head.id) {
+        any it in result { it.post == head }
+      }
+    }
+  }
+
+  // So every other check would owe a review if the decider approved early.
+  claim if chart.is_sound() {
+    every it in result {
+      it.duty is :decision or it.owes_review_of(result[result.size - 1].post)
+    }
+  }
+
   // No department that has to be consulted is left out.
   claim every id in deal.involves {
-    any it in result { it.post.id == chart.head_of(id).id }
+    any it in result { it.post.id == chart.head_of(id).id and it.is_consulted }
   }
 
   claim every rule in chart.deal_types[deal.deal_type].consultations {
     if rule.from_yen <= deal.amount_yen {
-      any it in result { it.post.id == chart.head_of(rule.department).id }
+      any it in result {
+        it.post.id == chart.head_of(rule.department).id and it.is_consulted
+      }
     }
   }
 
@@ -90,6 +110,15 @@ pub fn derive(chart: Chart, deal: Deal, drafter: Str) -> List<Check> {
     invariant every it in checks { it.duty is not :decision and chart.posts.has(it.post.id) }
     invariant if chart.is_sound() {
       every it in checks { it.is_current(chart) }
+    }
+
+    invariant every it in checks { it.is_consulted == terms.consulted.has(it.post.id) }
+    invariant every it in checks {
+      it.is_consulted or (it.duty is :line and line[..top].has(it.post))
+    }
+
+    invariant every junior in line[..top] {
+      any it in checks { it.post == junior }
     }
 
     invariant every earlier in consulted[..done] {
@@ -113,6 +142,12 @@ pub fn after_decision(checks: [Check], decider: PostRecord) -> List<Check> {
     any it in checks { review == Check { ..it, duty: review.duty } }
   }
 
+  claim every it in checks {
+    if it.owes_review_of(decider) {
+      any kept in result { kept.post.id == it.post.id }
+    }
+  }
+
   reviews = checks.filter_map(it => Check { ..it, duty: try it.duty_after(decider) })
   decision = Check {
     post: decider,
@@ -126,6 +161,11 @@ pub fn after_decision(checks: [Check], decider: PostRecord) -> List<Check> {
   reviews + [decision]
 }
 
+// Whether it's a consultation, or in the line below the rank that approved.
+pub spec fn Check.owes_review_of(self, decider: PostRecord) -> Bool {
+  @is_consulted or (@duty is not :consultation and @post.rank.level < decider.rank.level)
+}
+
 // Returns none if this check owes no review of the decider's approval.
 fn Check.duty_after(self, decider: PostRecord) -> Duty? {
   if @post.id == decider.id { return none }
@@ -136,6 +176,9 @@ fn Check.duty_after(self, decider: PostRecord) -> Duty? {
 // A head who drafts for their own department starts with their superior, if they have one.
 fn line_above(chart: Chart, department: Id, drafter: Str) -> List<PostRecord> {
   claim every head in result { chart.agrees_with(head) }
+  claim if chart.is_sound() { chart.rises(result) }
+  claim every head in result { chart.line(department).has(head) }
+  claim every head in chart.line(department) { result.has(head) or chart.holds(drafter, head.id) }
 
   var line = chart.line(department)
   if line.size > 1 and chart.holds(drafter, line[0].id) { _ = line.remove(0) }
@@ -153,6 +196,7 @@ data Terms { drafter: Str, proxies: ProxyRule, consulted: List<Id> }
 
 fn check(chart: Chart, post: PostRecord, duty: Duty, terms: Terms) -> Check {
   claim result.post == post and result.duty == duty
+  claim result.is_consulted == terms.consulted.has(post.id)
   claim if chart.is_sound() and chart.agrees_with(post) { result.is_current(chart) }
 
   // A proxy acts in the holder's name, so the drafter's proxy wouldn't be an independent check.

@@ -55,6 +55,10 @@ pub fn submit(chart: Chart, drafter: Str, title: Title, deal: Deal, now: Moment)
 
 // Approval isn't stored, so it can't disagree with the seals.
 pub fn Proposal.status(self) -> Status {
+  claim if result is :approved {
+    every step in @route.steps { step.progress is :sealed(_, _) }
+  }
+
   match @ending {
     some(:rejected) => :rejected
     some(:withdrawn) => :withdrawn
@@ -154,6 +158,15 @@ pub fn Proposal.revise(edit self, chart: Chart, reorganization: Str, now: Moment
 
   claim if @status() is :circulating { @route.follows(checks.derive(chart, @deal, @route.drafter)) }
 
+  // After an early approval, the consultations and the line below the approver are still on it.
+  claim if (old self).status() is :under_review {
+    @route.decision().post == (old @route).decision().post
+      and @route.has_reviews(checks.derive(chart, @deal, @route.drafter))
+  }
+
+  // Whether or not it's approved, no reorganization spares it a department that the deal involves.
+  claim every id in @deal.involves { @route.has_post(chart.head_of(id).id) }
+
   // It doesn't wait on a post that the chart lacks.
   claim every step in @route.steps {
     step.progress is :sealed(_, _) or chart.posts.has(step.post.id)
@@ -236,12 +249,31 @@ pub fn Proposal.approve_early(
 
   claim if succeeds and chart.is_sound() { @route.is_current(chart) }
 
+  claim if succeeds {
+    @route.has_reviews(checks.derive(chart, @deal, @route.drafter))
+  }
+
+  // Nobody who is skipped loses their check.
+  claim if succeeds
+      and chart.is_sound()
+      and (old @route).follows(checks.derive(chart, @deal, @route.drafter)) {
+    every was in (old @route).steps { @route.has_post(was.post.id) }
+  }
+
   if @status() is not :circulating { fail Refusal.not_circulating }
   if is_blank(emergency.reason) { fail Refusal.needs_comment }
   if not @may_approve_early(chart, person, emergency.post) { fail Refusal.not_senior_enough }
 
   post = chart.record_of(emergency.post)
   needed = checks.derive(chart, @deal, @route.drafter)
+  prove if chart.is_sound() and @route.follows(needed) {
+    every it in needed { it.post.id == post.id or it.owes_review_of(post) }
+  } by {
+    prove chart.line(@deal.department).has(post)
+    prove needed[needed.size - 1].post.id == post.id
+      or needed[needed.size - 1].post.rank.level < post.rank.level
+  }
+
   decided = @route.decided_early(needed, person, post, @seal_count + 1)
   @seal_count += 1
   made = Seal {

@@ -75,6 +75,9 @@ pub fn Route.new(drafter: Str, needed: [Check]) -> Route { staff(drafter, needed
 // that has been made stands whatever became of its post, since the deal has gone ahead on it.
 pub fn Route.revised(self, needed: [Check]) -> Route {
   claim result.is_current_if(needed)
+  claim if @is_decided() {
+    result.decision().post == @decision().post and result.has_reviews(needed)
+  }
 
   if not @is_decided() { return staff(@drafter, needed, @steps) }
   staff(@drafter, checks.after_decision(needed, @decision().post), @steps)
@@ -88,7 +91,7 @@ pub fn Route.decided_early(
   post: PostRecord,
   number: Int,
 ) -> Route {
-  claim if succeeds { result.is_current_if(needed) }
+  claim if succeeds { result.is_current_if(needed) and result.has_reviews(needed) }
   claim if succeeds {
     result.decision().post == post
       and result.decision().progress
@@ -177,6 +180,13 @@ spec fn Step.has_only_people_of(self, check: Check) -> Bool {
     }
 }
 
+// Whether it has a step for each of these checks that owes a review of its decision.
+pub spec fn Route.has_reviews(self, needed: [Check]) -> Bool {
+  every check in needed {
+    if check.owes_review_of(@decision().post) { @has_post(check.post.id) }
+  }
+}
+
 // Whether this route has exactly these checks, in this order.
 pub spec fn Route.follows(self, needed: [Check]) -> Bool {
   @steps.size == needed.size and every i in 0..needed.size {
@@ -220,6 +230,8 @@ pub fn Route.candidates(self, step: Step) -> List<Signer> {
   :waiting(assigned) = step.progress else return []
   [assigned] + step.proxies.filter(proxy => @is_free(proxy.person))
 }
+
+pub fn Route.has_post(self, post: Str) -> Bool { @steps.any(step => step.post.id == post) }
 
 pub fn Route.position(self, post: Str) -> Int? { @steps.find_where(step => step.post.id == post) }
 

@@ -156,6 +156,7 @@ pub State is saved_state.Stored {
       tx.keeps_rule("a new seal goes on its proposal's route", after.counts_new_seals(before))
     proved require are_counted
 
+    tx.guard_rule("only a reorganization takes a check off a route", after.keeps_checks(before))
     tx.guard_rule(
       "only the secretariat reorganizes",
       tx.role >= secretariat_role or after.follows_schedule(before, tx.now),
@@ -195,6 +196,14 @@ pub proof fn standing_seals_are_independent(state: State, id: Str, first: Int, s
 
 fn State.has_same_chart(self, before: State) -> Bool {
   @charts.all_changes(before.charts, (_, _, _) => false)
+}
+
+// Whether a reorganization takes effect in this change. It may leave the chart as it was.
+fn State.carries_out_order(self, before: State) -> Bool {
+  not @reorganizations.all_changes(
+    before.reorganizations,
+    (_, _, later) => later?.stage != some(:in_effect),
+  )
 }
 
 fn State.is_as_proposed(self, before: State) -> Bool {
@@ -270,6 +279,14 @@ pub fn State.has_seals_of(self, id: Str, proposal: Proposal) -> Bool {
 fn State.counts_new_seals(self, before: State) -> Bool {
   @seals.all_changes(before.seals, ((id, number), _, _) => {
     @proposals.get(id) is some(proposal) and proposal.route.counts(number)
+  })
+}
+
+// So an early approval leaves each check that it skips on the route, as a review.
+fn State.keeps_checks(self, before: State) -> Bool {
+  @carries_out_order(before) or @proposals.all_changes(before.proposals, (_, earlier, later) => {
+    was = earlier else return true
+    later is some(now) and was.route.steps.all(step => now.route.has_post(step.post.id))
   })
 }
 

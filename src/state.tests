@@ -6,7 +6,7 @@ import ./checks
 import ./house { million }
 import ./proposal
 import ./reorganize
-import ./seal { Stamp }
+import ./seal { Emergency, Stamp }
 
 fn sale(millions: u8) -> Proposal {
   proposal.submit(
@@ -153,6 +153,25 @@ test "a new seal goes on its proposal's route" {
   })
 
   expect rule == "a new seal goes on its proposal's route"
+}
+
+test "only a reorganization takes a check off a route" {
+  eased = house.sales_rules([])
+  expect broken_rule("office", state => make(edit state, eased)) == "none"
+
+  // An early approval under the wrong rules would spare it Noda's review.
+  (chart, rule) = each(
+    (house.after([]), "none"),
+    (house.after([eased]), "only a reorganization takes a check off a route"),
+  )
+
+  emergency = Emergency { post: "steel-manager", reason: "Urgent" }
+  expect rule == broken_rule("ito", state => {
+    var hurried = state.proposals.get("a") else panic("the sample has it")
+    (made, _) = hurried.approve_early(chart, "ito", emergency, Moment.epoch())
+    state.seals.insert(("a", 2), made)
+    state.proposals.put("a", hurried)
+  })
 }
 
 test "no open proposal waits on an abolished post" {
