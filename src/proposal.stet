@@ -71,6 +71,15 @@ pub fn Proposal.is_open(self) -> Bool { @status() is :circulating | :under_revie
 
 pub fn Proposal.is_stalled(self) -> Bool { @is_open() and @route.is_stalled() }
 
+// Whether these are the same thing, proposed by the same person in the same post at the same time.
+pub fn Proposal.has_terms_of(self, other: Proposal) -> Bool {
+  @title == other.title
+    and @deal == other.deal
+    and @route.drafter == other.route.drafter
+    and @drafted_as == other.drafted_as
+    and @submitted_at == other.submitted_at
+}
+
 // Everyone who could seal it right now.
 pub fn Proposal.waiting_on(self) -> List<Text> {
   var people = List<Text>()

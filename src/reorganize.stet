@@ -33,9 +33,19 @@ pub fn cancel(edit state: State, id: Str) {
 
 // Puts a scheduled reorganization into effect, after any that are ahead of it.
 pub fn take_effect(edit state: State, edit tx: Tx, id: Str) {
+  claim is_rerouted(state) and only_revises(old state, state) and explains(old state, state)
+  claim if (old state).is_valid() { state.is_valid() }
+
   schedule = state.schedule()
   last = schedule.find_where(it => it == id) else panic("only a scheduled one takes effect")
-  for earlier in schedule[..last] { carry_out(edit state, earlier, tx.now) }
+  for earlier in schedule[..last] {
+    invariant only_revises(old state, state)
+    invariant if (old state).is_valid() { state.is_valid() }
+    invariant explains(old state, state) or identical(state.proposals, (old state).proposals)
+
+    carry_out(edit state, earlier, tx.now)
+  }
+
   carry_out(edit state, id, tx.now)
 }
 
@@ -44,6 +54,7 @@ pub fn take_effect(edit state: State, edit tx: Tx, id: Str) {
 fn carry_out(edit state: State, id: Str, now: Moment) {
   claim is_rerouted(state) and state.chart().is_sound()
   claim if (old state).is_valid() { state.is_valid() }
+  claim only_revises(old state, state) and explains(old state, state)
 
   reorganization = state.reorganizations.get(id) else panic("it's in the schedule")
   chart = Frozen.of(changes.applied(state.chart(), reorganization.changes) catch _ {
@@ -67,6 +78,11 @@ fn carry_out(edit state: State, id: Str, now: Moment) {
       }
     }
 
+    invariant only_revises(old state, state)
+    invariant every other in open[..done] {
+      explanations(state, other) > explanations(old state, other)
+    }
+
     var proposal = state.proposals.get(key) else panic("a row that's in an index is there")
 
     // allow(slow-guard): the test that it is open reads one route, of at most 28 steps
@@ -75,6 +91,38 @@ fn carry_out(edit state: State, id: Str, now: Moment) {
     state.proposals.put(key, proposal)
   }
 }
+
+// Whether all that has happened to the proposals is that open ones were revised.
+spec fn only_revises(before: State, after: State) -> Bool {
+  identical(after.seals, before.seals)
+    and identical(after.descriptions, before.descriptions)
+    and (every key: Text {
+      explanations(after, key) >= explanations(before, key)
+        and match (before.proposals.row(key), after.proposals.row(key)) {
+          (some(was), some(now)) => if was.is_open() {
+            now.has_terms_of(was)
+          } else {
+            identical(now, was)
+          }
+          (none, none) => true
+          else => false
+        }
+    })
+    and every key: (Text, Int) {
+      if before.revisions.row(key) is some(was) { identical(after.revisions.row(key), some(was)) }
+    }
+}
+
+// Whether each proposal that was open has gained an explanation.
+spec fn explains(before: State, after: State) -> Bool {
+  every key: Text {
+    if before.proposals.row(key) is some(row) and row.is_open() {
+      explanations(after, key) > explanations(before, key)
+    }
+  }
+}
+
+spec fn explanations(state: State, id: Text) -> Int { state.revisions.count_in(:under(id)) }
 
 spec fn is_rerouted(state: State) -> Bool {
   every key: Text {

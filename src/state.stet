@@ -42,6 +42,7 @@ pub data ProposalIndexes {
 pub ProposalIndexes is store.Indexes<Text, Proposal> {
   fn add_keys(edit self, _id: Text, proposal: Proposal) {
     claim @is_open.has(proposal.is_open())
+    claim @is_open.has(true) == ((old @is_open).has(true) or proposal.is_open())
 
     @is_open.add(proposal.is_open())
     if proposal.is_open() { @open_by_drafter.add(proposal.route.drafter) }
@@ -81,6 +82,8 @@ pub fn State.open_proposals(self) -> List<Text> {
   claim every key: Text {
     if @proposals.row(key) is some(row) and row.is_open() { result.has(key) }
   }
+
+  claim every key in result { @proposals.row(key) is some(row) and row.is_open() }
 
   @proposals.all_with_key(it => it.is_open, true).keys()
 }
@@ -135,6 +138,12 @@ pub State is saved_state.Stored {
     )
     proved require is_current
 
+    is_explained = tx.keeps_rule(
+      "each open proposal keeps an explanation of each reorganization",
+      after.explains_reorganization(before),
+    )
+    proved require is_explained
+
     saves_current_routes = after.saves_current_routes(before)
     tx.guard_rule("a route is saved only with posts that exist", saves_current_routes)
 
@@ -160,10 +169,6 @@ pub State is saved_state.Stored {
     tx.guard_rule(
       "only the secretariat reorganizes",
       tx.role >= secretariat_role or after.follows_schedule(before, tx.now),
-    )
-    tx.guard_rule(
-      "each open proposal keeps an explanation of each reorganization",
-      after.explains_reorganization(before),
     )
   }
 }
@@ -210,10 +215,7 @@ fn State.is_as_proposed(self, before: State) -> Bool {
   @descriptions.all_old_rows(before.descriptions, _ => false)
     and @proposals.all_changes(before.proposals, (_, earlier, later) => {
       was = earlier else return true
-      later is some(now)
-        and now.title == was.title
-        and now.deal == was.deal
-        and now.route.drafter == was.route.drafter
+      later is some(now) and now.has_terms_of(was)
     })
 }
 
@@ -243,9 +245,10 @@ pub fn waits_on_posts_of(chart: Chart, proposal: Proposal) -> Bool {
 
 // Whether the change does no more to the chart than carry out an order whose time has come.
 fn State.follows_schedule(self, before: State, now: Moment) -> Bool {
-  (@has_same_chart(before) or before.has_reorganization_due(now))
+  (@has_same_chart(before) or @carries_out_order(before))
     and @reorganizations.all_changes(before.reorganizations, (_, earlier, later) => {
       earlier is some(order)
+        and order.stage is :scheduled
         and order.effective_at <= now
         and later == Reorganization { ..order, stage: :in_effect }
     })
@@ -292,7 +295,7 @@ fn State.keeps_checks(self, before: State) -> Bool {
 
 fn State.explains_reorganization(self, before: State) -> Bool {
   @revisions.all_old_rows(before.revisions, _ => false)
-    and (@has_same_chart(before)
+    and ((@has_same_chart(before) and not @carries_out_order(before))
       or before.open_proposals()
         .all(id => @revisions.count_under(id) > before.revisions.count_under(id)))
 }

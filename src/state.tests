@@ -71,6 +71,8 @@ test "what was proposed is never edited or removed" {
   expect broken_rule("sato", state => state.proposals.insert("b", sale(60))) == "none"
   expect broken_rule("sato", state => state.proposals.put("a", sale(60))) == rule
   expect broken_rule("sato", state => state.proposals.remove("a")) == rule
+  later = proposal.submit(house.after([]), "sato", "Plate", sale(50).deal, Moment.epoch() + 1h)
+  expect broken_rule("sato", state => state.proposals.put("a", later)) == rule
   expect broken_rule("sato", state => state.descriptions.put("a", "More")) == rule
 }
 
@@ -222,6 +224,15 @@ test "each open proposal keeps an explanation of each reorganization" {
     == "each open proposal keeps an explanation of each reorganization"
 }
 
+test "a reorganization is explained even if it leaves the chart as it was" {
+  idle = order_of(house.appoint("president", "mori"), Moment.epoch())
+  expect broken_rule("office", state => make(edit state, idle.changes[0])) == "none"
+  expect broken_rule("office", state => state.reorganizations.insert("r", Reorganization {
+    ..idle,
+    stage: :in_effect,
+  })) == "each open proposal keeps an explanation of each reorganization"
+}
+
 // The sample, in which Noda's post is to be vacated at this time.
 fn with_schedule(effective_at: Moment) -> State {
   var state = sample()
@@ -238,6 +249,33 @@ test "the job can carry out a reorganization only once it's due" {
   expect broken_rule("", with_schedule(Moment.epoch()), run_job) == "none"
   expect broken_rule("", with_schedule(Moment.epoch() + 1ms), run_job)
     == "only the secretariat reorganizes"
+}
+
+test "an order that's due lets nobody else change the chart, or revive one that was canceled" {
+  rule = "only the secretariat reorganizes"
+  var before = State {}
+  before.set_chart(Frozen.of(house.after([])))
+  vacancy = order_of(house.vacate("credit-manager"), Moment.epoch())
+  before.reorganizations.insert("r", vacancy)
+  before.reorganizations.insert("c", Reorganization { ..vacancy, stage: :canceled })
+
+  coup = Frozen.of(house.after([house.appoint("president", "sato")]))
+  expect broken_rule("sato", before, state => state.set_chart(coup)) == rule
+  revived = Reorganization { ..vacancy, stage: :in_effect }
+  expect broken_rule("", before, state => state.reorganizations.put("c", revived)) == rule
+}
+
+test "orders that undo each other can take effect in one change, though the first ends a review" {
+  var before = sample()
+  var hurried = before.proposals.get("a") else panic("the sample has it")
+  emergency = Emergency { post: "steel-manager", reason: "Urgent" }
+  (made, _) = hurried.approve_early(before.chart(), "ito", emergency, Moment.epoch())
+  before.save_sealed("a", hurried, made)
+
+  rules = before.chart().deal_types["sale"].consultations
+  before.reorganizations.insert("q", order_of(house.sales_rules([]), Moment.epoch()))
+  before.reorganizations.insert("r", order_of(house.sales_rules(rules), Moment.epoch()))
+  expect broken_rule("", before, run_job) == "none"
 }
 
 test "nobody seals while a reorganization is overdue" {
