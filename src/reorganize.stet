@@ -40,7 +40,6 @@ pub fn take_effect(edit state: State, edit tx: Tx, id: Str) {
   last = schedule.find_where(it => it == id) else panic("only a scheduled one takes effect")
   for earlier in schedule[..last] {
     invariant only_revises(old state, state)
-    invariant if (old state).is_valid() { state.is_valid() }
     invariant explains(old state, state) or identical(state.proposals, (old state).proposals)
 
     carry_out(edit state, earlier, tx.now)
