@@ -117,17 +117,27 @@ pub fn Chart.line(self, department: Id) -> List<PostRecord> {
   claim every head in result { @agrees_with(head) }
   claim result.size >= 1 and result[0] == @head_of(department)
   claim if @is_sound() { @rises(result) }
+  claim @skips_nobody(result) and @departments[result[result.size - 1].department].parent is none
 
   var line: List<PostRecord> = [@head_of(department)]
   while @departments[line[line.size - 1].department].parent is some(parent) {
     invariant line.size >= 1 and line[0] == @head_of(department)
     invariant every head in line { @agrees_with(head) }
     invariant if @is_sound() { @rises(line) }
+    invariant @skips_nobody(line)
 
     line.push(@head_of(parent))
   }
 
   line
+}
+
+// Whether each of these posts heads the parent of the department before it, or its successor.
+pub spec fn Chart.skips_nobody(self, line: [PostRecord]) -> Bool {
+  every i in 1..line.size {
+    @departments.get(line[i - 1].department)?.parent is some(parent)
+      and @departments.get(@successor(parent) else parent)?.head == some(line[i].id)
+  }
 }
 
 // Whether each of these posts is senior to all those before it.
