@@ -230,6 +230,9 @@ fn State.has_current_routes(self, before: State) -> Bool {
 }
 
 fn State.saves_current_routes(self, before: State) -> Bool {
+  // `has_current_routes` reads them all in that case, and other writers are waiting.
+  if not @has_same_chart(before) { return true }
+
   chart = @chart()
   @proposals.all_changes(
     before.proposals,
