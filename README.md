@@ -116,26 +116,60 @@ The ranks are `staff`, `supervisor`, `section_chief`, `deputy_manager`, `general
 
 ## What's proved, and what isn't
 
-**Proved,** taking the store and the rest of the server library on trust:
+The proofs take the store and the rest of the server library on trust. They're about requests that
+finish: one that panics saves nothing, and it's only tested that none does.
 
-- No route or job rewrites or removes a seal, changes a closed proposal, or edits a proposal's
-  title, description, deal or drafter.
-- No account answers for two checks of a route, and the drafter's answers for none.
-- After a reorganization, no open proposal waits on a post that isn't in the chart.
-- A route is derived with a deciding post of at least the rank that the amount calls for, and with
-  the head of every department that has to be consulted.
+**Proved of the saved data,** whichever route or job changes it:
+
+- No seal is rewritten or removed, no closed proposal changes, and nobody edits a proposal's title,
+  description, deal, drafter or time.
+- A seal has its caller and the time. It has the post that they hold and the one that they answer
+  for, as the chart has them at that moment. Its capacity is true: they hold that post, hold one of
+  its proxies, or head a department at a higher rank. †
+- Each new seal goes on its proposal's route, and each sealed step has a saved seal with that
+  number, owner, posts and capacity. †
+- No account answers for two checks of a route, and the drafter's answers for none. The same goes
+  for the saved seals that stand. †
+- After a reorganization, no open proposal waits on a post that isn't in the chart. Nor does it wait
+  on a holder, a proxy or a senior who has lost their post, or whose post has lost that capacity.
+- A reorganization adds an explanation to each open proposal, and none is rewritten or removed.
+
+† These rest on what earlier changes saved, so they're proved of data that began empty under this
+code. With data from an earlier version, new seals and changed routes are still checked as they're
+saved.
+
+**Proved of the functions that decide.** That the handlers call them is only tested.
+
+- A route is derived with a deciding post in the deal's own line, of at least the rank that the
+  amount calls for. It has each head below that one, unless they're the drafter, and the head of
+  every department that has to be consulted.
 - An ordinary seal approves a proposal only if it's an approval for the deciding post, and leaves no
-  check unsealed. An early approval takes the holder of a post of at least that rank.
+  check unsealed. A proposal that's `approved` has a seal on every step.
+- An early approval takes the holder of a post of at least the deciding post's rank, and its seal
+  says so. It seals no other step, and takes no post off a route that was derived from today's
+  chart.
+- After an early approval, and each reorganization that follows it, the route still has every
+  consultation, and the line below the rank that approved.
 - Revising a route doesn't decide a circulating proposal or undo an early approval. It keeps a seal
   only for the same post, at the same rank and in the same department. Its explanation has each seal
   that stood, and says `stands` of just those that are still on the route.
+- Looking a proposal up by its id succeeds for its readers, and for nobody else. Anyone else gets
+  the very refusal that they'd get if it didn't exist.
 
-**Checked on every change,** which isn't saved if it fails: a seal has its caller, the time and a
-post that they hold; only the secretariat, or its schedule, changes the chart; and a reorganization
-adds an explanation to each open proposal.
+**Checked on every change,** which isn't saved if it fails: only the secretariat changes the chart,
+except as a scheduled order falls due; and only a reorganization takes a check off a route.
 
 **Only tested,** by examples, generated histories, simulated crashes and the built server at its
-limits: what each change does to the chart; which posts make up the line; that lower ranks go first;
-who is chosen as a proxy or a senior; that every skipped check owes a review; that a seal isn't lost
-needlessly, and the reason that's given when it lapses; that a route which isn't stalled can be
-finished; the schedule; who may read a proposal; and that an acknowledged write outlasts a crash.
+limits:
+
+- What each change does to the chart, and the schedule.
+- That a route has no post that it doesn't need, and that lower ranks go first.
+- Who is chosen as a proxy or a senior: that the tier permits the proxy, and that the senior is in
+  the line above.
+- That a seal isn't lost needlessly, and the reason that's given when it lapses.
+- That a valid request is accepted, and that a route which isn't stalled can be finished.
+- That a reply shows what was saved, and that an acknowledged write outlasts a crash.
+- That no reply to an outsider depends on a proposal that they have no part in. Each scene is played
+  with it and without it, and all their replies are compared, including lists, pages, the inbox,
+  revisions and refusals. That leaves out how long a reply takes, and the house's limit on open
+  proposals (see NOTES.md).
