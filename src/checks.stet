@@ -105,6 +105,12 @@ pub fn derive(chart: Chart, deal: Deal, drafter: Str) -> List<Check> {
 
   consulted = (rules.consulted(deal.amount_yen) + deal.involves).map(id => chart.head_of(id))
   terms = Terms { drafter, proxies: tier.proxies, consulted: consulted.map(head => head.id) }
+
+  // Without this, the claim about the type's consultations takes a long search.
+  prove every rule in rules.consultations {
+    if rule.from_yen <= deal.amount_yen { terms.consulted.has(chart.head_of(rule.department).id) }
+  }
+
   var checks = line[..top].map(post => check(chart, post, :line, terms))
   for done, head in consulted {
     invariant every it in checks { it.duty is not :decision and chart.posts.has(it.post.id) }

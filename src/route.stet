@@ -91,6 +91,7 @@ pub fn Route.decided_early(
   post: PostRecord,
   number: Int,
 ) -> Route {
+  claim if succeeds { person != @drafter and result.drafter == @drafter }
   claim if succeeds { result.is_current_if(needed) and result.has_reviews(needed) }
   claim if succeeds {
     result.decision().post == post
