@@ -91,3 +91,19 @@ test "a consultation that was skipped still owes its review once its post is in 
   it.stamp("noda", "credit-manager", :objection, moved)
   expect it.status() == :approved and it.has_objection
 }
+
+test "a skipped post still owes its review once it's regraded to the rank that approved" {
+  var it = sale()
+  _ = it.hurry("ito", "steel-manager")
+  it.stamp("noda", "credit-manager", :concurrence)
+  promotion = [
+    house.department("plate", "metals", "plate-chief"),
+    house.post("plate-chief", "plate", :general_manager),
+  ]
+
+  _ = it.revise(house.after(promotion), "r", now)
+  expect it.status() == :under_review and it.waiting_on() == ["suzuki"]
+
+  it.stamp("suzuki", "plate-chief", :objection, promotion)
+  expect it.status() == :approved and it.has_objection
+}
