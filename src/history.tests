@@ -257,7 +257,7 @@ fn History.reorganize(edit self, measures: [Measure]) {
   expect findings.filter(it => it.outcome is :stands).map(it => it.seal).sorted() == @standing()
   expect findings.all(it => it.outcome == @fate_of(@seals[it.seal - 1]))
   expect (@proposal.status() is :circulating) == (before.status() is :circulating)
-  @check_posts()
+  @check_posts(before.route.steps)
 }
 
 // What should have become of a seal that stood until the route was last revised.
@@ -308,11 +308,15 @@ fn History.consulted(self) -> List<Id> {
   (required.map(it => it.department) + deal.involves).map(id => @heads_from(id)[0])
 }
 
-// Checks that the route has just the posts that today's chart calls for, once each.
-fn History.check_posts(self) {
+// Checks that the route has just the posts that today's chart calls for, once each. After an early
+// approval, a post that's no longer junior to the approver stays if it was among the earlier steps.
+fn History.check_posts(self, earlier: [Step]) {
   var line = @line()
   if @seals.first_where(it => it.is_early) is some(early) {
-    line.retain(id => @chart.posts[id].rank.level < early.held.rank.level)
+    line.retain(id => {
+      @chart.posts[id].rank.level < early.held.rank.level or earlier.any(it => it.post.id == id)
+    })
+
     line.push(early.held.id)
   }
 
@@ -344,7 +348,7 @@ fn History.check_rules(self) {
 
   // A reorganization that changes nothing costs no seal.
   if @proposal.is_open() {
-    @check_posts()
+    @check_posts(route.steps)
     var untouched = copy @proposal
     expect untouched.revise(@chart, "r", now).findings.all(it => it.outcome is :stands)
   }
@@ -379,6 +383,22 @@ test "no merger or move after an early approval loses a review" {
         var history = copy approved
         history.play([:reorganize(measure)], from, to)
       }
+    }
+  }
+}
+
+test "no regrading after an early approval loses a review" {
+  var approved = History(each(amounts), "pipe")
+  approved.approve_early(each<Id>("plate-chief", "steel-manager", "metals-director", "president"))
+  head_office = departments.size - 1
+  for at, department in departments {
+    head = approved.chart.posts.keys().find(approved.chart.departments[department].head)
+      else panic("a head's post is in the chart")
+
+    for rank in Rank.all {
+      var history = copy approved
+      regrading = Event.reorganize_widely(:move_department(at, head_office), [:regrade(head, rank)])
+      history.play([regrading], 0, 0)
     }
   }
 }

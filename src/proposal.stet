@@ -173,6 +173,11 @@ pub fn Proposal.revise(edit self, chart: Chart, reorganization: Str, now: Moment
       and @route.has_reviews(checks.derive(chart, @deal, @route.drafter))
   }
 
+  // Whatever becomes of its rank, no post leaves the route while the deal still calls for it.
+  claim every needed in checks.derive(chart, @deal, @route.drafter) {
+    if (old @route).has_post(needed.post.id) { @route.has_post(needed.post.id) }
+  }
+
   // Whether or not it's approved, no reorganization spares it a department that the deal involves.
   claim every id in @deal.involves { @route.has_post(chart.head_of(id).id) }
 
