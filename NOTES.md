@@ -14,8 +14,7 @@ The spec is a brief, so these were decided here. Each says what the service does
 - **Who is senior enough to approve early?** The holder of the deciding post, or of a post above it
   in the proposal's own line. A proxy never is. An objection in the later review is recorded, and
   doesn't undo the approval.
-- **Does a skipped post still owe its review if it's regraded to the rank that approved?** Not unless
-  it's consulted too. Nor does a post that a reorganization takes off the route.
+- **Does a skipped post still owe its review once the deal no longer calls for it?** No.
 - **Do new rules of authority apply to proposals that are already open?** Yes. They change in a
   reorganization, which revises every open route.
 - **What if someone forgets their password, or has it stolen?** There's no reset, since the service
@@ -49,7 +48,8 @@ The spec is a brief, so these were decided here. Each says what the service does
 - A seal that has lapsed never stands again, even if a later reorganization restores its check.
 - An early approval stands whatever becomes of its post. The reviews that are owed follow the chart:
   they're the consultations, even one whose post has since joined the line, and the line below the
-  rank that approved. If a reorganization leaves none, the proposal is `approved`.
+  rank that approved. A skipped post that's regraded to that rank or above still owes its review. If
+  a reorganization leaves none, the proposal is `approved`.
 - A chart has one head office, headed by a president. A department's head is one of its own posts,
   which none of the others outranks, and is outranked by the head above.
 - The id of an abolished post or a merged department is never used again. A type of deal can be

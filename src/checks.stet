@@ -141,20 +141,20 @@ pub fn derive(chart: Chart, deal: Deal, drafter: Str) -> List<Check> {
 }
 
 // The checks of a deal that `decider` has approved already. Those that are left to review it are
-// the consultations, and the line below the decider.
-pub fn after_decision(checks: [Check], decider: PostRecord) -> List<Check> {
+// the consultations, the line below the decider, and any whose posts are `on_route` already.
+pub fn after_decision(checks: [Check], decider: PostRecord, on_route: [Id]) -> List<Check> {
   claim ends_in_decision(result) and result[result.size - 1].post == decider
   claim every review in result[..result.size - 1] {
     any it in checks { review == Check { ..it, duty: review.duty } }
   }
 
   claim every it in checks {
-    if it.owes_review_of(decider) {
+    if it.owes_review_of(decider) or on_route.has(it.post.id) {
       any kept in result { kept.post.id == it.post.id }
     }
   }
 
-  reviews = checks.filter_map(it => Check { ..it, duty: try it.duty_after(decider) })
+  reviews = checks.filter_map(it => Check { ..it, duty: try it.duty_after(decider, on_route) })
   decision = Check {
     post: decider,
     duty: :decision,
@@ -173,10 +173,11 @@ pub spec fn Check.owes_review_of(self, decider: PostRecord) -> Bool {
 }
 
 // Returns none if this check owes no review of the decider's approval.
-fn Check.duty_after(self, decider: PostRecord) -> Duty? {
+fn Check.duty_after(self, decider: PostRecord, on_route: [Id]) -> Duty? {
   if @post.id == decider.id { return none }
   if @duty is not :consultation and @post.rank.level < decider.rank.level { return :line }
-  if @is_consulted { :consultation } else { none }
+  if @is_consulted { return :consultation }
+  if on_route.has(@post.id) { :line } else { none }
 }
 
 // A head who drafts for their own department starts with their superior, if they have one.

@@ -56,5 +56,5 @@ fn outcome(chart: Chart, sealed: Step, seal: Int, after: Route) -> Outcome {
 }
 
 fn posts_only_in(route: Route, other: Route) -> List<Id> {
-  route.steps.map(step => step.post.id).filter(id => other.position(id) is none)
+  route.posts().filter(id => other.position(id) is none)
 }

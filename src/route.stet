@@ -1,6 +1,6 @@
 // A proposal's route: its checks, and the person who answers for each.
 import server/store
-import ./chart { Chart, PostRecord }
+import ./chart { Chart, Id, PostRecord }
 import ./checks { Check, Duty, Signer }
 import ./refusal { Refusal }
 
@@ -79,8 +79,12 @@ pub fn Route.revised(self, needed: [Check]) -> Route {
     result.decision().post == @decision().post and result.has_reviews(needed)
   }
 
+  claim every check in needed {
+    if @has_post(check.post.id) { result.has_post(check.post.id) }
+  }
+
   if not @is_decided() { return staff(@drafter, needed, @steps) }
-  staff(@drafter, checks.after_decision(needed, @decision().post), @steps)
+  staff(@drafter, checks.after_decision(needed, @decision().post, @posts()), @steps)
 }
 
 // Returns the route on which this person's seal, in their own post, is the decision.
@@ -108,7 +112,7 @@ pub fn Route.decided_early(
   if person == @drafter { fail Refusal.not_independent }
   signer = Signer { person, post: post.id, capacity: :holder }
   decision = Step { post, duty: :decision, progress: :sealed(signer, number), proxies: [] }
-  staff(@drafter, checks.after_decision(needed, post), [decision] + @steps)
+  staff(@drafter, checks.after_decision(needed, post, @posts()), [decision] + @steps)
 }
 
 // Seals and holders are placed before stand-ins, and later steps before earlier ones. So someone
@@ -231,6 +235,8 @@ pub fn Route.candidates(self, step: Step) -> List<Signer> {
   :waiting(assigned) = step.progress else return []
   [assigned] + step.proxies.filter(proxy => @is_free(proxy.person))
 }
+
+pub fn Route.posts(self) -> List<Id> { @steps.map(step => step.post.id) }
 
 pub fn Route.has_post(self, post: Str) -> Bool { @steps.any(step => step.post.id == post) }
 
