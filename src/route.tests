@@ -90,3 +90,20 @@ test "a proxy for two posts seals for only one" {
   expect route.seal(1, "ono", 2) fails :not_independent
   expect route.outline() == "proxy ono #1, ito, noda, kato"
 }
+
+test "a proxy whom two vacant posts share goes to the one that has no other" {
+  vacancies = [
+    house.vacate("credit-manager"),
+    house.vacate("legal-manager"),
+    house.vacate("president"),
+    house.post("credit-manager", "credit", :general_manager, ["pipe-chief"]),
+    house.post("legal-manager", "legal", :general_manager, ["pipe-chief", "pipe-clerk"]),
+  ]
+
+  (involves, outline) = each<(checks.Departments, Text)>(
+    (["legal", "credit"], "proxy ueda, proxy endo, suzuki or proxy ono"),
+    (["credit", "legal"], "proxy endo, proxy ueda, suzuki or proxy ono"),
+  )
+
+  expect route_for(Deal { ..house.sale(1), involves }, vacancies).outline() == outline
+}
