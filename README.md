@@ -64,8 +64,9 @@ call $(log_in mori) /proposals/$id/seals '{"post": "president", "kind": "approva
   The decision waits for them all.
 - **Who seals.** A post's holder does, or one of its proxies if the tier permits. If the post is
   vacant, or its holder is the drafter or has a later check, it goes to a proxy, or else to the
-  nearest senior who has no check yet. If nobody is left, a new proposal is refused, and an open one
-  `is_stalled` until the secretariat changes the chart.
+  nearest senior who has no check yet. A stand-in is moved to another check if that lets both be
+  staffed. If nobody is left, a new proposal is refused, and an open one `is_stalled` until the
+  secretariat changes the chart.
 - **In an emergency,** the decider or a head above them approves early, and gives a reason. The
   proposal is then `under_review` until each check that was skipped has concurred or objected.
 - **A reorganization** derives each open proposal's route again. Each seal that stood then `stands`,

@@ -144,16 +144,76 @@ fn staff(drafter: Str, needed: [Check], earlier: [Step]) -> Route {
     }
   }
 
-  for index, check in reverse needed {
-    invariant route.keeps_decision(needed, earlier)
-    invariant route.has_only_people_of(needed)
+  route.fill_gaps(needed)
+  route
+}
 
-    for stand_in in route.steps[index].proxies + check.seniors {
-      route.offer(index, :waiting(stand_in))
+// Staffs as many of the unstaffed steps as it can, from the last to the first.
+fn Route.fill_gaps(edit self, needed: [Check]) {
+  require @steps.size == needed.size
+  claim @only_reassigns(old self, needed)
+
+  // A step that couldn't spare its person still can't, until something has changed.
+  var tried = Set<Int>()
+  for index in reverse 0..needed.size {
+    invariant @only_reassigns(old self, needed)
+
+    if @steps[index].progress is :unstaffed and @reassign(index, needed, edit tried) {
+      tried.clear()
     }
   }
+}
 
-  route
+// Gives a step to someone new, and returns whether it could. If nobody is free, it takes a stand-in
+// from another step, as long as that one can be reassigned in turn.
+fn Route.reassign(edit self, index: Int, needed: [Check], edit tried: Set<Int>) -> Bool {
+  require 0 <= index < @steps.size and @steps.size == needed.size
+  claim @only_reassigns(old self, needed)
+
+  if tried.has(index) or not @steps[index].can_change_hands() { return false }
+  tried.add(index)
+
+  signers = @steps[index].proxies + needed[index].seniors
+  if signers.first_where(it => @is_free(it.person)) is some(free) { return @hand_over(index, free) }
+
+  for signer in signers {
+    invariant @only_reassigns(old self, needed)
+
+    other = @steps.find_where(step => step.belongs_to(signer.person)) else continue
+    if @reassign(other, needed, edit tried) { return @hand_over(index, signer) }
+  }
+
+  false
+}
+
+fn Step.can_change_hands(self) -> Bool {
+  match @progress {
+    :unstaffed => true
+    :waiting(signer) => signer.capacity is not :holder
+    :sealed(_, _) => false
+  }
+}
+
+// Returns false if they have a step already.
+fn Route.hand_over(edit self, index: Int, signer: Signer) -> Bool {
+  if not @is_free(signer.person) { return false }
+  @steps[index].progress = :waiting(signer)
+  true
+}
+
+// Whether all that has changed is whom some steps wait on, and each of those may take their step.
+spec fn Route.only_reassigns(self, before: Route, needed: [Check]) -> Bool {
+  @drafter == before.drafter
+    and @steps.size == before.steps.size
+    and @steps.size == needed.size
+    and every i in 0..@steps.size {
+      was = before.steps[i]
+      @steps[i] == was
+        or (@steps[i].progress is :waiting(it)
+          and @steps[i] == Step { ..was, progress: :waiting(it) }
+          and (was.proxies.has(it) or needed[i].seniors.has(it))
+          and not was.is_sealed())
+    }
 }
 
 // Whether a decision that had been made is still there.
