@@ -60,3 +60,19 @@ test "a seal for a check doesn't become the decision when the rules are eased" {
   eased = changes.SetDealType { deal_type: "sale", name: "Sales", tiers: [tier] }
   expect fate([:set_deal_type(eased)]) == "now_decides, not_required; next suzuki"
 }
+
+test "a proposal can be finished after two of its general managers swap posts" {
+  (chart, now) = (house.after([]), Moment.epoch())
+  var sale = proposal.submit(chart, "sato", "Plate", house.sale(1_000 * million), now)
+  _ = sale.seal(chart, "suzuki", Stamp { post: "plate-chief", kind: :approval }, now)
+  (sealer, stamp) = each(
+    ("ito", Stamp { post: "steel-manager", kind: :approval }),
+    ("noda", Stamp { post: "credit-manager", kind: :approval }),
+  )
+
+  _ = sale.seal(chart, sealer, stamp, now)
+  swap = [house.appoint("steel-manager", "noda"), house.appoint("credit-manager", "ito")]
+  outcomes = sale.revise(house.after(swap), "r", now).findings.map(it => it.outcome)
+  expect not sale.is_stalled() and sale.waiting_on() == ["noda", "ito"]
+  expect outcomes == [:stands, :owner_needed_later]
+}
