@@ -17,6 +17,7 @@ type Pick = Int where 0 <= it < 11
 type Measure =
   | appoint(post: Pick, person: Pick)
   | give_second_post(from_step: Pick, to_step: Pick)
+  | swap_holders(step: Pick, other_step: Pick)
   | vacate(post: Pick)
   | regrade(post: Pick, Rank)
   | move_post(post: Pick, department: Pick)
@@ -56,6 +57,12 @@ fn changes_for(chart: Chart, steps: [Step], measure: Measure) -> List<Change> {
     :give_second_post(from, to) => {
       person = chart.posts.get(pick(steps, from).post.id)?.holder else return []
       [house.appoint(pick(steps, to).post.id, person)]
+    }
+    :swap_holders(step, other) => {
+      (first, second) = (pick(steps, step).post.id, pick(steps, other).post.id)
+      first_holder = chart.posts.get(first)?.holder else return []
+      second_holder = chart.posts.get(second)?.holder else return []
+      [house.appoint(first, second_holder), house.appoint(second, first_holder)]
     }
     :vacate(post) => [house.vacate(pick_post(chart, post))]
     :regrade(post, rank) => {
@@ -325,6 +332,22 @@ fn History.check_posts(self, earlier: [Step]) {
   expect posts.last() == line.last()
 }
 
+// Whether the route's posts have different holders, none of whom drafted it or approved it early.
+fn History.has_a_holder_for_each_check(self) -> Bool {
+  approver = @seals.first_where(it => it.is_early)?.owner
+  people = @proposal.route.steps.map(step => {
+    holder = if step.duty is :decision and approver is not none {
+      approver
+    } else {
+      @chart.posts.get(step.post.id)?.holder
+    }
+
+    holder else "sato"
+  })
+
+  Set.of(people).size == people.size and not people.has("sato")
+}
+
 fn History.check_rules(self) {
   route = @proposal.route
   owners = @standing().map(number => @seals[number - 1].owner)
@@ -345,6 +368,8 @@ fn History.check_rules(self) {
   status = @proposal.status()
   if status is :approved { expect owners.size == route.steps.size }
   if status is :under_review { expect @seals.any(it => it.is_early) }
+
+  if @has_a_holder_for_each_check() { expect not @proposal.is_stalled() }
 
   // A reorganization that changes nothing costs no seal.
   if @proposal.is_open() {
@@ -399,6 +424,19 @@ test "no regrading after an early approval loses a review" {
       var history = copy approved
       regrading = Event.reorganize_widely(:move_department(at, head_office), [:regrade(head, rank)])
       history.play([regrading], 0, 0)
+    }
+  }
+}
+
+test "no swap of holders stalls a proposal, however far it has gone" {
+  var begun = History(each(amounts), each(departments))
+  steps = begun.proposal.route.steps.size
+  for _ in 0..each(0..4) { _ = begun.seal_in_turn(each(0, 3), 0) }
+  if each(true, false) { begun.approve_early("president") }
+  for step in 0..steps {
+    for other in 0..step {
+      var history = copy begun
+      history.play([:reorganize(:swap_holders(step, other))], 0, 0)
     }
   }
 }

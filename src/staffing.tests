@@ -2,7 +2,7 @@
 // a few people, so that they often compete for the same one.
 import ./chart { PostRecord }
 import ./checks { Capacity, Check, Signer }
-import ./route { Route }
+import ./route { Route, Step }
 
 type Person = Int where 0 <= it < 7
 type People = List<Person> where it.size <= 2
@@ -57,6 +57,35 @@ fn options_for(needed: [Check]) -> List<List<Text>> {
   })
 }
 
+// Who may take each check once `sealed` is revised. Someone who was left at their own post stays
+// there. Anyone else who has sealed either keeps that check, or takes one for a post that they
+// hold.
+fn options_after(sealed: Route, needed: [Check], revised: Route) -> List<List<Text>> {
+  owners = sealed.steps.map(step => if step.is_sealed() { person_on(step) } else { none })
+  List.filled_by(needed.size, at => {
+    holder = needed[at].holder
+    if holder is some(person) and person_on(revised.steps[at]) == person { return [person] }
+    unsealed = stand_ins(needed[at], needed).filter(person => not owners.has(person))
+    [owners[at], holder].filter_map(it => it) + unsealed
+  })
+}
+
+fn person_on(step: Step) -> Text? {
+  if step.progress is :waiting(it) | :sealed(it, _) { it.person } else { none }
+}
+
+// A route on which some of the checks before the decision are sealed.
+fn partly_sealed(needed: [Check], is_sealed: [Bool]) -> Route {
+  var route = Route(drafter, needed)
+  for at in 0..needed.size - 1 {
+    if is_sealed[at] and route.candidates(route.steps[at]).last() is some(signer) {
+      _ = route.seal(at, signer.person, at + 1)
+    }
+  }
+
+  route
+}
+
 test "a new route is stalled only if there's no way to staff it" (casts: Casts) {
   // Posts are vacated one after another, since few drawn routes have vacancies enough.
   var needed = checks_for(casts)
@@ -64,4 +93,22 @@ test "a new route is stalled only if there's no way to staff it" (casts: Casts) 
     expect Route(drafter, needed).is_stalled() == not can_staff(options_for(needed))
     if at < needed.size { needed[at].holder = none }
   }
+}
+
+test "a revised route is stalled only if there's no way to staff it" (
+  casts: Casts,
+  is_sealed: [Bool; 5],
+) {
+  // Each post starts with its own holder, who then moves to every other in turn.
+  var needed = checks_for(casts)
+  for at in 0..needed.size { needed[at].holder = "{at + 1}" }
+  sealed = partly_sealed(needed, is_sealed)
+  drawn = checks_for(casts)
+  for shift in 0..needed.size {
+    for at in 0..needed.size { needed[at].holder = "{(at + shift) % needed.size + 1}" }
+    expect not sealed.revised(needed).is_stalled()
+  }
+
+  revised = sealed.revised(drawn)
+  expect revised.is_stalled() == not can_staff(options_after(sealed, drawn, revised))
 }
