@@ -7,7 +7,8 @@ The spec is a brief, so these were decided here. Each says what the service does
 - **Does a seal survive its owner's transfer?** Yes, while the post that it answered for is still on
   the route. It lapses if that post is abolished, even when the same person heads the merged
   department, since they sealed with another authority. It also lapses if its owner is promoted to a
-  later check on the same route, so that they can take that one.
+  later check on the same route, so that they can take that one, or moves to the post of any other
+  check that would otherwise have nobody.
 - **Who takes the second check when one person holds two posts on a route?** They keep the later
   check. The other goes to a permitted proxy, or else to the nearest senior who has no check yet. It
   is never dropped.

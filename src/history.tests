@@ -282,7 +282,13 @@ fn History.fate_of(self, seal: Seal) -> Outcome {
     step.progress is :waiting(it) | :sealed(it, _) and it.person == seal.owner
   })
 
-  if is_needed { :owner_needed_later } else { :stands }
+  // They may also have moved to the post of an earlier check, which no proxy is left to take.
+  has_moved = steps[..at].any(step => {
+    @proposal.route.candidates(step)
+      == [Signer { person: seal.owner, post: step.post.id, capacity: :holder }]
+  })
+
+  if is_needed or has_moved { :owner_needed_later } else { :stands }
 }
 
 // The head of this department, or of the one that took it over, and each head above.
@@ -348,6 +354,8 @@ fn History.has_a_holder_for_each_check(self) -> Bool {
   Set.of(people).size == people.size and not people.has("sato")
 }
 
+fn gaps(steps: [Step]) -> Int { steps.count(step => step.progress is :unstaffed) }
+
 fn History.check_rules(self) {
   route = @proposal.route
   owners = @standing().map(number => @seals[number - 1].owner)
@@ -371,11 +379,14 @@ fn History.check_rules(self) {
 
   if @has_a_holder_for_each_check() { expect not @proposal.is_stalled() }
 
-  // A reorganization that changes nothing costs no seal.
+  // A reorganization that changes nothing costs no seal, unless that staffs a check.
   if @proposal.is_open() {
     @check_posts(route.steps)
     var untouched = copy @proposal
-    expect untouched.revise(@chart, "r", now).findings.all(it => it.outcome is :stands)
+    findings = untouched.revise(@chart, "r", now).findings
+    if gaps(untouched.route.steps) >= gaps(route.steps) {
+      expect findings.all(it => it.outcome is :stands)
+    }
   }
 }
 
@@ -447,4 +458,24 @@ test "a consultation is still owed when a merger and a new tier put its post in 
   history.approve_early("metals-director")
   history.reorganize([:set_tier(0, :managing_director, :except_decision)])
   expect history.proposal.waiting_on().has("mori")
+}
+
+test "a seal that's given up for a swap leaves nothing for the next reorganization to lapse" {
+  for amount in amounts {
+    for involved in departments {
+      var history = History(amount, involved)
+      history.play(
+        [
+          :seal_in_turn(0, 0),
+          :seal_in_turn(0, 0),
+          :approve_early(0),
+          :reorganize(:swap_holders(0, 1)),
+          :reorganize(:set_tier(1, :staff, :allowed)),
+          :reorganize(:swap_holders(0, 5)),
+        ],
+        0,
+        0,
+      )
+    }
+  }
 }

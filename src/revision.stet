@@ -9,7 +9,7 @@ pub table Outcome    | explanation: Literal {
   not_required       | "The revised route doesn't call for the post that it was given for."
   post_changed       | "Its post now has another rank or department, so it has to seal again."
   now_decides        | "It was given as a check, and its post now makes the decision."
-  owner_needed_later | "Its owner now answers for a later check, and nobody may satisfy two."
+  owner_needed_later | "Its owner now answers for another check, and nobody may satisfy two."
 }
 
 pub data Finding { seal: Int, post: Id, outcome: Outcome }

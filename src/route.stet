@@ -115,10 +115,56 @@ pub fn Route.decided_early(
   staff(@drafter, checks.after_decision(needed, post, @posts()), [decision] + @steps)
 }
 
+// Returns the route for these checks, with the earlier seals that stand. If that leaves a check
+// with nobody because its holder has sealed another, their seal is given up, and so on round a
+// chain of transfers, as long as more checks are staffed in the end.
+fn staff(drafter: Str, needed: [Check], earlier: [Step]) -> Route {
+  require checks.ends_in_decision(needed)
+  claim result.drafter == drafter and result.follows(needed)
+  claim result.has_only_seals_of(earlier)
+  claim result.keeps_decision(needed, earlier)
+  claim result.has_only_people_of(needed)
+
+  var given_up = List<Int>()
+  var best = place(drafter, needed, earlier, given_up)
+  var in_the_way = best.seals_in_the_way(needed)
+  while not in_the_way.is_empty() {
+    invariant best.drafter == drafter and best.follows(needed)
+    invariant best.has_only_seals_of(earlier)
+    invariant best.keeps_decision(needed, earlier)
+    invariant best.has_only_people_of(needed)
+
+    given_up.extend(in_the_way)
+    trial = place(drafter, needed, earlier, given_up)
+    in_the_way = trial.seals_in_the_way(needed)
+    if trial.gap_count() < best.gap_count() { best = trial }
+  }
+
+  best
+}
+
+// The positions of the checks that were sealed by someone who has left that post, and now holds the
+// post of an unstaffed one.
+fn Route.seals_in_the_way(self, needed: [Check]) -> List<Int> {
+  var positions = List<Int>()
+  for gap, step in @steps {
+    if step.progress is not :unstaffed { continue }
+    holder = needed[gap].holder else continue
+    at = @steps.find_where(it => it.belongs_to(holder)) else continue
+    if @steps[at].is_sealed() and @steps[at].duty is not :decision and needed[at].holder != holder {
+      positions.push(at)
+    }
+  }
+
+  positions
+}
+
+fn Route.gap_count(self) -> Int { @steps.count(step => step.progress is :unstaffed) }
+
 // Seals and holders are placed before stand-ins, and later steps before earlier ones. So someone
 // with a part in two checks keeps the later, and nobody leaves their own post to stand in
-// elsewhere.
-fn staff(drafter: Str, needed: [Check], earlier: [Step]) -> Route {
+// elsewhere. The checks at the positions in `given_up` get no seal, unless they're the decision.
+fn place(drafter: Str, needed: [Check], earlier: [Step], given_up: [Int]) -> Route {
   require checks.ends_in_decision(needed)
   claim result.drafter == drafter and result.follows(needed)
   claim result.has_only_seals_of(earlier)
@@ -135,7 +181,8 @@ fn staff(drafter: Str, needed: [Check], earlier: [Step]) -> Route {
 
     invariant route.has_only_people_of(needed)
 
-    if earlier.first_where(step => step.satisfies(check)) is some(sealed) {
+    takes_seal = check.duty is :decision or not given_up.has(index)
+    if takes_seal and earlier.first_where(step => step.satisfies(check)) is some(sealed) {
       route.offer(index, sealed.progress)
     }
 
@@ -180,6 +227,8 @@ fn Route.reassign(edit self, index: Int, needed: [Check], edit tried: Set<Int>) 
     invariant @only_reassigns(old self, needed)
 
     other = @steps.find_where(step => step.belongs_to(signer.person)) else continue
+
+    // allow(may-not-terminate): each call adds a step to `tried`, and a route has at most 28
     if @reassign(other, needed, edit tried) { return @hand_over(index, signer) }
   }
 

@@ -57,17 +57,25 @@ fn options_for(needed: [Check]) -> List<List<Text>> {
   })
 }
 
-// Who may take each check once `sealed` is revised. Someone who was left at their own post stays
-// there. Anyone else who has sealed either keeps that check, or takes one for a post that they
-// hold.
-fn options_after(sealed: Route, needed: [Check], revised: Route) -> List<List<Text>> {
-  owners = sealed.steps.map(step => if step.is_sealed() { person_on(step) } else { none })
+// Who may take each check of a revised route, if the seals with these owners stand.
+fn options_after(owners: [Text?], needed: [Check]) -> List<List<Text>> {
   List.filled_by(needed.size, at => {
-    holder = needed[at].holder
-    if holder is some(person) and person_on(revised.steps[at]) == person { return [person] }
-    unsealed = stand_ins(needed[at], needed).filter(person => not owners.has(person))
-    [owners[at], holder].filter_map(it => it) + unsealed
+    if owners[at] is some(owner) { return [owner] }
+    holder = needed[at].holder else drafter
+    has_later_post = any later in at + 1..needed.size {
+      owners[later] is none and needed[later].holder == holder
+    }
+
+    if holder == drafter or owners.has(holder) or has_later_post {
+      stand_ins(needed[at], needed)
+    } else {
+      [holder]
+    }
   })
+}
+
+fn owners_on(route: Route) -> List<Text?> {
+  route.steps.map(step => if step.is_sealed() { person_on(step) } else { none })
 }
 
 fn person_on(step: Step) -> Text? {
@@ -99,16 +107,44 @@ test "a revised route is stalled only if there's no way to staff it" (
   casts: Casts,
   is_sealed: [Bool; 5],
 ) {
-  // Each post starts with its own holder, who then moves to every other in turn.
+  // Each post starts with its own holder. They rotate, and then give way to the drawn holders.
   var needed = checks_for(casts)
   for at in 0..needed.size { needed[at].holder = "{at + 1}" }
   sealed = partly_sealed(needed, is_sealed)
-  drawn = checks_for(casts)
   for shift in 0..needed.size {
     for at in 0..needed.size { needed[at].holder = "{(at + shift) % needed.size + 1}" }
     expect not sealed.revised(needed).is_stalled()
   }
 
+  drawn = checks_for(casts)
   revised = sealed.revised(drawn)
-  expect revised.is_stalled() == not can_staff(options_after(sealed, drawn, revised))
+  expect revised.is_stalled() == not can_staff(options_after(owners_on(revised), drawn))
+  expect revised.revised(drawn) == revised
+
+  // A seal lapses for a check whose post its owner holds. If that isn't a later one, it's because
+  // the route couldn't be staffed with all the seals.
+  for at, owner in owners_on(sealed) {
+    if owner is none or revised.steps[at].is_sealed() { continue }
+    moved_to = revised.steps.find_where(step => person_on(step) == owner)
+      else panic("a seal lapsed, and its owner has no other check")
+
+    expect drawn[moved_to].holder == owner
+    if moved_to < at {
+      expect not can_staff(options_after(unpromoted(sealed, drawn), drawn))
+    }
+  }
+}
+
+// The owners of the seals, leaving out each who now holds the post of a later, unsealed check.
+fn unpromoted(sealed: Route, needed: [Check]) -> List<Text?> {
+  var owners = owners_on(sealed)
+  for at in reverse 0..owners.size {
+    is_promoted = any later in at + 1..owners.size {
+      owners[later] is none and needed[later].holder == owners[at]
+    }
+
+    if is_promoted { owners[at] = none }
+  }
+
+  owners
 }
