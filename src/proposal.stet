@@ -106,6 +106,15 @@ pub fn Proposal.seal(edit self, chart: Chart, person: Str, stamp: Stamp, now: Mo
   claim if (old self).status() is :under_review { @status() is :under_review | :approved }
   claim if not (old self).is_open() { fails }
 
+  // The seal says what its owner asked it to, and an objection is never lost from the summary.
+  claim if succeeds {
+    result.kind == stamp.kind
+      and result.comment == stamp.comment
+      and result.for_post.id == stamp.post
+      and not result.is_early
+      and @has_objection == (old @has_objection or stamp.kind is :objection)
+  }
+
   // The route credits the seal to its owner, and gains no other.
   claim if succeeds {
     result.owner == person and any step in @route.steps {
@@ -240,6 +249,11 @@ pub fn Proposal.approve_early(
       and signer.person == person
   }
 
+  // That post is in the deal's own line.
+  claim if succeeds {
+    any head in chart.line(@deal.department) { head.id == emergency.post }
+  }
+
   // The seal is an early approval by that person, in that post.
   claim if succeeds {
     made = result.0
@@ -249,6 +263,7 @@ pub fn Proposal.approve_early(
       and made.capacity is :holder
       and made.owner == person
       and made.held.id == emergency.post
+      and made.comment == emergency.reason
       and made.sealed_at == now
       and made.is_true_to(chart)
   }
