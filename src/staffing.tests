@@ -103,38 +103,6 @@ test "a new route is stalled only if there's no way to staff it" (casts: Casts) 
   }
 }
 
-test "a revised route is stalled only if there's no way to staff it" (
-  casts: Casts,
-  is_sealed: [Bool; 5],
-) {
-  // Each post starts with its own holder. They rotate, and then give way to the drawn holders.
-  var needed = checks_for(casts)
-  for at in 0..needed.size { needed[at].holder = "{at + 1}" }
-  sealed = partly_sealed(needed, is_sealed)
-  for shift in 0..needed.size {
-    for at in 0..needed.size { needed[at].holder = "{(at + shift) % needed.size + 1}" }
-    expect not sealed.revised(needed).is_stalled()
-  }
-
-  drawn = checks_for(casts)
-  revised = sealed.revised(drawn)
-  expect revised.is_stalled() == not can_staff(options_after(owners_on(revised), drawn))
-  expect revised.revised(drawn) == revised
-
-  // A seal lapses for a check whose post its owner holds. If that isn't a later one, it's because
-  // the route couldn't be staffed with all the seals.
-  for at, owner in owners_on(sealed) {
-    if owner is none or revised.steps[at].is_sealed() { continue }
-    moved_to = revised.steps.find_where(step => person_on(step) == owner)
-      else panic("a seal lapsed, and its owner has no other check")
-
-    expect drawn[moved_to].holder == owner
-    if moved_to < at {
-      expect not can_staff(options_after(unpromoted(sealed, drawn), drawn))
-    }
-  }
-}
-
 // The owners of the seals, leaving out each who now holds the post of a later, unsealed check.
 fn unpromoted(sealed: Route, needed: [Check]) -> List<Text?> {
   var owners = owners_on(sealed)
@@ -147,4 +115,41 @@ fn unpromoted(sealed: Route, needed: [Check]) -> List<Text?> {
   }
 
   owners
+}
+
+fn checked_revision(sealed: Route, needed: [Check]) -> Route {
+  revised = sealed.revised(needed)
+  expect revised.is_stalled() == not can_staff(options_after(owners_on(revised), needed))
+  expect revised.revised(needed) == revised
+
+  // A seal lapses for a check whose post its owner holds. If that isn't a later one, it's because
+  // the route couldn't be staffed with all the seals.
+  for at, owner in owners_on(sealed) {
+    if owner is none or revised.steps[at].is_sealed() { continue }
+    moved_to = revised.steps.find_where(step => person_on(step) == owner)
+      else panic("a seal lapsed, and its owner has no other check")
+
+    expect needed[moved_to].holder == owner
+    if moved_to < at {
+      expect not can_staff(options_after(unpromoted(sealed, needed), needed))
+    }
+  }
+
+  revised
+}
+
+test "a revised route is stalled only if there's no way to staff it" (
+  casts: Casts,
+  is_sealed: [Bool; 5],
+) {
+  // Each post starts with its own holder. They rotate, and then give way to the drawn holders.
+  var needed = checks_for(casts)
+  for at in 0..needed.size { needed[at].holder = "{at + 1}" }
+  sealed = partly_sealed(needed, is_sealed)
+  for shift in 0..needed.size {
+    for at in 0..needed.size { needed[at].holder = "{(at + shift) % needed.size + 1}" }
+    expect not checked_revision(sealed, needed).is_stalled()
+  }
+
+  _ = checked_revision(sealed, checks_for(casts))
 }
