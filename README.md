@@ -71,7 +71,8 @@ call $(log_in mori) /proposals/$id/seals '{"post": "president", "kind": "approva
   proposal is then `under_review` until each check that was skipped has concurred or objected.
 - **A reorganization** derives each open proposal's route again. Each seal that stood then `stands`,
   or lapses as `post_abolished`, `not_required`, `post_changed`, `now_decides` or
-  `owner_needed_later`. A seal that lapses stays on record.
+  `owner_needed_later`, which means that its owner has to take another check. A seal that lapses
+  stays on record.
 
 ## The API
 
@@ -144,13 +145,15 @@ saved.
 - A route is derived with a deciding post in the deal's own line, of at least the rank that the
   amount calls for. It has each head below that one, unless they're the drafter, and the head of
   every department that has to be consulted.
+- A seal has the kind, the comment and the post that its owner asked for.
 - An ordinary seal approves a proposal only if it's an approval for the deciding post, and leaves no
   check unsealed. A proposal that's `approved` has a seal on every step.
-- An early approval takes the holder of a post of at least the deciding post's rank, and its seal
-  says so. It seals no other step, and takes no post off a route that was derived from today's
-  chart.
-- After an early approval, and each reorganization that follows it, the route still has every
-  consultation, and the line below the rank that approved.
+- An early approval takes a head of the deal's own line, of at least the deciding post's rank, and
+  its seal says so. It seals no other step, and takes no post off a route that was derived from
+  today's chart.
+- A reorganization takes no post off a route if the deal still calls for it. After an early
+  approval, the route has every consultation, and the line below the rank that approved. Both go by
+  the chart and the tiers as they are now, so a reorganization can end a review (see NOTES.md).
 - Revising a route doesn't decide a circulating proposal or undo an early approval. It keeps a seal
   only for the same post, at the same rank and in the same department. Its explanation has each seal
   that stood, and says `stands` of just those that are still on the route.
@@ -167,7 +170,10 @@ limits:
 - That a route has no post that it doesn't need, and that lower ranks go first.
 - Who is chosen as a proxy or a senior: that the tier permits the proxy, and that the senior is in
   the line above.
+- That a route isn't stalled if its stand-ins could be arranged to cover it, or if each of its posts
+  has a different holder, none of whom drafted it or approved it early in another post.
 - That a seal isn't lost needlessly, and the reason that's given when it lapses.
+- That a drafter belongs to the proposing department, and who may withdraw a proposal.
 - That a valid request is accepted, and that a route which isn't stalled can be finished.
 - That a reply shows what was saved, and that an acknowledged write outlasts a crash.
 - That no reply to an outsider depends on a proposal that they have no part in. Each scene is played
