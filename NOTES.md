@@ -12,7 +12,7 @@ The spec is a brief, so these were decided here. Each says what the service does
 - **Which of two checks of one rank is the later?** The one that's listed later: the line, then the
   type's consultations, then the deal's `involves` as the drafter gave them. So that order can
   decide whether a sideways transfer costs a seal. If one person holds both posts, it can decide
-  whether a proposal is `unstaffed`. The alternative is to pick whichever keeps more seals and staff.
+  whether a proposal is `unstaffed`. The alternative is to try both orders.
 - **Who takes the second check when one person holds two posts on a route?** They keep the later
   check. The other goes to a permitted proxy, or else to the nearest senior who has no check yet. It
   is never dropped.

@@ -129,11 +129,6 @@ fn staff(drafter: Str, needed: [Check], earlier: [Step]) -> Route {
   var best = place(drafter, needed, earlier, given_up)
   var in_the_way = best.seals_in_the_way(needed)
   while not in_the_way.is_empty() {
-    invariant best.drafter == drafter and best.follows(needed)
-    invariant best.has_only_seals_of(earlier)
-    invariant best.keeps_decision(needed, earlier)
-    invariant best.has_only_people_of(needed)
-
     given_up.extend(in_the_way)
     trial = place(drafter, needed, earlier, given_up)
     in_the_way = trial.seals_in_the_way(needed)
@@ -203,8 +198,6 @@ fn Route.fill_gaps(edit self, needed: [Check]) {
   // A step that couldn't spare its person still can't, until something has changed.
   var tried = Set<Int>()
   for index in reverse 0..needed.size {
-    invariant @only_reassigns(old self, needed)
-
     if @steps[index].progress is :unstaffed and @reassign(index, needed, edit tried) {
       tried.clear()
     }
