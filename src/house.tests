@@ -10,7 +10,7 @@
 import ./authority { Consultation, Consultations, Tier, Yen }
 import ./changes { Appoint, Change, Merge, OnePost, SetDealType, SetDepartment, SetPost }
 import ./chart { Chart, Id, Proxies, Rank }
-import ./checks { Deal }
+import ./checks { Deal, Departments }
 
 pub fn department(id: Id, parent: Id?, head: Id) -> Change {
   :set_department(SetDepartment { department: id, name: "The {id} department", parent, head })
@@ -43,6 +43,17 @@ pub fn sales_rules(consultations: Consultations) -> Change {
 
 // A sale by the plate section.
 pub fn sale(amount_yen: Yen) -> Deal { Deal { deal_type: "sale", amount_yen, department: "plate" } }
+
+// Every loan goes to the president. The house has no such rules until a test adds them.
+pub fn loan_rules() -> Change {
+  tier = Tier { from_yen: 0, decided_by: :president, proxies: :except_decision }
+  :set_deal_type(SetDealType { deal_type: "loan", name: "Loans", tiers: [tier] })
+}
+
+// A loan by the plate section.
+pub fn loan(involves: Departments = []) -> Deal {
+  Deal { deal_type: "loan", amount_yen: million, department: "plate", involves }
+}
 
 // Each person, with the post that they start in.
 pub const staff: List<(Text, Id)> = [

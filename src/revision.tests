@@ -1,5 +1,6 @@
 import ./authority
 import ./changes { Change }
+import ./checks
 import ./house { million }
 import ./proposal
 import ./seal { Stamp }
@@ -75,4 +76,17 @@ test "a proposal can be finished after two of its general managers swap posts" {
   outcomes = sale.revise(house.after(swap), "r", now).findings.map(it => it.outcome)
   expect not sale.is_stalled() and sale.waiting_on() == ["noda", "ito"]
   expect outcomes == [:stands, :owner_needed_later]
+}
+
+test "a seal survives a sideways transfer if a proxy can take its owner's new check" {
+  proxy = house.post("legal-manager", "legal", :general_manager, ["pipe-chief"])
+  (chart, now) = (house.after([house.loan_rules(), proxy]), Moment.epoch())
+  deal = house.loan(each<checks.Departments>(["credit", "legal"], ["legal", "credit"]))
+  var loan = proposal.submit(chart, "sato", "Plate", deal, now)
+  _ = loan.seal(chart, "suzuki", Stamp { post: "plate-chief", kind: :approval }, now)
+  _ = loan.seal(chart, "noda", Stamp { post: "credit-manager", kind: :approval }, now)
+
+  swap = [house.appoint("legal-manager", "noda"), house.appoint("credit-manager", "hara")]
+  outcomes = loan.revise(changes.applied(chart, swap), "r", now).findings.map(it => it.outcome)
+  expect outcomes == [:stands, :stands] and loan.waiting_on() == ["ito", "abe", "endo"]
 }

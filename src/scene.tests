@@ -54,6 +54,10 @@ pub fn found_house(founding: [Change] = house.founding()) -> House {
 
 pub fn with_house(scene: fn(House)) { with_server(() => scene(found_house())) }
 
+pub fn with_loans(scene: fn(House)) {
+  with_server(() => scene(found_house(house.founding() + [house.loan_rules()])))
+}
+
 pub fn House.by(self, name: Str) -> TestClient { @clients[name] }
 
 // Sends these changes, with account ids in place of people's names.
@@ -90,6 +94,18 @@ pub fn House.seal(self, name: Str, id: Str, post: Str, kind: Kind = :approval) -
 // The names of those whose inbox has this proposal.
 pub fn House.inboxes(self, id: Str) -> List<Text> {
   house.staff.map(((name, _)) => name).filter(name => @by(name).get("/inbox").contains(id))
+}
+
+// The names of the candidates for this post's step, in a reply that shows a proposal.
+pub fn House.candidates(self, shown: Reply, post: Str) -> List<Text> {
+  steps = List.filled_by(shown.int_at("route.size"), at => "route.{at}")
+  step = steps.first_where(it => shown.text_at("{it}.post.id") == post)
+    else panic("that post isn't on the route")
+
+  List.filled_by(shown.int_at("{step}.candidates.size"), at => {
+    person = shown.text_at("{step}.candidates.{at}.person")
+    @ids.keys().first_where(name => @ids[name] == person) else panic("they aren't in the house")
+  })
 }
 
 pub fn House.approve_early(self, name: Str, id: Str, post: Str, reason: Str = "本日出航") -> Reply {
