@@ -278,12 +278,14 @@ fn History.fate_of(self, seal: Seal) -> Outcome {
   }
 
   if at == steps.size - 1 { return :now_decides }
-  is_needed = steps[at + 1..].any(step => {
-    step.progress is :waiting(it) | :sealed(it, _) and it.person == seal.owner
+  is_needed = steps.any(step => {
+    (step.duty is :decision or step.post.rank.level > post.rank.level)
+      and step.progress is :waiting(it) | :sealed(it, _)
+      and it.person == seal.owner
   })
 
-  // They may also have moved to the post of an earlier check, which no proxy is left to take.
-  has_moved = steps[..at].any(step => {
+  // They may also hold the post of a check that's no higher, which no proxy is left to take.
+  has_moved = steps.any(step => {
     @proposal.route.candidates(step)
       == [Signer { person: seal.owner, post: step.post.id, capacity: :holder }]
   })

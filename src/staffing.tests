@@ -1,6 +1,7 @@
 // Compares who is put on a route with a search of every way to staff it. The checks are drawn from
 // a few people, so that they often compete for the same one.
-import ./chart { PostRecord }
+import random
+import ./chart { PostRecord, Rank }
 import ./checks { Capacity, Check, Signer }
 import ./route { Route, Step }
 
@@ -36,50 +37,114 @@ fn checks_for(casts: [Cast]) -> List<Check> {
   })
 }
 
-// Whether a different person can be picked from each of these lists, and none of the `taken`.
-fn can_staff(options: [List<Text>], taken: List<Text> = [drafter]) -> Bool {
-  first = options.first() else return true
-  first.any(person => not taken.has(person) and can_staff(options[1..], taken + [person]))
-}
-
 fn stand_ins(check: Check, needed: [Check]) -> List<Text> {
   proxies = check.proxies.filter(proxy => needed.all(it => it.holder != proxy.person))
   (proxies + check.seniors).map(it => it.person)
 }
 
-// Who may take each check of a new route. A holder keeps the last of their posts.
-fn options_for(needed: [Check]) -> List<List<Text>> {
-  List.filled_by(needed.size, at => match needed[at].holder {
-    some(person) if person != drafter and needed[at + 1..].all(it => it.holder != person) => [
-      person,
-    ]
-    else => stand_ins(needed[at], needed)
-  })
+// The person for each check, if it has one.
+type Way = List<Text?>
+
+fn gaps(way: Way) -> Int { way.count(person => person is none) }
+
+// The checks to staff, and the owner of the seal that each had before.
+data Puzzle { needed: List<Check>, owners: List<Text?> }
+
+// Every way that begins like this one, and that the rules allow.
+fn Puzzle.ways(self, begun: Way = []) -> List<Way> {
+  at = begun.size
+  if at == @needed.size {
+    return if @allows(begun) { [begun] } else { [] }
+  }
+
+  var people = Set.of(stand_ins(@needed[at], @needed))
+  if @needed[at].holder is some(holder) { people.add(holder) }
+  if @owners[at] is some(owner) { people.add(owner) }
+
+  var found = @ways(begun + [none])
+  for person in people {
+    if person != drafter and not begun.has(person) { found.append(@ways(begun + [some(person)])) }
+  }
+
+  found
 }
 
-// Who may take each check of a revised route, if the seals with these owners stand.
-fn options_after(owners: [Text?], needed: [Check]) -> List<List<Text>> {
-  List.filled_by(needed.size, at => {
-    if owners[at] is some(owner) { return [owner] }
-    holder = needed[at].holder else drafter
-    has_later_post = any later in at + 1..needed.size {
-      owners[later] is none and needed[later].holder == holder
-    }
+fn Puzzle.stands(self, way: Way, at: Int) -> Bool { way[at] is not none and way[at] == @owners[at] }
 
-    if holder == drafter or owners.has(holder) or has_later_post {
-      stand_ins(needed[at], needed)
-    } else {
-      [holder]
-    }
-  })
+fn Puzzle.has_holder(self, way: Way, at: Int) -> Bool { way[at] == @needed[at].holder }
+
+fn Puzzle.outranks(self, at: Int, other: Int) -> Bool {
+  (@needed[at].duty is :decision, @needed[at].post.rank.level)
+    > (@needed[other].duty is :decision, @needed[other].post.rank.level)
 }
 
-fn owners_on(route: Route) -> List<Text?> {
-  route.steps.map(step => if step.is_sealed() { person_on(step) } else { none })
+// A seal lapses only for a check whose post its owner holds. A holder leaves an unsealed check only
+// for a seal or a post of their own, which that one doesn't outrank.
+fn Puzzle.allows(self, way: Way) -> Bool {
+  for at, check in @needed {
+    if @stands(way, at) { continue }
+    if @owners[at] is some(owner) {
+      moved_to = way.find(some(owner)) else return false
+      if not @has_holder(way, moved_to) { return false }
+    }
+
+    if check.holder is some(holder) and holder != drafter {
+      kept = way.find(some(holder)) else return false
+      if not (@stands(way, kept) or @has_holder(way, kept)) or @outranks(at, kept) { return false }
+    }
+  }
+
+  true
+}
+
+fn Puzzle.standing(self, way: Way) -> Set<Int> {
+  Set.of(List.filled_by(way.size, at => at).filter(at => @stands(way, at)))
+}
+
+// Whether one way puts some holder on a later check than the other does, and none on an earlier.
+fn Puzzle.has_later_holders(self, way: Way, other: Way) -> Bool {
+  var shifts = List<Int>()
+  for at, person in other {
+    if person is not none and @has_holder(other, at) {
+      shifts.push((way.find(person) else panic("a holder has a check in every way")) - at)
+    }
+  }
+
+  shifts.any(it => it > 0) and shifts.all(it => it >= 0)
+}
+
+// No way staffs more checks than this route. None that staffs as many could have spared a seal, or
+// left a holder on a later check.
+fn Puzzle.expect_best(self, route: Route) {
+  chosen = route.steps.map(person_on)
+  standing = @standing(chosen)
+  for at, step in route.steps { expect step.is_sealed() == standing.has(at) }
+
+  ways = @ways()
+  expect ways.has(chosen)
+  for way in ways {
+    expect gaps(way) >= gaps(chosen)
+    if gaps(way) == gaps(chosen) and @standing(way).has_all(standing) {
+      expect @standing(way) == standing
+      expect not @has_later_holders(way, chosen)
+    }
+  }
 }
 
 fn person_on(step: Step) -> Text? {
   if step.progress is :waiting(it) | :sealed(it, _) { it.person } else { none }
+}
+
+fn checked_revision(sealed: Route, needed: [Check]) -> Route {
+  owners = needed.map(check => {
+    step = sealed.steps[try sealed.position(check.post.id)]
+    if step.is_sealed() { person_on(step) } else { none }
+  })
+
+  revised = sealed.revised(needed)
+  Puzzle { needed, owners }.expect_best(revised)
+  expect revised.revised(needed) == revised
+  revised
 }
 
 // A route on which some of the checks before the decision are sealed.
@@ -98,44 +163,9 @@ test "a new route is stalled only if there's no way to staff it" (casts: Casts) 
   // Posts are vacated one after another, since few drawn routes have vacancies enough.
   var needed = checks_for(casts)
   for at in 0..=needed.size {
-    expect Route(drafter, needed).is_stalled() == not can_staff(options_for(needed))
+    Puzzle { needed, owners: List.filled(needed.size, none) }.expect_best(Route(drafter, needed))
     if at < needed.size { needed[at].holder = none }
   }
-}
-
-// The owners of the seals, leaving out each who now holds the post of a later, unsealed check.
-fn unpromoted(sealed: Route, needed: [Check]) -> List<Text?> {
-  var owners = owners_on(sealed)
-  for at in reverse 0..owners.size {
-    is_promoted = any later in at + 1..owners.size {
-      owners[later] is none and needed[later].holder == owners[at]
-    }
-
-    if is_promoted { owners[at] = none }
-  }
-
-  owners
-}
-
-fn checked_revision(sealed: Route, needed: [Check]) -> Route {
-  revised = sealed.revised(needed)
-  expect revised.is_stalled() == not can_staff(options_after(owners_on(revised), needed))
-  expect revised.revised(needed) == revised
-
-  // A seal lapses for a check whose post its owner holds. If that isn't a later one, it's because
-  // the route couldn't be staffed with all the seals.
-  for at, owner in owners_on(sealed) {
-    if owner is none or revised.steps[at].is_sealed() { continue }
-    moved_to = revised.steps.find_where(step => person_on(step) == owner)
-      else panic("a seal lapsed, and its owner has no other check")
-
-    expect needed[moved_to].holder == owner
-    if moved_to < at {
-      expect not can_staff(options_after(unpromoted(sealed, needed), needed))
-    }
-  }
-
-  revised
 }
 
 test "a revised route is stalled only if there's no way to staff it" (
@@ -152,4 +182,43 @@ test "a revised route is stalled only if there's no way to staff it" (
   }
 
   _ = checked_revision(sealed, checks_for(casts))
+}
+
+// Checks of up to three ranks, in any order, whose posts are held by a few people.
+fn crowded_checks(edit rng: random.Rng) -> List<Check> {
+  var needed = checks_for(List.filled_by(3 + rng.below(4), _ => Cast {
+    holder: 1 + rng.below(4),
+    proxies: List.filled_by(rng.below(2), _ => 5 + rng.below(2)),
+    seniors: List.filled_by(rng.below(2), _ => rng.below(7)),
+  }))
+
+  rank_count = 1 + rng.below(3)
+  for edit check in needed { check.post.rank = Rank.all[rng.below(rank_count)] }
+  needed
+}
+
+// A route that has some of these checks, each sealed by a different person, and then the decision.
+fn sealed_at_random(edit rng: random.Rng, needed: [Check]) -> Route {
+  var earlier = List<Check>()
+  for check in needed[..needed.size - 1] {
+    owner = "{1 + rng.below(6)}"
+    if rng.below(3) > 0 and earlier.all(it => it.holder != owner) {
+      earlier.push(Check { ..check, holder: owner, proxies: [] })
+    }
+  }
+
+  earlier.push(Check { ..needed[needed.size - 1], holder: none })
+  partly_sealed(earlier, List.filled(earlier.size, true))
+}
+
+test "the order of the checks never decides how many are staffed" (seed: u64) {
+  var rng = random.new(seed)
+  for _ in 0..10 {
+    var needed = crowded_checks(edit rng)
+    for earlier in [Route(drafter, needed), sealed_at_random(edit rng, needed)] {
+      as_listed = checked_revision(earlier, needed).steps.map(person_on)
+      rng.shuffle(edit needed[..needed.size - 1])
+      expect gaps(earlier.revised(needed).steps.map(person_on)) == gaps(as_listed)
+    }
+  }
 }
