@@ -18,6 +18,8 @@ None.
 6. Only the secretariat changes the chart, and nobody reads a proposal that they have no part in.
 7. The secretariat can't get into an account that has been joined without a reset that every
    colleague can see. Nothing removes the record of a reset.
+8. Given the same chart and seals, the order in which a deal lists its departments never decides
+   whether it's refused or stalled.
 
 ## Other rules that a user would notice
 
@@ -36,8 +38,10 @@ None.
   post. That includes a proxy or a holder who never sealed.
 - A proposal can't be edited, and a rejection is final. Submit a new one instead. One that has been
   approved early can't be withdrawn.
-- Someone who holds two posts on a route keeps the later check. The other goes to a permitted proxy,
-  or else to the nearest senior who has no check yet. It is never dropped.
+- Someone with a part in several checks keeps the decision, or else one of the highest rank, in a
+  review too. Of the unsealed ones of that rank they keep the last listed, unless keeping another
+  gets more checks staffed. The rest go to a permitted proxy, or else to the nearest senior who has
+  no check yet. None is dropped.
 - Checks of one rank are listed in this order: the line, the type's consultations, and the deal's
   `involves` as the drafter gave them.
 - A post that the drafter holds has no proxy, and someone who holds a post on a route isn't a proxy
@@ -47,8 +51,10 @@ None.
   left, as when they report to the president who decides it.
 - A seal survives its owner's transfer, while the post that it answered for is still on the route.
   It lapses if that post is abolished, even when the same person heads the merged department.
-- A seal also lapses if its owner is promoted to a later check on the same route, or moves to the
-  post of any other check that would otherwise have nobody.
+- A seal also lapses if its owner holds the post of the decision, or of an unsealed check of higher
+  rank. It lapses for another of their posts only if that gets more checks staffed: one of the same
+  rank, or a lower one if they don't hold the post that they sealed for. Moving a holder who hasn't
+  sealed is tried first. An open proposal is put right at the next reorganization.
 - New rules of authority apply to proposals that are already open. But a proxy's seal stands even if
   the new rules forbid proxies.
 - A seal that has lapsed never stands again, even if a later reorganization restores its check.

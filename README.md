@@ -63,10 +63,10 @@ call $(log_in mori) /proposals/$id/seals '{"post": "president", "kind": "approva
 - **Order.** A check waits for those of a lower rank, and goes side by side with those of its own.
   The decision waits for them all.
 - **Who seals.** A post's holder does, or one of its proxies if the tier permits. If the post is
-  vacant, or its holder is the drafter or has a later check, it goes to a proxy, or else to the
-  nearest senior who has no check yet. A stand-in is moved to another check if that lets both be
-  staffed. If nobody is left, a new proposal is refused, and an open one `is_stalled` until the
-  secretariat changes the chart.
+  vacant, or its holder is the drafter or has another check, it goes to a proxy, or else to the
+  nearest senior who has no check yet. A stand-in is moved to another check if that gets more
+  staffed, and so is someone who holds two posts of one rank. If nobody is left, a new proposal is
+  refused, and an open one `is_stalled` until the secretariat changes the chart.
 - **In an emergency,** the decider or a head above them approves early, and gives a reason. The
   proposal is then `under_review` until each check that was skipped has concurred or objected.
 - **A reorganization** derives each open proposal's route again. Each seal that stood then `stands`,
@@ -170,8 +170,9 @@ limits:
 - That a route has no post that it doesn't need, and that lower ranks go first.
 - Who is chosen as a proxy or a senior: that the tier permits the proxy, and that the senior is in
   the line above.
-- That a route isn't stalled if its stand-ins could be arranged to cover it, or if each of its posts
-  has a different holder, none of whom drafted it or approved it early in another post.
+- That a route has as many checks staffed as the rules allow, in whatever order they're listed.
+  Routes of up to six checks are compared with a search of every way. Nor is one stalled if each of
+  its posts has a different holder, none of whom drafted it or approved it early in another post.
 - That a seal isn't lost needlessly, and the reason that's given when it lapses.
 - That a drafter belongs to the proposing department, and who may withdraw a proposal.
 - That a valid request is accepted, and that a route which isn't stalled can be finished.

@@ -1,8 +1,9 @@
 // A proposal's route: its checks, and the person who answers for each.
 import server/store
-import ./chart { Chart, Id, PostRecord }
+import ./chart { Chart, Id, PostRecord, Rank }
 import ./checks { Check, Duty, Signer }
 import ./refusal { Refusal }
+import ./staffing { Person, Seat }
 
 pub type Progress = unstaffed | waiting(Signer) | sealed(Signer, number: Int)
 
@@ -115,9 +116,7 @@ pub fn Route.decided_early(
   staff(@drafter, checks.after_decision(needed, post, @posts()), [decision] + @steps)
 }
 
-// Returns the route for these checks, with the earlier seals that stand. If that leaves a check
-// with nobody because its holder has sealed another, their seal is given up, and so on round a
-// chain of transfers, as long as more checks are staffed in the end.
+// Returns the route for these checks, with the earlier seals that stand.
 fn staff(drafter: Str, needed: [Check], earlier: [Step]) -> Route {
   require checks.ends_in_decision(needed)
   claim result.drafter == drafter and result.follows(needed)
@@ -125,48 +124,8 @@ fn staff(drafter: Str, needed: [Check], earlier: [Step]) -> Route {
   claim result.keeps_decision(needed, earlier)
   claim result.has_only_people_of(needed)
 
-  var given_up = List<Int>()
-  var best = place(drafter, needed, earlier, given_up)
-  var in_the_way = best.seals_in_the_way(needed)
-  while not in_the_way.is_empty() {
-    given_up.extend(in_the_way)
-    trial = place(drafter, needed, earlier, given_up)
-    in_the_way = trial.seals_in_the_way(needed)
-    if trial.gap_count() < best.gap_count() { best = trial }
-  }
-
-  best
-}
-
-// The positions of the checks that were sealed by someone who has left that post, and now holds the
-// post of an unstaffed one.
-fn Route.seals_in_the_way(self, needed: [Check]) -> List<Int> {
-  var positions = List<Int>()
-  for gap, step in @steps {
-    if step.progress is not :unstaffed { continue }
-    holder = needed[gap].holder else continue
-    at = @steps.find_where(it => it.belongs_to(holder)) else continue
-    if @steps[at].is_sealed() and @steps[at].duty is not :decision and needed[at].holder != holder {
-      positions.push(at)
-    }
-  }
-
-  positions
-}
-
-fn Route.gap_count(self) -> Int { @steps.count(step => step.progress is :unstaffed) }
-
-// Seals and holders are placed before stand-ins, and later steps before earlier ones. So someone
-// with a part in two checks keeps the later, and nobody leaves their own post to stand in
-// elsewhere. The checks at the positions in `given_up` get no seal, unless they're the decision.
-fn place(drafter: Str, needed: [Check], earlier: [Step], given_up: [Int]) -> Route {
-  require checks.ends_in_decision(needed)
-  claim result.drafter == drafter and result.follows(needed)
-  claim result.has_only_seals_of(earlier)
-  claim result.keeps_decision(needed, earlier)
-  claim result.has_only_people_of(needed)
-
   var route = Route { drafter, steps: needed.map(check => unstaffed_step(check, needed)) }
+  people = route.choose_people(needed, earlier)
   for index, check in reverse needed {
     invariant if index == needed.size {
       every step in route.steps { step.progress is :unstaffed }
@@ -176,86 +135,57 @@ fn place(drafter: Str, needed: [Check], earlier: [Step], given_up: [Int]) -> Rou
 
     invariant route.has_only_people_of(needed)
 
-    takes_seal = check.duty is :decision or not given_up.has(index)
-    if takes_seal and earlier.first_where(step => step.satisfies(check)) is some(sealed) {
+    if earlier.first_where(step => step.satisfies(check)) is some(sealed)
+        and (check.duty is :decision or (people[index] is some(it) and sealed.belongs_to(it))) {
       route.offer(index, sealed.progress)
     }
 
-    if check.holder is some(person) {
+    person = people[index] else continue
+    if check.holder == person {
       route.offer(index, :waiting(Signer { person, post: check.post.id, capacity: :holder }))
+    } else if route.steps[index].proxies.first_where(it => it.person == person) is some(proxy) {
+      route.offer(index, :waiting(proxy))
+    } else if check.seniors.first_where(it => it.person == person) is some(senior) {
+      route.offer(index, :waiting(senior))
     }
   }
 
-  route.fill_gaps(needed)
   route
 }
 
-// Staffs as many of the unstaffed steps as it can, from the last to the first.
-fn Route.fill_gaps(edit self, needed: [Check]) {
-  require @steps.size == needed.size
-  claim @only_reassigns(old self, needed)
+// The decision comes before a check of any rank, and its seal is never given up.
+const decision_level = Rank.president.level + 1
 
-  // A step that couldn't spare its person still can't, until something has changed.
-  var tried = Set<Int>()
-  for index in reverse 0..needed.size {
-    if @steps[index].progress is :unstaffed and @reassign(index, needed, edit tried) {
-      tried.clear()
+// Returns the person for each of this route's steps, which are for these checks.
+fn Route.choose_people(self, needed: [Check], earlier: [Step]) -> List<Text?> {
+  var numbers = Map<Text, Person>()
+  var seats = List<Seat>()
+  for at, check in needed {
+    sealed = earlier.first_where(step => step.satisfies(check))
+    owner = if sealed?.progress is some(:sealed(it, _)) {
+      @number_of(it.person, edit numbers)
+    } else {
+      none
     }
-  }
-}
 
-// Gives a step to someone new, and returns whether it could. If nobody is free, it takes a stand-in
-// from another step, as long as that one can be reassigned in turn.
-fn Route.reassign(edit self, index: Int, needed: [Check], edit tried: Set<Int>) -> Bool {
-  require 0 <= index < @steps.size and @steps.size == needed.size
-  claim @only_reassigns(old self, needed)
-
-  if tried.has(index) or not @steps[index].can_change_hands() { return false }
-  tried.add(index)
-
-  signers = @steps[index].proxies + needed[index].seniors
-  if signers.first_where(it => @is_free(it.person)) is some(free) { return @hand_over(index, free) }
-
-  for signer in signers {
-    invariant @only_reassigns(old self, needed)
-
-    other = @steps.find_where(step => step.belongs_to(signer.person)) else continue
-
-    // allow(may-not-terminate): each call adds a step to `tried`, and a route has at most 28
-    if @reassign(other, needed, edit tried) { return @hand_over(index, signer) }
+    seats.push(Seat {
+      level: if check.duty is :decision { decision_level } else { check.post.rank.level },
+      owner,
+      holder: if check.holder is some(it) { @number_of(it, edit numbers) } else { none },
+      stand_ins: (@steps[at].proxies + check.seniors).filter_map(
+        it => @number_of(it.person, edit numbers)
+      ),
+      is_settled: check.duty is :decision and owner is not none,
+    })
   }
 
-  false
+  people = numbers.keys()
+  staffing.choose(seats, people.size).map(chosen => chosen.map(number => people[number]))
 }
 
-fn Step.can_change_hands(self) -> Bool {
-  match @progress {
-    :unstaffed => true
-    :waiting(signer) => signer.capacity is not :holder
-    :sealed(_, _) => false
-  }
-}
-
-// Returns false if they have a step already.
-fn Route.hand_over(edit self, index: Int, signer: Signer) -> Bool {
-  if not @is_free(signer.person) { return false }
-  @steps[index].progress = :waiting(signer)
-  true
-}
-
-// Whether all that has changed is whom some steps wait on, and each of those may take their step.
-spec fn Route.only_reassigns(self, before: Route, needed: [Check]) -> Bool {
-  @drafter == before.drafter
-    and @steps.size == before.steps.size
-    and @steps.size == needed.size
-    and every i in 0..@steps.size {
-      was = before.steps[i]
-      @steps[i] == was
-        or (@steps[i].progress is :waiting(it)
-          and @steps[i] == Step { ..was, progress: :waiting(it) }
-          and (was.proxies.has(it) or needed[i].seniors.has(it))
-          and not was.is_sealed())
-    }
+// Numbers people as they're met. The drafter gets no number, and so no step.
+fn Route.number_of(self, person: Str, edit numbers: Map<Text, Person>) -> Person? {
+  if person == @drafter { none } else { numbers.get_or_insert(person, numbers.size) }
 }
 
 // Whether a decision that had been made is still there.

@@ -5,17 +5,17 @@ import ./chart { PostRecord, Rank }
 import ./checks { Capacity, Check, Signer }
 import ./route { Route, Step }
 
-type Person = Int where 0 <= it < 7
-type People = List<Person> where it.size <= 2
+type Someone = Int where 0 <= it < 7
+type People = List<Someone> where it.size <= 2
 
 // Who could answer for one check.
-data Cast { holder: Person?, proxies: People, seniors: People }
+data Cast { holder: Someone?, proxies: People, seniors: People }
 
 type Casts = List<Cast> where 1 <= it.size <= 5
 
 const drafter = "0"
 
-fn signers(people: [Person], capacity: Capacity) -> List<Signer> {
+fn signers(people: [Someone], capacity: Capacity) -> List<Signer> {
   people.map(person => Signer { person: "{person}", post: "post-of-{person}", capacity })
 }
 
@@ -197,12 +197,13 @@ fn crowded_checks(edit rng: random.Rng) -> List<Check> {
   needed
 }
 
-// A route that has some of these checks, each sealed by a different person, and then the decision.
-fn sealed_at_random(edit rng: random.Rng, needed: [Check]) -> Route {
+// A route with just the decision and the checks that these people have sealed, each in turn. Anyone
+// who comes up again is left out.
+fn sealed_by(owners: [Someone?], needed: [Check]) -> Route {
   var earlier = List<Check>()
-  for check in needed[..needed.size - 1] {
-    owner = "{1 + rng.below(6)}"
-    if rng.below(3) > 0 and earlier.all(it => it.holder != owner) {
+  for at, check in needed[..needed.size - 1] {
+    owner = "{owners[at] else continue}"
+    if earlier.all(it => it.holder != owner) {
       earlier.push(Check { ..check, holder: owner, proxies: [] })
     }
   }
@@ -215,10 +216,32 @@ test "the order of the checks never decides how many are staffed" (seed: u64) {
   var rng = random.new(seed)
   for _ in 0..10 {
     var needed = crowded_checks(edit rng)
-    for earlier in [Route(drafter, needed), sealed_at_random(edit rng, needed)] {
+    owners: List<Someone?> = List.filled_by(needed.size, _ => if rng.below(3) > 0 {
+      Someone.of(1 + rng.below(6))
+    } else {
+      none
+    })
+
+    for earlier in [Route(drafter, needed), sealed_by(owners, needed)] {
       as_listed = checked_revision(earlier, needed).steps.map(person_on)
       rng.shuffle(edit needed[..needed.size - 1])
       expect gaps(earlier.revised(needed).steps.map(person_on)) == gaps(as_listed)
     }
   }
+}
+
+// Either seal can lapse to fill a gap. But if both did, 2 would have to take the check that 1 had
+// sealed, and couldn't go to the lower one.
+test "a second seal stands if giving it up too would staff no more" {
+  var needed = checks_for([
+    Cast { holder: 2, proxies: [], seniors: [] },
+    Cast { holder: none, proxies: [6], seniors: [] },
+    Cast { holder: 2, proxies: [5], seniors: [] },
+    Cast { holder: 1, proxies: [], seniors: [] },
+    Cast { holder: 3, proxies: [], seniors: [] },
+  ])
+
+  needed[0].post.rank = :section_chief
+  revised = checked_revision(sealed_by([none, 2, 1, none], needed), needed)
+  expect gaps(revised.steps.map(person_on)) == 1 and revised.steps.count(it => it.is_sealed()) == 1
 }
