@@ -206,3 +206,11 @@ test "when both of their posts have a proxy, someone keeps their seal, or else t
     expect firm.candidates(new, "{loan.involves[1]}-manager") == ["noda"]
   })
 }
+
+test "a proxy who is named twice is listed once" {
+  with_loans(firm => {
+    twice = house.post("steel-manager", "steel", :general_manager, ["steel-deputy", "steel-deputy"])
+    expect firm.reorganize([twice]).status() == 201
+    expect firm.candidates(firm.propose("sato", house.loan()), "steel-manager") == ["ito", "abe"]
+  })
+}

@@ -107,3 +107,12 @@ test "a proxy whom two vacant posts share goes to the one that has no other" {
 
   expect route_for(Deal { ..house.sale(1), involves }, vacancies).outline() == outline
 }
+
+test "someone who holds two of a post's proxies is listed once" {
+  both = [
+    house.post("plate-chief", "plate", :section_chief, ["plate-supervisor", "pipe-clerk"]),
+    house.appoint("pipe-clerk", "ono"),
+  ]
+
+  expect route_for(house.sale(1), both).outline() == "suzuki or proxy ono"
+}
