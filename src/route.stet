@@ -264,6 +264,11 @@ fn unstaffed_step(check: Check, all: [Check]) -> Step {
 
 // Everyone who may seal this step when its turn comes.
 pub fn Route.candidates(self, step: Step) -> List<Signer> {
+  // Nobody is listed twice.
+  claim every i in 0..result.size {
+    every j in 0..i { result[i].person != result[j].person }
+  }
+
   :waiting(assigned) = step.progress else return []
   [assigned] + step.proxies.filter(proxy => @is_free(proxy.person))
 }
