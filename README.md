@@ -145,6 +145,7 @@ saved.
 - A route is derived with a deciding post in the deal's own line, of at least the rank that the
   amount calls for. It has each head below that one, unless they're the drafter, and the head of
   every department that has to be consulted.
+- Nobody is listed twice among a step's candidates.
 - A seal has the kind, the comment and the post that its owner asked for.
 - An ordinary seal approves a proposal only if it's an approval for the deciding post, and leaves no
   check unsealed. A proposal that's `approved` has a seal on every step.

@@ -269,8 +269,17 @@ pub fn Route.candidates(self, step: Step) -> List<Signer> {
     every j in 0..i { result[i].person != result[j].person }
   }
 
+  claim every it in result {
+    step.progress is :waiting(assigned) and (it == assigned or step.proxies.has(it))
+  }
+
   :waiting(assigned) = step.progress else return []
-  [assigned] + step.proxies.filter(proxy => @is_free(proxy.person))
+  var listed: List<Signer> = [assigned]
+  for proxy in step.proxies {
+    if @is_free(proxy.person) and listed.all(it => it.person != proxy.person) { listed.push(proxy) }
+  }
+
+  listed
 }
 
 pub fn Route.posts(self) -> List<Id> { @steps.map(step => step.post.id) }
