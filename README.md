@@ -84,6 +84,7 @@ retried with an `idempotency-key` header. A list that has a `next` goes on at `?
 | Request | Who | Body or query |
 |-|-|-|
 | `POST /people` | secretariat | `name`. Replies with a `code` to hand over |
+| `POST /people/:id/reset` | secretariat | Replies as an invitation does, with a new `code` |
 | `POST /join` | anyone | `code`, `password` |
 | `POST /login` | anyone | `name`, `password` |
 | `POST /logout`, `POST /password` | signed in | For the second, `old_password`, `new_password` |
@@ -98,6 +99,10 @@ retried with an `idempotency-key` header. A list that has a `next` goes on at `?
 | `POST /proposals/:id/seals` | a step's candidates | `post` (the step's), `kind`, `comment`? |
 | `POST /proposals/:id/early-approval` | the decider or above | `post` (the caller's), `reason` |
 | `POST /proposals/:id/withdrawal` | its drafter, secretariat | |
+
+A reset is for a lost or stolen password. The secretariat could use its code itself, and then seal
+as that person. So `GET /people` gives each person's `resets`, the time of every one, oldest first.
+That records the risk, and doesn't remove it.
 
 A proposal's readers are its drafter, those on its route, the heads of its line and the secretariat.
 Its `status` is `circulating`, `under_review`, `approved`, `rejected` or `withdrawn`. A seal's `kind`
@@ -135,6 +140,8 @@ finish: one that panics saves nothing, and it's only tested that none does.
 - After a reorganization, no open proposal waits on a post that isn't in the chart. Nor does it wait
   on a holder, a proxy or a senior who has lost their post, or whose post has lost that capacity.
 - A reorganization adds an explanation to each open proposal, and none is rewritten or removed.
+- The record of a reset is never rewritten or removed, and the change that clears a password adds
+  one.
 
 † These rest on what earlier changes saved, so they're proved of data that began empty under this
 code. With data from an earlier version, new seals and changed routes are still checked as they're
@@ -176,6 +183,8 @@ limits:
   its posts has a different holder, none of whom drafted it or approved it early in another post.
 - That a seal isn't lost needlessly, and the reason that's given when it lapses.
 - That a drafter belongs to the proposing department, and who may withdraw a proposal.
+- That a reset is shown with its time, and ends the old password, sessions and codes. That an
+  invitation can't open an account that has a password.
 - That a valid request is accepted, and that a route which isn't stalled can be finished.
 - That a reply shows what was saved, and that an acknowledged write outlasts a crash.
 - That no reply to an outsider depends on a proposal that they have no part in. Each scene is played

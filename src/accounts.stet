@@ -1,18 +1,22 @@
 // The routes for accounts. Each person has one, however many posts they hold. Nobody can sign up
 // by themselves, since a second account would let one person pass for two.
+import error
 import json { Json }
+import client/new_token
 import server/account
 import server/auth
 import server/http { Anyone, Created, NoLimit, Reply, Request, Response, SignedIn, Staff }
 import server/members
 import server/password_reset
+import server/saved_state { Tx }
 import server/verbs { Verbs }
 import ./access
-import ./state { database }
+import ./state { State, database }
 
 pub fn add_routes(edit router: http.Router<Text>) {
   router.read("GET /people", list_people)
   router.write("POST /people", invite)
+  router.write("POST /people/:id/reset", reset)
   router.write("POST /logout", log_out)
 
   // These hash a password, so they get a longer time limit.
@@ -23,29 +27,68 @@ pub fn add_routes(edit router: http.Router<Text>) {
   })
 }
 
-data Person is Json { id: Text, name: Text, has_joined: Bool }
+data Person is Json { id: Text, name: Text, has_joined: Bool, resets: List<Moment> }
 data People is Json { people: List<Person> }
 
-fn person(member: members.Member) -> Person {
-  Person { id: member.id, name: member.name, has_joined: not member.invited }
+fn person(state: State, member: members.Member) -> Person {
+  Person {
+    id: member.id,
+    name: member.name,
+    has_joined: not member.invited,
+    resets: state.resets_of(member.id),
+  }
 }
 
 fn list_people(caller: SignedIn<Text>, request: Request) -> People {
-  _ = database.read(request, state => access.viewer_for(state.chart(), caller).id)
-  People { people: database.members().list().items.map(person) }
+  // The accounts are read first, so that none is shown without a reset that it has had.
+  everyone = database.members().list().items
+  database.read(request, state => {
+    _ = access.viewer_for(state.chart(), caller)
+    People { people: everyone.map(member => person(state, member)) }
+  })
 }
 
 data Invitee is Json { name: Text }
 
-// The secretariat hands the code over, and never learns the password that's chosen with it.
 fn invite(caller: Staff<Text>, request: Request, invitee: Invitee) -> Response {
-  database.write(request, caller, (_, tx) => {
+  database.write(request, caller, (state, tx) => {
     code = auth.new_token()
     permission = members.as_staff(caller)
     member = password_reset.invite_by_hand(edit tx, invitee.name, code, permission, database)
-    tx.mark_response_secret()
-    Created(person(member)).respond().with_token("code", code)
+
+    // This code replaces that of a reset, so it may open an account that has been joined.
+    if not state.resets_of(member.id).is_empty() { state.record_reset(member.id, tx.now) }
+    invitation(state, edit tx, member, code)
   })
+}
+
+// The secretariat could use the code itself, so colleagues are shown that it was made. `as_staff`
+// doesn't cover a secretariat's account, which gets 403.
+fn reset(caller: Staff<Text>, request: Request, id: Str) -> Response {
+  database.write(request, caller, (state, tx) => {
+    claim before members.set_password(_, whose, _, _, _) {
+      State.record_reset(_, whose, _) returned _
+    }
+
+    name = error.found(tx.members.get(id)).name
+    code = auth.new_token()
+    permission = members.as_staff(caller)
+    state.record_reset(id, tx.now)
+    members.set_password(edit tx, id, members.no_password(), permission, database)
+    member = password_reset.invite_by_hand(edit tx, name, code, permission, database)
+    invitation(state, edit tx, member, code)
+  })
+}
+
+// The secretariat hands the code over, and never learns the password that's chosen with it.
+fn invitation(
+  state: State,
+  edit tx: Tx,
+  member: members.Member,
+  take code: new_token.NewToken,
+) -> Response {
+  tx.mark_response_secret()
+  Created(person(state, member)).respond().with_token("code", code)
 }
 
 data Acceptance is Json { code: Text, password: account.Password }

@@ -1,5 +1,8 @@
-import server/scenarios { anonymous, as_user }
-import ./scene { refusal, with_server }
+import json
+import tasks
+import server/scenarios { anonymous, as_user, kill, start, wait }
+import ./house
+import ./scene { House, refusal, with_house, with_loans, with_server }
 
 with scenarios
 
@@ -46,5 +49,113 @@ test "a new password ends the old sessions" {
     renewed = as_user("office").with_login(changed)
     expect renewed.post("/logout", "").status() == 204
     expect renewed.get("/chart").status() == 401
+  })
+}
+
+fn try_login(name: Str) -> scenarios.Reply {
+  anonymous().post("/login", "name={name}&password={name}+password", :form)
+}
+
+// Someone's entry in the list of people, as Sato reads it.
+fn House.listing(self, name: Str) -> (Bool, List<Moment>) {
+  listed = @by("sato").get("/people")
+  entries = List.filled_by(listed.int_at("people.size"), at => "people.{at}")
+  entry = entries.first_where(it => listed.text_at("{it}.name") == name) else panic("it's listed")
+  resets = json.decode<List<Moment>>(listed.json_at("{entry}.resets"))
+  (listed.json_at("{entry}.has_joined") == "true", resets)
+}
+
+test "a reset ends every way into an account but its own code, and leaves a trace" {
+  with_loans(firm => {
+    id = firm.submit(house.loan())
+    sealed = firm.seal("suzuki", id, "plate-chief")
+    began = Clock.now()
+    first = firm.reset("suzuki")
+    wait(1h)
+    second = firm.reset("suzuki")
+    expect second.status() == 201 and second.text_at("id") == firm.ids["suzuki"]
+    expect second.json_at("has_joined") == "false" and not firm.listing("suzuki").0
+    expect firm.by("suzuki").get("/inbox").status() == 401
+    expect refusal(try_login("suzuki")) == "401 bad_password"
+    expect refusal(scene.join(first)) == "403 bad_code"
+
+    kill()
+    start([])
+    expect scene.join(second).status() == 204
+    expect refusal(scene.join(second)) == "403 bad_code"
+    expect try_login("suzuki").text_at("id") == firm.ids["suzuki"]
+    expect scene.log_in("suzuki").get("/proposals/{id}").body == sealed.body
+    expect firm.by("suzuki").get("/inbox").status() == 401
+
+    (has_joined, resets) = firm.listing("suzuki")
+    expect has_joined and resets.map(it => (it - began + 1s).seconds() / 60) == [0, 60]
+    expect firm.listing("ito").1.is_empty()
+  })
+}
+
+test "only the secretariat resets, and never an account of its own" {
+  with_house(firm => {
+    expect firm.by("ito").post("/people/{firm.ids["sato"]}/reset", "").status() == 403
+    expect anonymous().post("/people/{firm.ids["sato"]}/reset", "").status() == 401
+    expect firm.office.post("/people/{try_login("office").text_at("id")}/reset", "").status() == 403
+    expect firm.office.post("/people/nobody/reset", "").status() == 404
+    for name in ["sato", "office"] { expect firm.listing(name) == (true, []) }
+  })
+}
+
+test "a reset's code lasts a week" {
+  with_house(firm => {
+    (early, late) = (firm.reset("ito"), firm.reset("abe"))
+    wait(7 * 24h - 1m)
+    expect scene.join(early).status() == 204
+    wait(2m)
+    expect refusal(scene.join(late)) == "403 bad_code"
+  })
+}
+
+test "a reset replaces an invitation, and an invitation that replaces a reset is recorded" {
+  with_house(firm => {
+    invited = scene.invite(firm.office, "kudo")
+    reset = firm.office.post("/people/{invited.text_at("id")}/reset", "")
+    expect refusal(scene.join(invited)) == "403 bad_code"
+
+    again = scene.invite(firm.office, "kudo")
+    expect refusal(scene.join(reset)) == "403 bad_code"
+    expect scene.join(again).status() == 204
+    expect scene.invite(firm.office, "kudo").status() == 409
+    expect firm.listing("kudo").1.size == 2
+  })
+}
+
+test "someone who has been reset can't seal a second check" {
+  with_loans(firm => {
+    id = firm.submit(house.loan())
+    _ = firm.seal("suzuki", id, "plate-chief")
+    _ = scene.join(firm.reset("suzuki"))
+    _ = firm.reorganize([house.appoint("steel-deputy", "suzuki")])
+    stamp = `{"post":"steel-manager","kind":"approval"}`
+    expect refusal(scene.log_in("suzuki").post("/proposals/{id}/seals", stamp))
+      == "403 not_independent"
+  })
+}
+
+test "no session or password that races with a reset outlasts it" {
+  with_house(firm => {
+    change = `{"old_password":"ito password","new_password":"a longer one"}`
+    replies = simulate(only: [], () => tasks.map_index(4, turn => match turn {
+      0 => try_login("ito")
+      1 => firm.by("ito").post("/password", change)
+      else => firm.reset("ito")
+    }))
+
+    for reply in replies[..2] {
+      if reply.status() == 200 {
+        expect as_user("ito").with_login(reply).get("/inbox").status() == 401
+      }
+    }
+
+    expect anonymous().post("/login", "name=ito&password=a+longer+one", :form).status() == 401
+    expect firm.listing("ito").1.size == 2
+    expect replies[2..].map(reply => scene.join(reply).status()).sorted() == [204, 403]
   })
 }

@@ -14,6 +14,9 @@ import ./chart_routes
 import ./proposal_routes
 import ./state { database, secretariat_role }
 
+// Nothing else replaces someone's password, and `reset` is proved to record that it did.
+claim never uses members.set_password except [accounts.reset]
+
 fn add_routes(edit router: http.Router<Text>) {
   accounts.add_routes(edit router)
   chart_routes.add_routes(edit router)

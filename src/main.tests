@@ -76,6 +76,7 @@ fn busy_house(_name: Str) -> Customer {
   _ = firm.by("sato").post("/proposals/{firm.submit(house.sale(1))}/withdrawal", "")
   _ = firm.by("endo")
     .post("/password", `{"old_password":"endo password","new_password":"a longer one"}`)
+  _ = scene.join(firm.reset("abe"))
   _ = firm.cancel(firm.reorganize([house.vacate("president")], Clock.now() + 1h))
   _ = firm.reorganize([house.merge("credit", "legal")], Clock.now() + 1h)
   _ = firm.reorganize([house.appoint("plate-chief", "ito")])

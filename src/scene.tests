@@ -72,6 +72,8 @@ pub fn House.reorganize(self, changes: [Change], at: Moment? = none) -> Reply {
   @office.post("/reorganizations", order.finish())
 }
 
+pub fn House.reset(self, name: Str) -> Reply { @office.post("/people/{@ids[name]}/reset", "") }
+
 pub fn House.cancel(self, ordered: Reply) -> Reply {
   @office.post("/reorganizations/{ordered.text_at("id")}/cancellation", "")
 }

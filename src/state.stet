@@ -60,6 +60,9 @@ pub type State {
   pub descriptions: store.Table<Text, Description> = store.Table(),
   pub seals: store.Table<(Text, Int), Seal> = store.Table(),          // by proposal and number
   pub revisions: store.Table<(Text, Int), Revision> = store.Table(),  // the same
+
+  // When each account was reset, by its id and a number that counts from 0.
+  resets: store.Table<(Text, Int), Moment> = store.Table(),
 }
 
 pub State is store.Tables
@@ -107,6 +110,13 @@ pub fn State.save_sealed(edit self, id: Str, proposal: Proposal, seal: Seal) {
   @proposals.put(id, proposal)
 }
 
+// Lists the oldest first.
+pub fn State.resets_of(self, person: Str) -> List<Moment> { @resets.all().under(person).values() }
+
+pub fn State.record_reset(edit self, person: Str, now: Moment) {
+  @resets.insert((person, @resets.count_under(person)), now)
+}
+
 pub State is saved_state.Stored {
   keeps_members = true
 
@@ -114,13 +124,27 @@ pub State is saved_state.Stored {
   // saved.
   fn rules(before: State, after: State, edit tx: Tx) {
     // A new table won't compile until it's listed here, so that it isn't left without a rule.
-    State { charts: _, reorganizations: _, proposals, descriptions: _, seals, revisions: _ } = after
+    State {
+      charts: _,
+      reorganizations: _,
+      proposals,
+      descriptions: _,
+      seals,
+      revisions: _,
+      resets,
+    } = after
 
     keeps_seals = tx.keeps_rule(
       "a seal is never rewritten or removed",
       seals.all_old_rows(before.seals, _ => false),
     )
     proved require keeps_seals
+
+    keeps_resets = tx.keeps_rule(
+      "a reset is never rewritten or removed",
+      resets.all_old_rows(before.resets, _ => false),
+    )
+    proved require keeps_resets
 
     keeps_terms =
       tx.keeps_rule("what was proposed is never edited or removed", after.is_as_proposed(before))

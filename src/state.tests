@@ -89,6 +89,16 @@ test "a seal is never rewritten or removed" {
     == rule
 }
 
+test "a reset is never rewritten or removed" {
+  rule = "a reset is never rewritten or removed"
+  (now, later) = (Moment.epoch(), Moment.epoch() + 1h)
+  var before = sample()
+  before.record_reset("suzuki", now)
+  expect broken_rule("office", before, state => state.record_reset("suzuki", later)) == "none"
+  expect broken_rule("office", before, state => state.resets.put(("suzuki", 0), later)) == rule
+  expect broken_rule("office", before, state => state.resets.remove(("suzuki", 0))) == rule
+}
+
 // Records Noda's seal as `person`, after `forge` has edited it.
 fn rule_against_seal(person: Str, forge: fn(edit Seal)) -> Text {
   broken_rule(person, state => {
