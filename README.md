@@ -10,9 +10,11 @@ route, and says which seals still stand.
     stet build
     ADMIN_NAME=office ADMIN_PASSWORD='a long password' tmp/main
 
-Those two settings make the secretariat's account, which invites people and keeps the chart. The
-server listens on `HOST` and `PORT` (127.0.0.1:8080), and keeps its data in the folder `DATA`
-(data/). With curl and jq, this takes a proposal through a merger:
+Those two settings make the secretariat's account, which invites people and keeps the chart. If it's
+lost or stolen, start with a new `ADMIN_NAME`, which shuts the earlier ones. The server listens on
+`HOST` and `PORT` (127.0.0.1:8080), and keeps its data in the folder `DATA` (data/).
+
+With curl and jq, this takes a proposal through a merger:
 
 ```sh
 call() { curl -sS "127.0.0.1:8080$2" -H "Authorization: Bearer $1" --json "$3"; }
@@ -184,7 +186,8 @@ limits:
 - That a seal isn't lost needlessly, and the reason that's given when it lapses.
 - That a drafter belongs to the proposing department, and who may withdraw a proposal.
 - That a reset is shown with its time, and ends the old password, sessions and codes. That an
-  invitation can't open an account that has a password.
+  invitation can't open an account that has a password, and that a new account for the secretariat
+  shuts the earlier ones.
 - That a valid request is accepted, and that a route which isn't stalled can be finished.
 - That a reply shows what was saved, and that an acknowledged write outlasts a crash.
 - That no reply to an outsider depends on a proposal that they have no part in. Each scene is played

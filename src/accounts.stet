@@ -11,7 +11,7 @@ import server/password_reset
 import server/saved_state { Tx }
 import server/verbs { Verbs }
 import ./access
-import ./state { State, database }
+import ./state { State, database, secretariat_role }
 
 pub fn add_routes(edit router: http.Router<Text>) {
   router.read("GET /people", list_people)
@@ -25,6 +25,24 @@ pub fn add_routes(edit router: http.Router<Text>) {
     group.write("POST /login", log_in)
     group.write("POST /password", change_password)
   })
+}
+
+// Adds the account that the settings name, if it's new. That shuts the secretariat's earlier ones,
+// which may be lost or stolen.
+pub fn add_secretariat() {
+  members.add_admin_from_env_with(
+    "ADMIN_NAME",
+    "ADMIN_PASSWORD",
+    database,
+    secretariat_role,
+    (draft, added) => {
+      for member in draft.tx.members.list().items {
+        if member.role >= secretariat_role and member.id != added.id {
+          members.disable(edit draft.tx, member.id, members.allowed_by_app(), database)
+        }
+      }
+    },
+  )
 }
 
 data Person is Json { id: Text, name: Text, has_joined: Bool, resets: List<Moment> }

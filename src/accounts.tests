@@ -159,3 +159,46 @@ test "no session or password that races with a reset outlasts it" {
     expect replies[2..].map(reply => scene.join(reply).status()).sorted() == [204, 403]
   })
 }
+
+fn restart_with_admin(name: Str) {
+  start(["ADMIN_NAME={name}", "ADMIN_PASSWORD={name} password"])
+}
+
+test "a new account for the secretariat shuts the earlier ones, and leaves their orders" {
+  with_house(firm => {
+    order = firm.reorganize([house.vacate("pipe-clerk")], Clock.now() + 1h).text_at("id")
+    restart_with_admin("office")
+    expect firm.office.get("/chart").status() == 200
+
+    restart_with_admin("office2")
+    second = scene.log_in("office2")
+    for name in ["office2", "office"] {
+      restart_with_admin(name)
+      expect firm.office.get("/chart").status() == 401
+      expect refusal(try_login("office")) == "403 shut_out"
+      expect second.get("/reorganizations/{order}").text_at("stage") == "scheduled"
+      expect firm.by("sato").get("/chart").status() == 200
+    }
+
+    wait(61m)
+    expect second.get("/reorganizations/{order}").text_at("stage") == "in_effect"
+    expect scene.invite(second, "office").status() == 409
+
+    restart_with_admin("office3")
+    for name in ["office", "office2"] { expect refusal(try_login(name)) == "403 shut_out" }
+  })
+}
+
+test "a start that can't add an account shuts none, and takes none over" {
+  with_house(firm => {
+    start(
+      each<List<Text>>(
+        ["ADMIN_NAME=sato", "ADMIN_PASSWORD=a longer one"],
+        ["ADMIN_NAME=office2", "ADMIN_PASSWORD=short"],
+      )
+    )
+
+    expect firm.office.get("/reorganizations").status() == 200
+    expect scene.log_in("sato").get("/reorganizations").status() == 403
+  })
+}
