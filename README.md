@@ -14,6 +14,12 @@ Those two settings make the secretariat's account, which invites people and keep
 lost or stolen, start with a new `ADMIN_NAME`, which shuts the earlier ones. The server listens on
 `HOST` and `PORT` (127.0.0.1:8080), and keeps its data in the folder `DATA` (data/).
 
+Every proposal stays in memory. `STET_MEMORY` sets how much the server may use, as in
+`STET_MEMORY=1G`, and is otherwise all that the machine or its container has. Keep the data under
+half of it, since at three quarters submitting and sealing get 507. As measured, 10,000 ordinary
+proposals take about 30 MB, each with a description of 1 KB and five seals. A drafter may submit 300
+in any 24 hours, which add about 9 MB if each has the longest description.
+
 With curl and jq, this takes a proposal through a merger:
 
 ```sh
@@ -184,7 +190,8 @@ limits:
   Routes of up to six checks are compared with a search of every way. Nor is one stalled if each of
   its posts has a different holder, none of whom drafted it or approved it early in another post.
 - That a seal isn't lost needlessly, and the reason that's given when it lapses.
-- That a drafter belongs to the proposing department, and who may withdraw a proposal.
+- That a drafter belongs to the proposing department and keeps to the daily limit, and who may
+  withdraw a proposal.
 - That a reset is shown with its time, and ends the old password, sessions and codes. That an
   invitation can't open an account that has a password, and that a new account for the secretariat
   shuts the earlier ones.

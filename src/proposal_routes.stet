@@ -36,7 +36,7 @@ fn submit(caller: SignedIn<Text>, request: Request, sent: Submission) -> Respons
       fail refused(why)
     }
 
-    check_quotas(state, tx.user_id)
+    check_quotas(state, tx.user_id, tx.now)
     id = tx.new_id()
     state.proposals.insert(id, submitted)
     state.descriptions.insert(id, sent.description)
@@ -49,13 +49,24 @@ fn submit(caller: SignedIn<Text>, request: Request, sent: Submission) -> Respons
 const max_open = 2_000
 const max_open_per_drafter = 200
 
-fn check_quotas(state: State, drafter: Str) {
+// Closed proposals stay in memory, so this limits how fast one drafter can fill it.
+const max_daily_per_drafter = 300
+
+fn check_quotas(state: State, drafter: Str, now: Moment) {
   if state.proposals.count_by(it => it.open_by_drafter, drafter) >= max_open_per_drafter {
     fail error.conflict("you have {max_open_per_drafter} proposals open", code: "too_many_open")
   }
 
   if state.proposals.count_by(it => it.is_open, true) >= max_open {
     fail error.conflict("the house has {max_open} proposals open", code: "too_many_open")
+  }
+
+  recent = state.proposals.all_by(it => it.submitted).under(drafter).after((drafter, now - 24h))
+  if recent.count() >= max_daily_per_drafter {
+    fail error.conflict(
+      "you have submitted {max_daily_per_drafter} proposals in 24 hours",
+      code: "too_many_today",
+    )
   }
 }
 

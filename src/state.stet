@@ -36,6 +36,7 @@ pub type Description = Text where it.size <= 30_000
 pub data ProposalIndexes {
   is_open: store.Index<Bool>,
   open_by_drafter: store.Index<Text>,
+  submitted: store.Index<(Text, Moment)>,  // by drafter and time
   waiting_on: store.Index<Text>,
 }
 
@@ -46,6 +47,7 @@ pub ProposalIndexes is store.Indexes<Text, Proposal> {
 
     @is_open.add(proposal.is_open())
     if proposal.is_open() { @open_by_drafter.add(proposal.route.drafter) }
+    @submitted.add((proposal.route.drafter, proposal.submitted_at))
     for person in proposal.waiting_on() { @waiting_on.add(person) }
   }
 }
