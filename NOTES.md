@@ -38,10 +38,10 @@ None.
   post. That includes a proxy or a holder who never sealed.
 - A proposal can't be edited, and a rejection is final. Submit a new one instead. One that has been
   approved early can't be withdrawn.
-- Someone with a part in several checks keeps the decision, or else one of the highest rank, in a
-  review too. Of the unsealed ones of that rank they keep the last listed, unless keeping another
-  gets more checks staffed. The rest go to a permitted proxy, or else to the nearest senior who has
-  no check yet. None is dropped.
+- Someone who holds several posts on a route keeps the decision, or else a check of the highest
+  rank, in a review too. Of the unsealed ones of that rank they keep the last listed, unless keeping
+  another gets more checks staffed. The rest go to a permitted proxy, or else to the nearest senior
+  who has no check yet. None is dropped.
 - Checks of one rank are listed in this order: the line, the type's consultations, and the deal's
   `involves` as the drafter gave them.
 - A post that the drafter holds has no proxy, and someone who holds a post on a route isn't a proxy

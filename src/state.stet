@@ -116,6 +116,10 @@ pub fn State.save_sealed(edit self, id: Str, proposal: Proposal, seal: Seal) {
 pub fn State.resets_of(self, person: Str) -> List<Moment> { @resets.all().under(person).values() }
 
 pub fn State.record_reset(edit self, person: Str, now: Moment) {
+  claim any number: Int {
+    (old @resets).row((person, number)) is none and @resets.row((person, number)) == some(now)
+  }
+
   @resets.insert((person, @resets.count_under(person)), now)
 }
 
