@@ -20,6 +20,10 @@ None.
    colleague can see. Nothing removes the record of a reset.
 8. Given the same chart and seals, the order in which a deal lists its departments never decides
    whether it's refused or stalled.
+9. A seal never counts for an amount other than the one that it was given on, nor for other wording
+   unless whoever sent the proposal back allowed that each time.
+10. No edition, and no record of sending back, is ever rewritten or removed.
+11. However it's amended, a proposal is approved only on the route that its latest deal calls for.
 
 ## Other rules that a user would notice
 
@@ -36,8 +40,15 @@ None.
   It stays with its department, and the secretariat can withdraw it.
 - A closed proposal can be read by everyone who was on its route when it closed, while they hold any
   post. That includes a proxy or a holder who never sealed.
-- A proposal can't be edited, and a rejection is final. Submit a new one instead. One that has been
-  approved early can't be withdrawn.
+- A proposal is edited only by an amendment, after it's sent back. A rejection is final. One that
+  has been approved early can't be withdrawn or sent back.
+- A `returned` proposal is open, so it counts toward the limits and is revised by reorganizations.
+  It still shows its candidates, and `is_stalled` if a check has nobody or its drafter has no post.
+- `stale_edition` comes after a seal's other refusals, and `too_many_editions` after that.
+- An amendment never changes the type or the proposing department, or removes a department. Only
+  those that it adds have to exist today. An eleventh, or a null, gets 400, as at submission. A note
+  that's blank or missing gets 422 `needs_comment`.
+- Only an amendment's revision has an `edition`.
 - Someone who holds several posts on a route keeps the decision, or else a check of the highest
   rank, in a review too. Of the unsealed ones of that rank they keep the last listed, unless keeping
   another gets more checks staffed. The rest go to a permitted proxy, or else to the nearest senior
@@ -57,7 +68,7 @@ None.
   sealed is tried first. An open proposal is put right at the next reorganization.
 - New rules of authority apply to proposals that are already open. But a proxy's seal stands even if
   the new rules forbid proxies.
-- A seal that has lapsed never stands again, even if a later reorganization restores its check.
+- A seal that has lapsed never stands again, even if its check, amount or wording is restored.
 - Only the holder of the deciding post, or of a post above it in the proposal's own line, approves
   early. A proxy never does. An objection in the review is recorded, and doesn't undo the approval.
 - An early approval stands whatever becomes of its post. The reviews that are owed follow the chart:
@@ -73,16 +84,16 @@ None.
   redefined, but not removed. A new proposal can't name a department that has merged.
 - A reorganization can't be backdated. Those for the same time take effect as they were ordered. An
   order or a cancellation is refused if a scheduled one would no longer fit the chart.
-- Between a reorganization's time and its taking effect, which is usually under a second, submitting
-  and sealing get 503 `reorganizing`.
-- A drafter may submit 300 proposals in any 24 hours, however they ended. The next gets 409
-  `too_many_today`, unless there's another reason to refuse it. Refused submissions don't count, and
-  a restart doesn't clear the count.
+- Between a reorganization's time and its taking effect, which is usually under a second, submitting,
+  sealing, sending back and amending get 503 `reorganizing`.
+- A drafter may make 300 submissions and amendments in any 24 hours, however they ended. The next
+  gets 409 `too_many_today`, unless there's another reason to refuse it. Refused ones don't count,
+  and a restart doesn't clear the count.
 - A drafter who is refused because the house is full is told so. They can thus tell when a proposal
   that they can't read is closed, but not which.
 - The house may have 2,000 proposals open, and each drafter 200. A chart has up to 5,000 posts and
   200 types of deal, a post 3 proxies, and a type 20 tiers and 10 consultations. A deal involves up
   to 10 other departments, and is worth up to 10^15 yen. An order has up to 2,000 changes, and 50
   may be scheduled.
-- In bytes, an id takes up to 40, a name 120, a proposal's title 300, a comment 3,000 and a
-  description 30,000.
+- In bytes, an id takes up to 40, a name 120, a proposal's title 300, a comment or a note 3,000
+  and a description 30,000.
