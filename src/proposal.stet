@@ -2,7 +2,7 @@
 import unicode
 import server/store
 import ./chart { Chart, PostRecord }
-import ./checks { Deal }
+import ./checks { Deal, Signer }
 import ./refusal { Refusal }
 import ./revision { Revision }
 import ./route { Route }
@@ -23,6 +23,7 @@ pub type Proposal {
   pub readonly drafted_as: PostRecord,
   pub readonly submitted_at: Moment,
   pub readonly route: Route,
+  pub readonly edition: Int = 1,
   pub readonly seal_count: Int = 0,
   pub readonly revision_count: Int = 0,
   pub readonly has_objection: Bool = false,
@@ -111,6 +112,8 @@ pub fn Proposal.seal(edit self, chart: Chart, person: Str, stamp: Stamp, now: Mo
     result.kind == stamp.kind
       and result.comment == stamp.comment
       and result.for_post.id == stamp.post
+      and result.edition == stamp.edition
+      and result.edition == @edition
       and not result.is_early
       and @has_objection == (old @has_objection or stamp.kind is :objection)
   }
@@ -132,11 +135,7 @@ pub fn Proposal.seal(edit self, chart: Chart, person: Str, stamp: Stamp, now: Mo
     result.is_true_to(chart) and result.sealed_at == now and @route.is_current(chart)
   }
 
-  if stamp.kind.is_review and @status() is not :under_review { fail Refusal.not_under_review }
-  if not stamp.kind.is_review and @status() is not :circulating { fail Refusal.not_circulating }
-  if stamp.kind.needs_comment and is_blank(stamp.comment) { fail Refusal.needs_comment }
-
-  index = @route.position(stamp.post) else fail Refusal.not_on_route
+  (index, _) = @admit(person, stamp)
   signer = @route.seal(index, person, @seal_count + 1)
   @seal_count += 1
   if stamp.kind is :rejection { @ending = :rejected }
@@ -152,7 +151,20 @@ pub fn Proposal.seal(edit self, chart: Chart, person: Str, stamp: Stamp, now: Mo
     duty: @route.steps[index].duty,
     comment: stamp.comment,
     sealed_at: now,
+    edition: @edition,
   }
+}
+
+// Fails unless this person may give this stamp now. Returns its step, and how they're entitled to.
+fn Proposal.admit(self, person: Str, stamp: Stamp) -> (Int, Signer) {
+  if stamp.kind.is_review and @status() is not :under_review { fail Refusal.not_under_review }
+  if not stamp.kind.is_review and @status() is not :circulating { fail Refusal.not_circulating }
+  if stamp.kind.needs_comment and is_blank(stamp.comment) { fail Refusal.needs_comment }
+
+  index = @route.position(stamp.post) else fail Refusal.not_on_route
+  signer = @route.signer_at(index, person)
+  if stamp.edition != @edition { fail Refusal.stale_edition }
+  (index, signer)
 }
 
 // Whether each step that's sealed has the latest seal, or else one that stood on the earlier route.
@@ -264,6 +276,8 @@ pub fn Proposal.approve_early(
       and made.owner == person
       and made.held.id == emergency.post
       and made.comment == emergency.reason
+      and made.edition == emergency.edition
+      and made.edition == @edition
       and made.sealed_at == now
       and made.is_true_to(chart)
   }
@@ -304,6 +318,8 @@ pub fn Proposal.approve_early(
   }
 
   decided = @route.decided_early(needed, person, post, @seal_count + 1)
+  if emergency.edition != @edition { fail Refusal.stale_edition }
+
   @seal_count += 1
   made = Seal {
     kind: :approval,
@@ -315,6 +331,7 @@ pub fn Proposal.approve_early(
     duty: :decision,
     comment: emergency.reason,
     sealed_at: now,
+    edition: @edition,
   }
 
   (made, @reroute(chart, decided, none, now))

@@ -107,3 +107,22 @@ test "a skipped post still owes its review once it's regraded to the rank that a
   it.stamp("suzuki", "plate-chief", :objection, promotion)
   expect it.status() == :approved and it.has_objection
 }
+
+test "another edition is refused after all else, and changes nothing" {
+  (chart, edition) = (house.after([]), each(-1, 0, 2))
+  var it = sale()
+  stamp = Stamp { post: "plate-chief", kind: :approval, edition }
+  expect it.seal(chart, "suzuki", stamp, now) fails :stale_edition
+  expect it.seal(chart, "ueda", stamp, now) fails :not_your_check
+  expect it.seal(chart, "noda", Stamp { ..stamp, post: "credit-manager" }, now) fails :out_of_turn
+
+  emergency = Emergency { post: "president", reason: "The ship sails", edition }
+  expect it.approve_early(chart, "mori", emergency, now) fails :stale_edition
+  expect it.approve_early(
+    house.after([house.appoint("president", "sato")]),
+    "sato",
+    emergency,
+    now,
+  ) fails :not_independent
+  expect it == sale()
+}

@@ -13,4 +13,5 @@ pub table Refusal    | status: u16 | message: Literal {
   not_your_check     | 403         | "you don't answer for that post on this route"
   out_of_turn        | 409         | "an earlier check is still waiting for its seal"
   needs_comment      | 422         | "that needs a comment that says why"
+  stale_edition      | 409         | "that isn't the proposal's current edition"
 }

@@ -338,12 +338,20 @@ pub fn Route.seal(edit self, index: Int, person: Str, number: Int) -> Signer {
       and (@steps[i] == (old @steps)[i] or (succeeds and i == index))
   }
 
+  signer = @signer_at(index, person)
+  @steps[index].progress = :sealed(signer, number)
+  signer
+}
+
+// How this person is entitled to seal a step right now. Fails with the reason if they aren't.
+pub fn Route.signer_at(self, index: Int, person: Str) -> Signer {
+  require 0 <= index < @steps.size
+
   if @steps[index].is_sealed() { fail Refusal.already_sealed }
   if not @is_free(person) and not @steps[index].belongs_to(person) { fail Refusal.not_independent }
   signer = copy (@candidates(@steps[index]).first_where(it => it.person == person)
     else fail Refusal.not_your_check)
   if not @is_due(index) { fail Refusal.out_of_turn }
-  @steps[index].progress = :sealed(signer, number)
   signer
 }
 

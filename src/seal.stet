@@ -14,13 +14,13 @@ pub table Kind | is_review: Bool | needs_comment: Bool {
 
 pub type Comment = Text where it.size <= 3_000
 
-// What someone asks to stamp. They name the post, so that a seal which crosses with a
-// reorganization can't land on a check that they didn't mean.
-pub data Stamp { post: Id, kind: Kind, comment: Comment = "" }
+// What someone asks to stamp. They name the post and the edition, so that a seal which crosses with
+// a reorganization or an amendment can't land on a check or a text that they didn't mean.
+pub data Stamp { post: Id, kind: Kind, comment: Comment = "", edition: Int = 1 }
 pub Stamp is Json
 
 // A senior's request to approve early, in a post that they hold.
-pub data Emergency { post: Id, reason: Comment }
+pub data Emergency { post: Id, reason: Comment, edition: Int = 1 }
 pub Emergency is Json
 
 // A proposal's seals are numbered from 1. `held` is the owner's own post at that moment, and
@@ -35,6 +35,7 @@ pub data Seal {
   duty: Duty,
   comment: Comment,
   sealed_at: Moment,
+  edition: Int = 1,
 }
 
 pub Seal is Json  // Whoever may read a proposal may read all of each seal.

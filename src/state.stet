@@ -313,8 +313,10 @@ pub fn State.has_seals_of(self, id: Str, proposal: Proposal) -> Bool {
 }
 
 fn State.counts_new_seals(self, before: State) -> Bool {
-  @seals.all_changes(before.seals, ((id, number), _, _) => {
-    @proposals.get(id) is some(proposal) and proposal.route.counts(number)
+  @seals.all_changes(before.seals, ((id, number), _, seal) => {
+    @proposals.get(id) is some(proposal)
+      and proposal.route.counts(number)
+      and seal?.edition == some(proposal.edition)
   })
 }
 

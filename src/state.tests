@@ -167,6 +167,11 @@ test "a new seal goes on its proposal's route" {
   expect rule == "a new seal goes on its proposal's route"
 }
 
+test "a new seal is for its proposal's current edition" {
+  expect rule_against_seal("noda", it => it.edition = 2)
+    == "a new seal goes on its proposal's route"
+}
+
 test "only a reorganization takes a check off a route" {
   eased = house.sales_rules([])
   expect broken_rule("office", state => make(edit state, eased)) == "none"

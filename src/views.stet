@@ -11,6 +11,7 @@ import ./state { State }
 
 pub data Summary {
   id: Text,
+  edition: Int,
   title: Text,
   deal: Deal,
   drafter: Text,
@@ -26,6 +27,7 @@ pub Summary is Json
 pub fn summary(id: Str, proposal: Proposal) -> Summary {
   Summary {
     id,
+    edition: proposal.edition,
     title: proposal.title,
     deal: proposal.deal,
     drafter: proposal.route.drafter,

@@ -1,0 +1,52 @@
+// Starts the server on data that was saved before proposals had editions. That build was given a
+// house of three: Sato drafts, Suzuki checks and Mori decides. Sato submitted "Plate", Suzuki
+// sealed it, and then a reorganization revised it.
+import server/scenarios { TestClient }
+import ./main
+import ./scene { join, log_in }
+
+with scenarios
+
+const journal_0: [u8] = embed "first_edition_data/state.0"
+const journal_1: [u8] = embed "first_edition_data/state.1"
+const journal_end: [u8] = embed "first_edition_data/state.end"
+
+fn with_old_data(scene: fn()) {
+  scenarios.run(
+    main.main,
+    settings: ["ADMIN_NAME=registry", "ADMIN_PASSWORD=registry password"],
+    files: [
+      ("data/state.0", journal_0),
+      ("data/state.1", journal_1),
+      ("data/state.end", journal_end),
+    ],
+    scene,
+  )
+}
+
+// A scene can't check the passwords that a real build hashed, so a new secretariat resets them.
+fn reset_and_log_in(name: Str) -> TestClient {
+  office = log_in("registry")
+  people = office.get("/people")
+  for at in 0..people.int_at("people.size") {
+    if people.text_at("people.{at}.name") == name {
+      expect join(office.post("/people/{people.text_at("people.{at}.id")}/reset", "")).status()
+        == 204
+    }
+  }
+
+  log_in(name)
+}
+
+test "what was saved before there were editions is edition 1" {
+  with_old_data(() => {
+    (sato, mori) = (reset_and_log_in("sato"), reset_and_log_in("mori"))
+    path = "/proposals/{sato.get("/proposals").text_at("proposals.0.id")}"
+    shown = sato.get(path)
+    expect shown.int_at("edition") == 1 and shown.int_at("seals.0.edition") == 1
+    expect shown.text_at("last_revision.seals.0.outcome") == "stands"
+
+    approved = mori.post("{path}/seals", `{"post":"president","kind":"approval"}`)
+    expect approved.text_at("status") == "approved" and approved.int_at("seals.1.edition") == 1
+  })
+}
