@@ -47,6 +47,7 @@ fn House.pry(self, name: Str, id: Str) {
     _ = @seal(name, id, post)
     _ = @seal(name, id, post, :concurrence)
     _ = @approve_early(name, id, post)
+    _ = @send_back(name, id, post)
   }
 
   _ = @by(name).post("/proposals/{id}/withdrawal", "")

@@ -379,7 +379,7 @@ fn History.check_rules(self) {
   if status is :approved { expect owners.size == route.steps.size }
   if status is :under_review { expect @seals.any(it => it.is_early) }
 
-  if @has_a_holder_for_each_check() { expect not @proposal.is_stalled() }
+  if @has_a_holder_for_each_check() { expect not @proposal.is_stalled(@chart) }
 
   // A reorganization that changes nothing costs no seal, unless that staffs a check.
   if @proposal.is_open() {
@@ -396,7 +396,7 @@ fn History.play(edit self, events: [Event], first: Pick, candidate: Pick) {
   for event in events { @happen(event) }
 
   // Whoever seals first, a route that isn't stalled can be finished.
-  if @proposal.is_open() and not @proposal.is_stalled() {
+  if @proposal.is_open() and not @proposal.is_stalled(@chart) {
     while @seal_in_turn(first, candidate) { @check_rules() }
     expect @proposal.status() == :approved
   }

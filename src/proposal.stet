@@ -3,6 +3,7 @@ import unicode
 import server/store
 import ./chart { Chart, PostRecord }
 import ./checks { Deal, Signer }
+import ./edition { Return, SentBack }
 import ./refusal { Refusal }
 import ./revision { Revision }
 import ./route { Route }
@@ -11,7 +12,8 @@ import ./seal { Emergency, Seal, Stamp }
 pub type Title = Text where not it.is_blank() and it.size <= 300, "must be 1 to 300 bytes of text"
 
 // A proposal that's `under_review` was approved early, and is waiting for those who were skipped.
-pub type Status = circulating | under_review | approved | rejected | withdrawn
+// One that's `returned` was sent back, and is waiting for its drafter.
+pub type Status = circulating | returned | under_review | approved | rejected | withdrawn
 
 // The ways to end without approval.
 type Ending = rejected | withdrawn
@@ -27,6 +29,7 @@ pub type Proposal {
   pub readonly seal_count: Int = 0,
   pub readonly revision_count: Int = 0,
   pub readonly has_objection: Bool = false,
+  is_returned: Bool = false,
   ending: Ending? = none,
 }
 
@@ -63,14 +66,17 @@ pub fn Proposal.status(self) -> Status {
   match @ending {
     some(:rejected) => :rejected
     some(:withdrawn) => :withdrawn
-    none if not @route.is_decided() => :circulating
+    none if not @route.is_decided() => if @is_returned { :returned } else { :circulating }
     none => if @route.is_complete() { :approved } else { :under_review }
   }
 }
 
-pub fn Proposal.is_open(self) -> Bool { @status() is :circulating | :under_review }
+pub fn Proposal.is_open(self) -> Bool { @status() is :circulating | :returned | :under_review }
 
-pub fn Proposal.is_stalled(self) -> Bool { @is_open() and @route.is_stalled() }
+pub fn Proposal.is_stalled(self, chart: Chart) -> Bool {
+  (@is_open() and @route.is_stalled())
+    or (@status() is :returned and not chart.employs(@route.drafter))
+}
 
 // Whether these are the same thing, proposed by the same person in the same post at the same time.
 pub fn Proposal.has_terms_of(self, other: Proposal) -> Bool {
@@ -81,8 +87,10 @@ pub fn Proposal.has_terms_of(self, other: Proposal) -> Bool {
     and @submitted_at == other.submitted_at
 }
 
-// Everyone who could seal it right now.
+// Everyone who could seal it right now, or else its drafter if it has been sent back.
 pub fn Proposal.waiting_on(self) -> List<Text> {
+  if @status() is :returned { return [@route.drafter] }
+
   var people = List<Text>()
   for index, step in @route.steps {
     if @is_open() and @route.is_due(index) {
@@ -103,9 +111,9 @@ pub fn Proposal.seal(edit self, chart: Chart, person: Str, stamp: Stamp, now: Mo
       and every step in @route.steps { step.progress is :sealed(_, _) }
   }
 
-  // A review can't undo an approval, and a proposal that's closed takes no seal.
+  // A review can't undo an approval, and a proposal that's closed or returned takes no seal.
   claim if (old self).status() is :under_review { @status() is :under_review | :approved }
-  claim if not (old self).is_open() { fails }
+  claim if not (old self).is_open() or (old self).status() is :returned { fails }
 
   // The seal says what its owner asked it to, and an objection is never lost from the summary.
   claim if succeeds {
@@ -176,8 +184,61 @@ pub spec fn Proposal.adds_only(self, latest: Seal, earlier: Route) -> Bool {
   }
 }
 
+const max_editions = 10
+
+// Returns the record to save, whose number is the proposal's `edition`.
+pub fn Proposal.send_back(
+  edit self,
+  chart: Chart,
+  person: Str,
+  sent: Return,
+  now: Moment,
+) -> SentBack {
+  // It's no seal, so it changes only the status.
+  claim if succeeds {
+    (old self).status() is :circulating
+      and @status() is :returned
+      and identical(self, Proposal { ..old self, is_returned: true })
+  }
+
+  claim if fails { identical(self, old self) }
+
+  // The record says what its owner asked it to, about the edition that they named.
+  claim if succeeds {
+    result.owner == person
+      and result.for_post.id == sent.post
+      and result.comment == sent.comment
+      and result.keep_seals == sent.keep_seals
+      and result.sent_at == now
+      and sent.edition == @edition
+  }
+
+  claim if succeeds and @route.is_current(chart) { result.is_true_to(chart) }
+
+  rejection = Stamp {
+    post: sent.post,
+    kind: :rejection,
+    comment: sent.comment,
+    edition: sent.edition,
+  }
+
+  (index, signer) = @admit(person, rejection)
+  if @edition >= max_editions { fail Refusal.too_many_editions }
+
+  @is_returned = true
+  SentBack {
+    owner: person,
+    held: chart.record_of(signer.post),
+    capacity: signer.capacity,
+    for_post: @route.steps[index].post,
+    comment: sent.comment,
+    keep_seals: sent.keep_seals,
+    sent_at: now,
+  }
+}
+
 pub fn Proposal.withdraw(edit self) {
-  if @status() is not :circulating { fail Refusal.not_circulating }
+  if @status() is not :circulating | :returned { fail Refusal.not_circulating }
   @ending = :withdrawn
 }
 
@@ -186,7 +247,9 @@ pub fn Proposal.withdraw(edit self) {
 pub fn Proposal.revise(edit self, chart: Chart, reorganization: Str, now: Moment) -> Revision {
   require @is_open()
 
-  claim if @status() is :circulating { @route.follows(checks.derive(chart, @deal, @route.drafter)) }
+  claim if @status() is :circulating | :returned {
+    @route.follows(checks.derive(chart, @deal, @route.drafter))
+  }
 
   // After an early approval, the consultations and the line below the approver are still on it.
   claim if (old self).status() is :under_review {
@@ -212,6 +275,7 @@ pub fn Proposal.revise(edit self, chart: Chart, reorganization: Str, now: Moment
 
   // No decision is made or undone, and no seal is made up or moved to another post.
   claim (@status() is :circulating) == ((old self).status() is :circulating)
+  claim (@status() is :returned) == ((old self).status() is :returned)
   claim @status() is not :rejected | :withdrawn
   claim @route.has_only_seals_of((old @route).steps)
 

@@ -1,10 +1,12 @@
-// The routes that submit, show and seal proposals.
+// The routes that submit, show, seal and send back proposals.
 import error
 import json { Json }
 import server/http { Created, Reply, Request, Response, SignedIn }
 import server/verbs { Verbs }
 import ./access
+import ./chart { Chart }
 import ./checks { Deal }
+import ./edition { Return }
 import ./paging { Paging }
 import ./proposal { Proposal, Status, Title }
 import ./refusal { Refusal }
@@ -20,6 +22,7 @@ pub fn add_routes(edit router: http.Router<Text>) {
   router.read("GET /proposals/:id/revisions", list_revisions)
   router.write("POST /proposals/:id/seals", add_seal)
   router.write("POST /proposals/:id/early-approval", approve_early)
+  router.write("POST /proposals/:id/return", send_back)
   router.write("POST /proposals/:id/withdrawal", withdraw)
   router.read("GET /inbox", inbox)
 }
@@ -74,9 +77,9 @@ data Proposals is Json { proposals: List<Summary>, next: Text? }
 
 data Filter is http.Query { status: Status?, is_stalled: Bool? }
 
-fn Filter.admits(self, row: Proposal) -> Bool {
+fn Filter.admits(self, chart: Chart, row: Proposal) -> Bool {
   (@status is none or @status == row.status())
-    and (@is_stalled is none or @is_stalled == row.is_stalled())
+    and (@is_stalled is none or @is_stalled == row.is_stalled(chart))
 }
 
 // Lists the newest first.
@@ -85,7 +88,11 @@ fn list(caller: SignedIn<Text>, request: Request, filter: Filter, paging: Paging
     chart = state.chart()
     viewer = access.viewer_for(chart, caller)
     page = state.proposals.all().reversed().page(paging.from, paging.limit, (id, row) => {
-      if filter.admits(row) and viewer.may_read(chart, row) { views.summary(id, row) } else { none }
+      if filter.admits(chart, row) and viewer.may_read(chart, row) {
+        views.summary(chart, id, row)
+      } else {
+        none
+      }
     })
 
     Proposals { proposals: page.items, next: page.next }
@@ -108,12 +115,13 @@ fn list_revisions(caller: SignedIn<Text>, request: Request, id: Str, paging: Pag
   })
 }
 
-// Lists what the caller could seal right now, oldest first.
+// Lists what the caller could seal or amend right now, oldest first.
 fn inbox(caller: SignedIn<Text>, request: Request, paging: Paging) -> Proposals {
   database.read(request, state => {
-    viewer = access.viewer_for(state.chart(), caller)
+    chart = state.chart()
+    viewer = access.viewer_for(chart, caller)
     rows = state.proposals.all_with_key(it => it.waiting_on, viewer.id)
-    page = rows.page(paging.from, paging.limit, (id, row) => views.summary(id, row))
+    page = rows.page(paging.from, paging.limit, (id, row) => views.summary(chart, id, row))
     Proposals { proposals: page.items, next: page.next }
   })
 }
@@ -143,6 +151,17 @@ fn approve_early(
 
     state.revisions.insert((id, found.revision_count), explanation)
     state.save_sealed(id, found, made)
+    Created(views.details(state, id, found)).respond()
+  })
+}
+
+fn send_back(caller: SignedIn<Text>, request: Request, id: Str, sent: Return) -> Response {
+  database.write(request, caller, (state, tx) => {
+    chart = reorganize.settled_chart(state, tx.now)
+    var found = access.find(state, caller, id)
+    made = found.send_back(chart, tx.user_id, sent, tx.now) catch why { fail refused(why) }
+    state.returns.insert((id, found.edition), made)
+    state.proposals.put(id, found)
     Created(views.details(state, id, found)).respond()
   })
 }

@@ -14,4 +14,5 @@ pub table Refusal    | status: u16 | message: Literal {
   out_of_turn        | 409         | "an earlier check is still waiting for its seal"
   needs_comment      | 422         | "that needs a comment that says why"
   stale_edition      | 409         | "that isn't the proposal's current edition"
+  too_many_editions  | 409         | "the proposal has had as many editions as it may"
 }

@@ -74,7 +74,7 @@ test "a proposal can be finished after two of its general managers swap posts" {
   _ = sale.seal(chart, sealer, stamp, now)
   swap = [house.appoint("steel-manager", "noda"), house.appoint("credit-manager", "ito")]
   outcomes = sale.revise(house.after(swap), "r", now).findings.map(it => it.outcome)
-  expect not sale.is_stalled() and sale.waiting_on() == ["noda", "ito"]
+  expect not sale.is_stalled(house.after(swap)) and sale.waiting_on() == ["noda", "ito"]
   expect outcomes == [:stands, :owner_needed_later]
 }
 

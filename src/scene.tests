@@ -88,8 +88,16 @@ pub fn House.submit(self, deal: Deal) -> Text { @propose("sato", deal).text_at("
 
 pub fn House.show(self, id: Str) -> Reply { @office.get("/proposals/{id}") }
 
-pub fn House.seal(self, name: Str, id: Str, post: Str, kind: Kind = :approval) -> Reply {
-  body = json.object().put("post", post).put("kind", kind.name).put("comment", "確認済み")
+pub fn House.seal(
+  self,
+  name: Str,
+  id: Str,
+  post: Str,
+  kind: Kind = :approval,
+  edition: Int? = none,
+) -> Reply {
+  var body = json.object().put("post", post).put("kind", kind.name).put("comment", "確認済み")
+  if edition is some(number) { body = body.put("edition", number) }
   @by(name).post("/proposals/{id}/seals", body.finish())
 }
 
@@ -115,4 +123,20 @@ pub fn House.approve_early(self, name: Str, id: Str, post: Str, reason: Str = "�
     "/proposals/{id}/early-approval",
     json.object().put("post", post).put("reason", reason).finish(),
   )
+}
+
+pub fn House.send_back(
+  self,
+  name: Str,
+  id: Str,
+  post: Str,
+  keep_seals: Bool = false,
+  edition: Int = 1,
+) -> Reply {
+  body = json.object()
+    .put("post", post)
+    .put("comment", "要再考")
+    .put("keep_seals", keep_seals)
+    .put("edition", edition)
+  @by(name).post("/proposals/{id}/return", body.finish())
 }

@@ -3,6 +3,7 @@ import server/saved_state { Tx }
 import server/store
 import ./changes { Change }
 import ./chart { Chart, Name }
+import ./edition { SentBack }
 import ./proposal { Proposal }
 import ./revision { Revision }
 import ./seal { Seal }
@@ -62,6 +63,7 @@ pub type State {
   pub descriptions: store.Table<Text, Description> = store.Table(),
   pub seals: store.Table<(Text, Int), Seal> = store.Table(),          // by proposal and number
   pub revisions: store.Table<(Text, Int), Revision> = store.Table(),  // the same
+  pub returns: store.Table<(Text, Int), SentBack> = store.Table(),    // by proposal and edition
 
   // When each account was reset, by its id and a number that counts from 0.
   resets: store.Table<(Text, Int), Moment> = store.Table(),
@@ -112,6 +114,12 @@ pub fn State.save_sealed(edit self, id: Str, proposal: Proposal, seal: Seal) {
   @proposals.put(id, proposal)
 }
 
+// Returns none unless the proposal is `returned` now.
+pub fn State.sent_back(self, id: Str, proposal: Proposal) -> SentBack? {
+  if proposal.status() is not :returned { return none }
+  @returns.get((id, proposal.edition)) else panic("it's saved as the proposal is sent back")
+}
+
 // Lists the oldest first.
 pub fn State.resets_of(self, person: Str) -> List<Moment> { @resets.all().under(person).values() }
 
@@ -137,6 +145,7 @@ pub State is saved_state.Stored {
       descriptions: _,
       seals,
       revisions: _,
+      returns,
       resets,
     } = after
 
@@ -151,6 +160,12 @@ pub State is saved_state.Stored {
       resets.all_old_rows(before.resets, _ => false),
     )
     proved require keeps_resets
+
+    keeps_returns = tx.keeps_rule(
+      "a record of sending back is never rewritten or removed",
+      returns.all_old_rows(before.returns, _ => false),
+    )
+    proved require keeps_returns
 
     keeps_terms =
       tx.keeps_rule("what was proposed is never edited or removed", after.is_as_proposed(before))
@@ -180,6 +195,9 @@ pub State is saved_state.Stored {
     has_true_seals = after.has_true_seals(before, tx)
     tx.guard_rule("a seal records its owner, and the post that they hold", has_true_seals)
 
+    has_true_returns = after.has_true_returns(before, tx)
+    tx.guard_rule("sending back records its owner, and the post that they hold", has_true_returns)
+
     backs_routes = after.backs_saved_routes(before)
     tx.guard_rule("a sealed step has its seal on record", backs_routes)
 
@@ -187,6 +205,7 @@ pub State is saved_state.Stored {
     if not tx.skips_proof {
       proved require if before.is_valid() { saves_current_routes }
       proved require if before.is_valid() { has_true_seals }
+      proved require if before.is_valid() { has_true_returns }
       proved require if before.is_valid() { backs_routes }
       proved require if before.is_valid() { after.is_valid() }
     }
@@ -296,6 +315,17 @@ fn State.has_true_seals(self, before: State, tx: Tx) -> Bool {
       and seal.owner == tx.user_id
       and seal.sealed_at == tx.now
       and seal.is_true_to(chart)
+  })
+}
+
+fn State.has_true_returns(self, before: State, tx: Tx) -> Bool {
+  chart = @chart()
+  @returns.all_changes(before.returns, (_, _, added) => {
+    record = added else return true
+    not @has_reorganization_due(tx.now)
+      and record.owner == tx.user_id
+      and record.sent_at == tx.now
+      and record.is_true_to(chart)
   })
 }
 

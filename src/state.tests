@@ -3,6 +3,7 @@
 import error
 import ./chart { Id }
 import ./checks
+import ./edition { Return }
 import ./house { million }
 import ./proposal
 import ./reorganize
@@ -303,4 +304,40 @@ test "nobody seals while a reorganization is overdue" {
   })
 
   expect rule == "a seal records its owner, and the post that they hold"
+}
+
+// Noda sends "a" back, and the record is saved after `forge` has edited it.
+fn send_back(edit state: State, forge: fn(edit SentBack)) {
+  var returned = state.proposals.get("a") else panic("the sample has it")
+  sent = Return { post: "credit-manager", comment: "Why?" }
+  var made = returned.send_back(state.chart(), "noda", sent, Moment.epoch())
+  forge(edit made)
+  state.returns.insert(("a", 1), made)
+  state.proposals.put("a", returned)
+}
+
+fn returned_sample() -> State {
+  var state = sample()
+  send_back(edit state, _ => {})
+  state
+}
+
+test "sending back records its owner, and the post that they hold" {
+  rule = "sending back records its owner, and the post that they hold"
+  expect broken_rule("noda", state => send_back(edit state, _ => {})) == "none"
+  expect broken_rule("sato", state => send_back(edit state, _ => {})) == rule
+  expect broken_rule("noda", state => send_back(edit state, it => it.held.rank = :president))
+    == rule
+  expect broken_rule("noda", state => send_back(edit state, it => it.capacity = :proxy)) == rule
+  expect broken_rule("noda", state => send_back(edit state, it => it.sent_at += 1h)) == rule
+  expect broken_rule("noda", with_schedule(Moment.epoch()), state => send_back(edit state, _ => {}))
+    == rule
+}
+
+test "a record of sending back is never rewritten or removed" {
+  rule = "a record of sending back is never rewritten or removed"
+  expect broken_rule("noda", returned_sample(), state => state.returns.remove(("a", 1))) == rule
+  expect rule == broken_rule("noda", returned_sample(), state => {
+    _ = state.returns.update(("a", 1), it => { it.keep_seals = true })
+  })
 }

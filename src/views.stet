@@ -1,8 +1,9 @@
 // How proposals are shown to callers.
 import format
 import json { Json }
-import ./chart { Id, PostRecord }
+import ./chart { Chart, Id, PostRecord }
 import ./checks { Deal, Duty, Signer }
+import ./edition { SentBack }
 import ./proposal { Proposal, Status }
 import ./revision { Outcome, Revision }
 import ./route { Step }
@@ -24,7 +25,7 @@ pub data Summary {
 
 pub Summary is Json
 
-pub fn summary(id: Str, proposal: Proposal) -> Summary {
+pub fn summary(chart: Chart, id: Str, proposal: Proposal) -> Summary {
   Summary {
     id,
     edition: proposal.edition,
@@ -33,7 +34,7 @@ pub fn summary(id: Str, proposal: Proposal) -> Summary {
     drafter: proposal.route.drafter,
     submitted_at: proposal.submitted_at,
     status: proposal.status(),
-    is_stalled: proposal.is_stalled(),
+    is_stalled: proposal.is_stalled(chart),
     has_objection: proposal.has_objection,
     waiting_on: proposal.waiting_on(),
   }
@@ -84,6 +85,7 @@ pub data Details {
   route: List<StepView>,
   seals: List<SealView>,
   last_revision: RevisionView?,
+  sent_back: SentBack?,
 }
 
 pub Details is Json
@@ -91,11 +93,12 @@ pub Details is Json
 pub fn details(state: State, id: Str, proposal: Proposal) -> Details {
   last = proposal.revision_count
   Details {
-    summary: format.Flat(summary(id, proposal)),
+    summary: format.Flat(summary(state.chart(), id, proposal)),
     description: state.descriptions.get(id) else panic("it's saved with its proposal"),
     drafted_as: proposal.drafted_as,
     route: proposal.route.steps.map(step => step_view(proposal, step)),
     seals: state.seals.all().under(id).map(row => seal_view(proposal, row.key().1, row.value())),
     last_revision: state.revisions.get((id, last)).map(it => revision_view(last, it)),
+    sent_back: state.sent_back(id, proposal),
   }
 }
