@@ -11,9 +11,7 @@ pub check Viewer { pub readonly id: Text, is_secretariat: Bool }
 // An account gives no rights by itself, so someone who has left their last post sees nothing.
 pub fn viewer_for(chart: Chart, caller: SignedIn<Text>) -> Viewer {
   is_secretariat = caller.role >= secretariat_role
-  if not is_secretariat and not chart.employs(caller.id) {
-    fail error.forbidden("you hold no post", code: "no_post")
-  }
+  if not is_secretariat and not chart.employs(caller.id) { fail no_post() }
 
   Viewer { id: caller.id, is_secretariat }
 }
@@ -66,6 +64,21 @@ pub fn find_to_withdraw(state: State, caller: SignedIn<Text>, id: Str) -> Propos
 
   found
 }
+
+// A secretariat's account can read with no post, but has to hold one to amend, as any drafter does.
+pub fn find_to_amend(state: State, caller: SignedIn<Text>, id: Str) -> Proposal {
+  claim if succeeds { result.route.drafter == caller.id }
+
+  found = find(state, caller, id)
+  if caller.id != found.route.drafter {
+    fail error.forbidden("only its drafter can amend it", code: "not_drafter")
+  }
+
+  if not state.chart().employs(caller.id) { fail no_post() }
+  found
+}
+
+fn no_post() -> error.Error { error.forbidden("you hold no post", code: "no_post") }
 
 fn is_reader(chart: Chart, proposal: Proposal, caller: SignedIn<Text>) -> Bool {
   caller.role >= secretariat_role

@@ -51,6 +51,7 @@ fn House.pry(self, name: Str, id: Str) {
   }
 
   _ = @by(name).post("/proposals/{id}/withdrawal", "")
+  _ = @amend(name, id)
 }
 
 test "an outsider can't tell that a proposal exists" {

@@ -9,6 +9,14 @@ pub type Departments = List<Id> where it.size <= 10
 pub data Deal { deal_type: Id, amount_yen: Yen, department: Id, involves: Departments = [] }
 pub Deal is Json
 
+// Whether it differs from the earlier deal only by its amount, and by departments added at the end.
+pub fn Deal.extends(self, earlier: Deal) -> Bool {
+  @deal_type == earlier.deal_type
+    and @department == earlier.department
+    and @involves.size >= earlier.involves.size
+    and @involves[..earlier.involves.size] == earlier.involves
+}
+
 pub type Duty = line | consultation | decision
 
 // In which capacity someone answers for a post.

@@ -1,8 +1,8 @@
-// Scenes in which a proposal is sent back.
+// Scenes in which a proposal is sent back and amended.
 import tasks
-import server/scenarios { kill, start }
+import server/scenarios { Reply, kill, start }
 import ./house { million }
-import ./scene { House, refusal, with_house }
+import ./scene { House, answer, refusal, with_house }
 
 with scenarios
 
@@ -20,6 +20,14 @@ fn with_returned_sale(keep_seals: Bool, scene: fn(House, Text)) {
     expect firm.send_back("kato", id, "metals-director", keep_seals).status() == 201
     scene(firm, id)
   })
+}
+
+// What the latest revision says of each seal.
+fn outcomes(shown: Reply) -> List<Text> {
+  List.filled_by(
+    shown.int_at("last_revision.seals.size"),
+    at => shown.text_at("last_revision.seals.{at}.outcome"),
+  )
 }
 
 test "a proposal that's sent back waits on its drafter alone, and can be withdrawn" {
@@ -85,6 +93,10 @@ test "a reorganization leaves it returned, and stalled while its drafter holds n
 
     _ = firm.reorganize([house.appoint("pipe-clerk", "sato")])
     expect firm.show(id).json_at("is_stalled") == "false"
+
+    amended = firm.amend("sato", id, Amendment { ..answer, description: "厚板の販売" })
+    expect outcomes(amended) == ["stands", "stands"] and firm.inboxes(id) == ["hara"]
+    expect amended.text_at("drafted_as.id") == "plate-clerk"
   })
 }
 
@@ -102,5 +114,135 @@ test "when a holder seals as their proxy sends it back, only one succeeds" {
     expect statuses.sorted() == [201, 409]
     expect (shown.text_at("status"), shown.int_at("seals.size"))
       == if statuses[0] == 201 { ("circulating", 1) } else { ("returned", 0) }
+  })
+}
+
+test "seals that were to be kept stand through a new title" {
+  with_returned_sale(true, (firm, id) => {
+    retitling = Amendment { ..answer, title: "Thick plate" }
+    expect refusal(firm.amend("ito", id, retitling)) == "403 not_drafter"
+    expect refusal(firm.amend("ueda", id, retitling)) == "404 not_found"
+    expect refusal(firm.office.post("/proposals/{id}/amendments", `{"note":"So"}`))
+      == "403 not_drafter"
+
+    amended = firm.amend("sato", id, retitling)
+    expect amended.status() == 201 and amended.text_at("status") == "circulating"
+    expect amended.int_at("edition") == 2 and not amended.contains("sent_back")
+    expect amended.text_at("title") == "Thick plate"
+      and amended.text_at("description") == "鋼板の販売"
+    expect amended.int_at("last_revision.edition") == 2 and not amended.contains("reorganization")
+    for at in 0..3 {
+      expect amended.json_at("seals.{at}.stands") == "true"
+        and amended.int_at("seals.{at}.edition") == 1
+    }
+
+    expect refusal(firm.seal("kato", id, "metals-director")) == "409 stale_edition"
+    approved = firm.seal("kato", id, "metals-director", edition: 2)
+    expect approved.text_at("status") == "approved" and approved.int_at("seals.3.edition") == 2
+  })
+}
+
+test "other seals lapse for new wording, and stay on record" {
+  with_returned_sale(false, (firm, id) => {
+    amended = firm.amend(
+      "sato",
+      id,
+      each(Amendment { ..answer, description: "" }, Amendment { ..answer, title: "Pipe" }),
+    )
+    expect outcomes(amended) == ["amended", "amended", "amended"]
+    for at in 0..3 { expect amended.json_at("seals.{at}.stands") == "false" }
+    expect firm.inboxes(id) == ["suzuki", "ono"]
+  })
+}
+
+test "giving a field its present value isn't a change" {
+  with_returned_sale(false, (firm, id) => {
+    same = Amendment { ..answer, title: "Plate" }
+    amended = firm.amend("sato", id, each(same, Amendment {
+      ..same,
+      description: "鋼板の販売",
+      amount_yen: 200 * million,
+    }))
+
+    expect outcomes(amended) == ["stands", "stands", "stands"] and firm.inboxes(id) == ["kato"]
+  })
+}
+
+test "a larger amount costs every seal, and goes to the post that it calls for" {
+  with_returned_sale(true, (firm, id) => {
+    amended = firm.amend("sato", id, Amendment { ..answer, amount_yen: 1_000 * million })
+    expect outcomes(amended) == ["amended", "amended", "amended"]
+    expect amended.json_at("last_revision.added_posts") == `["president"]`
+    expect amended.text_at("route.4.post.id") == "president"
+      and amended.text_at("route.4.duty") == "decision"
+    expect firm.inboxes(id) == ["suzuki"]
+  })
+}
+
+test "a smaller amount costs every seal too" {
+  with_returned_sale(true, (firm, id) => {
+    amended = firm.amend("sato", id, Amendment { ..answer, amount_yen: 40 * million })
+    expect outcomes(amended) == ["amended", "amended", "amended"]
+    expect amended.json_at("last_revision.removed_posts") == `["credit-manager","metals-director"]`
+    expect firm.seal("suzuki", id, "plate-chief", edition: 2).text_at("status") == "circulating"
+    expect firm.seal("ito", id, "steel-manager", edition: 2).text_at("status") == "approved"
+  })
+}
+
+test "adding a department costs no seal" {
+  with_returned_sale(false, (firm, id) => {
+    expect refusal(firm.amend("sato", id, Amendment { ..answer, also_involves: ["nowhere"] }))
+      == "422 no_such_department"
+    amended = firm.amend("sato", id, Amendment { ..answer, also_involves: ["legal"] })
+    expect outcomes(amended) == ["stands", "stands", "stands"] and firm.inboxes(id) == ["hara"]
+    expect refusal(firm.seal("kato", id, "metals-director", edition: 2)) == "409 out_of_turn"
+    expect firm.seal("hara", id, "legal-manager", edition: 2).status() == 201
+    expect firm.seal("kato", id, "metals-director", edition: 2).text_at("status") == "approved"
+  })
+}
+
+test "an amendment that would be stalled is refused, and changes nothing" {
+  with_returned_sale(false, (firm, id) => {
+    _ = firm.reorganize([house.vacate("legal-manager"), house.vacate("president")])
+    before = firm.show(id)
+    expect refusal(firm.amend("sato", id, Amendment { ..answer, also_involves: ["legal"] }))
+      == "409 unstaffed"
+    expect before.text_at("status") == "returned" and before.int_at("edition") == 1
+    expect firm.show(id).body == before.body
+  })
+}
+
+test "an early approval names its edition, and then nothing is sent back or amended" {
+  with_sale((firm, id) => {
+    _ = firm.seal("suzuki", id, "plate-chief")
+    expect refusal(firm.amend("sato", id)) == "409 not_returned"
+    expect firm.send_back("noda", id, "credit-manager").status() == 201
+    expect firm.amend("sato", id, Amendment { ..answer, amount_yen: 300 * million }).status() == 201
+    expect firm.seal("suzuki", id, "plate-chief", edition: 2).status() == 201
+
+    expect refusal(firm.seal("ito", id, "steel-manager", edition: 1)) == "409 stale_edition"
+    expect refusal(firm.approve_early("mori", id, "president", edition: 1)) == "409 stale_edition"
+    early = firm.approve_early("mori", id, "president", edition: 2)
+    expect early.text_at("status") == "under_review" and early.int_at("seals.2.edition") == 2
+    expect refusal(firm.send_back("ito", id, "steel-manager", edition: 2)) == "409 not_circulating"
+    expect refusal(firm.amend("sato", id)) == "409 not_returned"
+    expect refusal(firm.seal("ito", id, "steel-manager", :concurrence)) == "409 stale_edition"
+  })
+}
+
+test "a proxy can send it back until edition 10, and still approve it" {
+  with_sale((firm, id) => {
+    for edition in 1..10 {
+      returned = firm.send_back("ono", id, "plate-chief", edition: edition)
+      expect returned.text_at("sent_back.held.id") == "plate-supervisor"
+      expect returned.text_at("sent_back.for_post.id") == "plate-chief"
+      expect returned.text_at("sent_back.capacity") == "proxy"
+      expect firm.candidates(firm.amend("sato", id), "plate-chief") == ["suzuki", "ono"]
+    }
+
+    expect firm.show(id).int_at("edition") == 10
+    expect refusal(firm.send_back("ono", id, "plate-chief", edition: 9)) == "409 stale_edition"
+    expect refusal(firm.send_back("ono", id, "plate-chief", edition: 10)) == "409 too_many_editions"
+    expect firm.seal("ono", id, "plate-chief", edition: 10).status() == 201
   })
 }

@@ -71,7 +71,9 @@ fn busy_house(_name: Str) -> Customer {
   firm = scene.found_house()
   (first, second) = (firm.submit(house.sale(50 * million)), firm.submit(house.sale(10 * million)))
   _ = firm.seal("ono", first, "plate-chief")
-  _ = firm.send_back("ono", firm.submit(house.sale(10 * million)), "plate-chief")
+  third = firm.submit(house.sale(10 * million))
+  _ = firm.send_back("ono", third, "plate-chief")
+  _ = firm.amend("sato", third)
   _ = firm.approve_early("kato", second, "metals-director")
   _ = firm.seal("ito", second, "steel-manager", :objection)
   _ = firm.by("sato").post("/proposals/{firm.submit(house.sale(1))}/withdrawal", "")

@@ -3,9 +3,9 @@ import unicode
 import server/store
 import ./chart { Chart, PostRecord }
 import ./checks { Deal, Signer }
-import ./edition { Return, SentBack }
+import ./edition { Amendment, Description, Edition, Return, SentBack }
 import ./refusal { Refusal }
-import ./revision { Revision }
+import ./revision { Finding, Revision }
 import ./route { Route }
 import ./seal { Emergency, Seal, Stamp }
 
@@ -18,7 +18,7 @@ pub type Status = circulating | returned | under_review | approved | rejected | 
 // The ways to end without approval.
 type Ending = rejected | withdrawn
 
-// What was proposed can't be edited, since each seal is for exactly that.
+// The title and the deal are those of its latest edition, and only `amend` changes them.
 pub type Proposal {
   pub readonly title: Title,
   pub readonly deal: Deal,
@@ -78,11 +78,25 @@ pub fn Proposal.is_stalled(self, chart: Chart) -> Bool {
     or (@status() is :returned and not chart.employs(@route.drafter))
 }
 
-// Whether these are the same thing, proposed by the same person in the same post at the same time.
+// Whether these are the same edition of the same proposal.
 pub fn Proposal.has_terms_of(self, other: Proposal) -> Bool {
-  @title == other.title
+  @edition == other.edition
+    and @title == other.title
     and @deal == other.deal
-    and @route.drafter == other.route.drafter
+    and @has_origin_of(other)
+}
+
+// Whether this could be the next edition of the other.
+pub fn Proposal.amends(self, other: Proposal) -> Bool {
+  other.status() is :returned
+    and @edition - 1 == other.edition
+    and @deal.extends(other.deal)
+    and @has_origin_of(other)
+}
+
+// Whether they were proposed by the same person in the same post at the same time.
+fn Proposal.has_origin_of(self, other: Proposal) -> Bool {
+  @route.drafter == other.route.drafter
     and @drafted_as == other.drafted_as
     and @submitted_at == other.submitted_at
 }
@@ -235,6 +249,109 @@ pub fn Proposal.send_back(
     keep_seals: sent.keep_seals,
     sent_at: now,
   }
+}
+
+// Makes the next edition. `description` is the latest one's, and `keep_seals` is as it was last
+// sent back. Returns the edition and the explanation to record.
+pub fn Proposal.amend(
+  edit self,
+  chart: Chart,
+  description: Description,
+  keep_seals: Bool,
+  amendment: Amendment,
+  now: Moment,
+) -> (Edition, Revision) {
+  require @status() is :returned
+
+  claim if fails { identical(self, old self) }
+  claim if succeeds { @amends(old self) and @status() is :circulating }
+
+  // The edition has what was asked for, and the rest as it was.
+  claim if succeeds {
+    @title == (amendment.title else old @title)
+      and @deal.amount_yen == (amendment.amount_yen else (old @deal).amount_yen)
+      and result.0 == Edition {
+        title: @title,
+        description: amendment.description else description,
+        deal: @deal,
+        note: amendment.note,
+        made_by: @route.drafter,
+        made_at: now,
+      }
+  }
+
+  claim if succeeds {
+    every id in amendment.also_involves { @deal.involves.has(id) }
+  }
+
+  // Its route is the one that the new deal calls for today, and has someone for every check.
+  claim if succeeds {
+    @route.follows(checks.derive(chart, @deal, @route.drafter)) and not @route.is_stalled()
+  }
+
+  claim if succeeds and chart.is_sound() { @route.is_current(chart) }
+
+  // No seal is made up, or outlasts a new amount, or new wording that it wasn't to be kept for.
+  claim @route.has_only_seals_of((old @route).steps)
+  claim if succeeds and any step in @route.steps { step.progress is :sealed(_, _) } {
+    @deal.amount_yen == (old @deal).amount_yen
+      and (keep_seals or (@title == old @title and result.0.description == description))
+  }
+
+  claim if succeeds {
+    result.1.reorganization is none and result.1.edition == some(@edition)
+  }
+
+  // Each seal that stood is explained, and is said to stand just if it's still on the route.
+  claim if succeeds {
+    every was in (old @route).steps {
+      if was.progress is :sealed(_, number) {
+        any finding in result.1.findings { finding.seal == number }
+      }
+    }
+  }
+
+  claim if succeeds {
+    every finding in result.1.findings {
+      (finding.outcome is :stands) == any step in @route.steps {
+        step.progress is :sealed(_, number) and number == finding.seal
+      }
+    }
+  }
+
+  if is_blank(amendment.note) { fail Refusal.needs_comment }
+  made = Edition {
+    title: amendment.title else @title,
+    description: amendment.description else description,
+    deal: amendment.applied_to(@deal),
+    note: amendment.note,
+    made_by: @route.drafter,
+    made_at: now,
+  }
+
+  // The departments that it had already may have merged since.
+  if not made.deal.involves.all(id => @deal.involves.has(id) or chart.departments.has(id)) {
+    fail Refusal.no_such_department
+  }
+
+  is_reworded = made.title != @title or made.description != description
+  loses_seals = made.deal.amount_yen != @deal.amount_yen or (is_reworded and not keep_seals)
+  needed = checks.derive(chart, made.deal, @route.drafter)
+  route = if loses_seals { Route(@route.drafter, needed) } else { @route.revised(needed) }
+  if route.is_stalled() { fail Refusal.unstaffed }
+
+  @title = made.title
+  @deal = made.deal
+  @edition += 1
+  @is_returned = false
+  explanation = @reroute(chart, route, none, now)
+  findings = explanation.findings.map(it => if loses_seals {
+    Finding { ..it, outcome: :amended }
+  } else {
+    it
+  })
+
+  (made, Revision { ..explanation, findings, edition: @edition })
 }
 
 pub fn Proposal.withdraw(edit self) {

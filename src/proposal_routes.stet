@@ -1,4 +1,4 @@
-// The routes that submit, show, seal and send back proposals.
+// The routes that submit, show, seal, send back and amend proposals.
 import error
 import json { Json }
 import server/http { Created, Reply, Request, Response, SignedIn }
@@ -6,13 +6,13 @@ import server/verbs { Verbs }
 import ./access
 import ./chart { Chart }
 import ./checks { Deal }
-import ./edition { Return }
+import ./edition { Amendment, Description, Return, TooManyDepartments }
 import ./paging { Paging }
 import ./proposal { Proposal, Status, Title }
 import ./refusal { Refusal }
 import ./reorganize
 import ./seal { Emergency, Stamp }
-import ./state { Description, State, database }
+import ./state { State, database }
 import ./views { Details, RevisionView, Summary }
 
 pub fn add_routes(edit router: http.Router<Text>) {
@@ -25,6 +25,12 @@ pub fn add_routes(edit router: http.Router<Text>) {
   router.write("POST /proposals/:id/return", send_back)
   router.write("POST /proposals/:id/withdrawal", withdraw)
   router.read("GET /inbox", inbox)
+
+  // This is enough for the longest description and note, with every character escaped.
+  router.with(
+    http.Options { max_body: 220_000 },
+    group => group.write("POST /proposals/:id/amendments", amend),
+  )
 }
 
 fn refused(why: Refusal) -> error.Error { error.new(why.status, "{why.message}", code: "{why}") }
@@ -161,6 +167,32 @@ fn send_back(caller: SignedIn<Text>, request: Request, id: Str, sent: Return) ->
     var found = access.find(state, caller, id)
     made = found.send_back(chart, tx.user_id, sent, tx.now) catch why { fail refused(why) }
     state.returns.insert((id, found.edition), made)
+    state.proposals.put(id, found)
+    Created(views.details(state, id, found)).respond()
+  })
+}
+
+fn amend(caller: SignedIn<Text>, request: Request, id: Str, sent: Amendment) -> Response {
+  database.write(request, caller, (state, tx) => {
+    chart = reorganize.settled_chart(state, tx.now)
+    var found = access.find_to_amend(state, caller, id)
+    sent_back = state.sent_back(id, found) else fail refused(:not_returned)
+    latest = state.latest_edition(id, found)
+    (made, explanation) = found.amend(
+      chart, latest.description, sent_back.keep_seals, sent, tx.now,
+    ) catch e {
+      fail match e {
+        Refusal(why) => refused(why)
+        TooManyDepartments(_) => error.with_field(
+          error.bad_request("must leave the deal with at most 10 in `involves`"),
+          "also_involves",
+        )
+      }
+    }
+
+    if found.edition == 2 { state.editions.insert((id, 1), latest) }
+    state.editions.insert((id, found.edition), made)
+    state.revisions.insert((id, found.revision_count), explanation)
     state.proposals.put(id, found)
     Created(views.details(state, id, found)).respond()
   })

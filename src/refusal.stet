@@ -5,6 +5,7 @@ pub table Refusal    | status: u16 | message: Literal {
   not_in_department  | 403         | "you hold no post in the department that proposes this"
   unstaffed          | 409         | "nobody independent is left for one of this deal's checks"
   not_circulating    | 409         | "the proposal is no longer circulating"
+  not_returned       | 409         | "the proposal hasn't been sent back to you"
   not_under_review   | 409         | "the proposal isn't waiting for reviews of an early approval"
   not_senior_enough  | 403         | "only the holder of the deciding post, or one above it, can do that"
   not_on_route       | 409         | "that post isn't on the proposal's route"

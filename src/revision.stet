@@ -10,18 +10,20 @@ pub table Outcome    | explanation: Literal {
   post_changed       | "Its post now has another rank or department, so it has to seal again."
   now_decides        | "It was given as a check, and its post now makes the decision."
   owner_needed_later | "Its owner now answers for another check, and nobody may satisfy two."
+  amended            | "It was given on an amount or a wording that has since been amended."
 }
 
 pub data Finding { seal: Int, post: Id, outcome: Outcome }
 
 // `findings` has each seal that stood before the revision. There's no `reorganization` if an early
-// approval was its cause.
+// approval or an amendment was its cause, and `edition` is the one that an amendment made.
 pub data Revision {
   reorganization: Text?,
   revised_at: Moment,
   findings: List<Finding>,
   added_posts: List<Id>,
   removed_posts: List<Id>,
+  edition: Int? = none,
 }
 
 pub fn explain(
@@ -37,6 +39,7 @@ pub fn explain(
     findings: findings(chart, before, after),
     added_posts: posts_only_in(after, before),
     removed_posts: posts_only_in(before, after),
+    edition: none,
   }
 }
 

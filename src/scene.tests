@@ -3,6 +3,7 @@ import json
 import server/scenarios { Reply, TestClient, anonymous, as_user }
 import ./changes { Appoint, Change }
 import ./checks { Deal }
+import ./edition { Amendment }
 import ./house
 import ./main
 import ./seal { Kind }
@@ -118,11 +119,17 @@ pub fn House.candidates(self, shown: Reply, post: Str) -> List<Text> {
   })
 }
 
-pub fn House.approve_early(self, name: Str, id: Str, post: Str, reason: Str = "本日出航") -> Reply {
-  @by(name).post(
-    "/proposals/{id}/early-approval",
-    json.object().put("post", post).put("reason", reason).finish(),
-  )
+pub fn House.approve_early(
+  self,
+  name: Str,
+  id: Str,
+  post: Str,
+  reason: Str = "本日出航",
+  edition: Int? = none,
+) -> Reply {
+  var body = json.object().put("post", post).put("reason", reason)
+  if edition is some(number) { body = body.put("edition", number) }
+  @by(name).post("/proposals/{id}/early-approval", body.finish())
 }
 
 pub fn House.send_back(
@@ -139,4 +146,10 @@ pub fn House.send_back(
     .put("keep_seals", keep_seals)
     .put("edition", edition)
   @by(name).post("/proposals/{id}/return", body.finish())
+}
+
+pub const answer = Amendment { note: "修正済み" }
+
+pub fn House.amend(self, name: Str, id: Str, amendment: Amendment = answer) -> Reply {
+  @by(name).post("/proposals/{id}/amendments", json.encode(amendment))
 }

@@ -3,7 +3,7 @@ import server/saved_state { Tx }
 import server/store
 import ./changes { Change }
 import ./chart { Chart, Name }
-import ./edition { SentBack }
+import ./edition { Description, Edition, SentBack }
 import ./proposal { Proposal }
 import ./revision { Revision }
 import ./seal { Seal }
@@ -32,8 +32,6 @@ pub ReorganizationIndexes is store.Indexes<Text, Reorganization> {
   }
 }
 
-pub type Description = Text where it.size <= 30_000
-
 pub data ProposalIndexes {
   is_open: store.Index<Bool>,
   open_by_drafter: store.Index<Text>,
@@ -60,10 +58,13 @@ pub type State {
   pub proposals: store.Table<Text, Proposal, store.InMemory, ProposalIndexes> = store.Table(),
 
   // These are apart from their proposals, whose rows are saved again whenever they change.
-  pub descriptions: store.Table<Text, Description> = store.Table(),
+  pub descriptions: store.Table<Text, Description> = store.Table(),   // as they were submitted
   pub seals: store.Table<(Text, Int), Seal> = store.Table(),          // by proposal and number
   pub revisions: store.Table<(Text, Int), Revision> = store.Table(),  // the same
   pub returns: store.Table<(Text, Int), SentBack> = store.Table(),    // by proposal and edition
+
+  // By proposal and number. One that has never been amended has no row here.
+  pub editions: store.Table<(Text, Int), Edition> = store.Table(),
 
   // When each account was reset, by its id and a number that counts from 0.
   resets: store.Table<(Text, Int), Moment> = store.Table(),
@@ -114,6 +115,21 @@ pub fn State.save_sealed(edit self, id: Str, proposal: Proposal, seal: Seal) {
   @proposals.put(id, proposal)
 }
 
+pub fn State.latest_edition(self, id: Str, proposal: Proposal) -> Edition {
+  if proposal.edition != 1 {
+    return @editions.get((id, proposal.edition)) else panic("it's saved with its amendment")
+  }
+
+  Edition {
+    title: proposal.title,
+    description: @descriptions.get(id) else panic("it's saved with its proposal"),
+    deal: proposal.deal,
+    note: "",
+    made_by: proposal.route.drafter,
+    made_at: proposal.submitted_at,
+  }
+}
+
 // Returns none unless the proposal is `returned` now.
 pub fn State.sent_back(self, id: Str, proposal: Proposal) -> SentBack? {
   if proposal.status() is not :returned { return none }
@@ -146,6 +162,7 @@ pub State is saved_state.Stored {
       seals,
       revisions: _,
       returns,
+      editions: _,
       resets,
     } = after
 
@@ -168,7 +185,7 @@ pub State is saved_state.Stored {
     proved require keeps_returns
 
     keeps_terms =
-      tx.keeps_rule("what was proposed is never edited or removed", after.is_as_proposed(before))
+      tx.keeps_rule("an edition is never rewritten or removed", after.is_as_proposed(before))
     proved require keeps_terms
 
     stays_closed = tx.keeps_rule(
@@ -214,7 +231,16 @@ pub State is saved_state.Stored {
       tx.keeps_rule("a new seal goes on its proposal's route", after.counts_new_seals(before))
     proved require are_counted
 
-    tx.guard_rule("only a reorganization takes a check off a route", after.keeps_checks(before))
+    are_in_force = tx.keeps_rule(
+      "a seal counts only for what it was given on, or was to be kept for",
+      after.keeps_seals_to_their_terms(before),
+    )
+    proved require are_in_force
+
+    tx.guard_rule(
+      "only a reorganization or a new amount takes a check off a route",
+      after.keeps_checks(before),
+    )
     tx.guard_rule(
       "only the secretariat reorganizes",
       tx.role >= secretariat_role or after.follows_schedule(before, tx.now),
@@ -262,10 +288,39 @@ fn State.carries_out_order(self, before: State) -> Bool {
 
 fn State.is_as_proposed(self, before: State) -> Bool {
   @descriptions.all_old_rows(before.descriptions, _ => false)
-    and @proposals.all_changes(before.proposals, (_, earlier, later) => {
+    and @editions.all_old_rows(before.editions, _ => false)
+    and @proposals.all_changes(before.proposals, (id, earlier, later) => {
       was = earlier else return true
-      later is some(now) and now.has_terms_of(was)
+      now = later else return false
+      now.has_terms_of(was)
+        or (now.amends(was)
+          and @editions.get((id, was.edition)) == some(before.latest_edition(id, was))
+          and @editions.get((id, now.edition)) is some(made)
+          and made.title == now.title
+          and made.deal == now.deal)
     })
+}
+
+// Each seal that counts is a new one, or else counted before and may outlast this change.
+fn State.keeps_seals_to_their_terms(self, before: State) -> Bool {
+  @proposals.all_changes(before.proposals, (id, earlier, later) => {
+    was = earlier else return true
+    now = later else return true
+    may_outlast = now.edition == was.edition or @spares_seals(before, id, was, now)
+    now.route.steps.all(step => {
+      number = step.seal_number() else return true
+      (may_outlast and was.route.counts(number)) or not before.seals.has((id, number))
+    })
+  })
+}
+
+// Whether an amendment keeps the amount, and the wording too unless it was allowed not to.
+fn State.spares_seals(self, before: State, id: Str, was: Proposal, now: Proposal) -> Bool {
+  has_same_wording = now.title == was.title
+    and @latest_edition(id, now).description == before.latest_edition(id, was).description
+
+  now.deal.amount_yen == was.deal.amount_yen
+    and (has_same_wording or before.returns.get((id, was.edition))?.keep_seals == some(true))
 }
 
 // A new chart has to suit every open proposal, and not just those that the change touched.
@@ -350,11 +405,14 @@ fn State.counts_new_seals(self, before: State) -> Bool {
   })
 }
 
-// So an early approval leaves each check that it skips on the route, as a review.
+// So an early approval leaves each check that it skips on the route, as a review, and a drafter
+// can't amend one away except by changing the amount.
 fn State.keeps_checks(self, before: State) -> Bool {
   @carries_out_order(before) or @proposals.all_changes(before.proposals, (_, earlier, later) => {
     was = earlier else return true
-    later is some(now) and was.route.steps.all(step => now.route.has_post(step.post.id))
+    now = later else return false
+    now.deal.amount_yen != was.deal.amount_yen
+      or was.route.steps.all(step => now.route.has_post(step.post.id))
   })
 }
 

@@ -3,7 +3,7 @@
 import error
 import ./chart { Id }
 import ./checks
-import ./edition { Return }
+import ./edition { Amendment, Return }
 import ./house { million }
 import ./proposal
 import ./reorganize
@@ -67,8 +67,8 @@ test "only the secretariat reorganizes" {
   expect broken_rule("sato", state => make(edit state, coup)) == "only the secretariat reorganizes"
 }
 
-test "what was proposed is never edited or removed" {
-  rule = "what was proposed is never edited or removed"
+test "an edition is never rewritten or removed" {
+  rule = "an edition is never rewritten or removed"
   expect broken_rule("sato", state => state.proposals.insert("b", sale(60))) == "none"
   expect broken_rule("sato", state => state.proposals.put("a", sale(60))) == rule
   expect broken_rule("sato", state => state.proposals.remove("a")) == rule
@@ -173,14 +173,14 @@ test "a new seal is for its proposal's current edition" {
     == "a new seal goes on its proposal's route"
 }
 
-test "only a reorganization takes a check off a route" {
+test "only a reorganization or a new amount takes a check off a route" {
   eased = house.sales_rules([])
   expect broken_rule("office", state => make(edit state, eased)) == "none"
 
   // An early approval under the wrong rules would spare it Noda's review.
   (chart, rule) = each(
     (house.after([]), "none"),
-    (house.after([eased]), "only a reorganization takes a check off a route"),
+    (house.after([eased]), "only a reorganization or a new amount takes a check off a route"),
   )
 
   emergency = Emergency { post: "steel-manager", reason: "Urgent" }
@@ -340,4 +340,65 @@ test "a record of sending back is never rewritten or removed" {
   expect rule == broken_rule("noda", returned_sample(), state => {
     _ = state.returns.update(("a", 1), it => { it.keep_seals = true })
   })
+}
+
+// Sato amends "a". `keep_seals` needn't be as it was sent back.
+fn amend(edit state: State, amendment: Amendment, keep_seals: Bool = false, later: [Change] = []) {
+  var amended = state.proposals.get("a") else panic("the sample has it")
+  first = state.latest_edition("a", amended)
+  (made, _) =
+    amended.amend(house.after(later), first.description, keep_seals, amendment, Moment.epoch())
+  state.editions.insert(("a", 1), first)
+  state.editions.insert(("a", 2), made)
+  state.proposals.put("a", amended)
+}
+
+const retitling = Amendment { note: "Mended", title: "Thick plate" }
+
+test "an amendment leaves both editions on record as they are" {
+  expect broken_rule("sato", returned_sample(), state => amend(edit state, retitling)) == "none"
+
+  // An edition is tampered with, either in the amendment's own change or in a later one.
+  key: (Text, Int) = ("a", each(1, 2))
+  (is_later, is_removed) = (each(true, false), each(true, false))
+  var before = returned_sample()
+  if is_later { amend(edit before, retitling) }
+  rule = broken_rule("sato", before, state => {
+    if not is_later { amend(edit state, retitling) }
+    _ = state.editions.update(key, it => { it.title = "Pipe" })
+    if is_removed { state.editions.remove(key) }
+  })
+
+  expect rule == "an edition is never rewritten or removed"
+}
+
+test "a proposal is amended only once it has been sent back" {
+  expect "an edition is never rewritten or removed" == broken_rule("noda", state => {
+    send_back(edit state, _ => {})
+    amend(edit state, retitling)
+  })
+}
+
+test "a seal counts only for what it was given on, or was to be kept for" {
+  rule = "a seal counts only for what it was given on, or was to be kept for"
+  rewording = each(retitling, Amendment { note: "Mended", description: "More" })
+  var kept = sample()
+  send_back(edit kept, it => it.keep_seals = true)
+  expect broken_rule("sato", kept, state => amend(edit state, rewording, true)) == "none"
+  expect broken_rule("sato", returned_sample(), state => amend(edit state, rewording, true)) == rule
+
+  // Suzuki's seal has lapsed, but is put back on the route.
+  var lapsed = returned_sample()
+  amend(edit lapsed, rewording)
+  amend(edit kept, rewording, true)
+  revived = kept.proposals.get("a") else panic("the sample has it")
+  expect broken_rule("sato", lapsed, state => state.proposals.put("a", revived)) == rule
+}
+
+test "an amendment takes a check off the route only by its amount" {
+  lowering = Amendment { note: "Less", amount_yen: 40 * million }
+  expect broken_rule("sato", returned_sample(), state => amend(edit state, lowering)) == "none"
+  expect broken_rule("sato", returned_sample(), state => amend(edit state, retitling, later: [
+    house.sales_rules([]),
+  ])) == "only a reorganization or a new amount takes a check off a route"
 }

@@ -58,6 +58,7 @@ pub data FindingView { seal: Int, post: Text, outcome: Outcome, explanation: Tex
 pub data RevisionView {
   number: Int,
   reorganization: Text?,
+  edition: Int?,
   revised_at: Moment,
   seals: List<FindingView>,
   added_posts: List<Id>,
@@ -65,7 +66,7 @@ pub data RevisionView {
 }
 
 pub fn revision_view(number: Int, revision: Revision) -> RevisionView {
-  Revision { reorganization, revised_at, findings, added_posts, removed_posts } = revision
+  Revision { reorganization, revised_at, findings, added_posts, removed_posts, edition } = revision
   seals = findings.map(it => {
     FindingView {
       seal: it.seal,
@@ -75,7 +76,7 @@ pub fn revision_view(number: Int, revision: Revision) -> RevisionView {
     }
   })
 
-  RevisionView { number, reorganization, revised_at, seals, added_posts, removed_posts }
+  RevisionView { number, reorganization, edition, revised_at, seals, added_posts, removed_posts }
 }
 
 pub data Details {
@@ -94,7 +95,7 @@ pub fn details(state: State, id: Str, proposal: Proposal) -> Details {
   last = proposal.revision_count
   Details {
     summary: format.Flat(summary(state.chart(), id, proposal)),
-    description: state.descriptions.get(id) else panic("it's saved with its proposal"),
+    description: state.latest_edition(id, proposal).description,
     drafted_as: proposal.drafted_as,
     route: proposal.route.steps.map(step => step_view(proposal, step)),
     seals: state.seals.all().under(id).map(row => seal_view(proposal, row.key().1, row.value())),
