@@ -52,6 +52,7 @@ fn House.pry(self, name: Str, id: Str) {
 
   _ = @by(name).post("/proposals/{id}/withdrawal", "")
   _ = @amend(name, id)
+  _ = @by(name).get("/proposals/{id}/editions")
 }
 
 test "an outsider can't tell that a proposal exists" {

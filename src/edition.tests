@@ -1,6 +1,6 @@
 // Scenes in which a proposal is sent back and amended.
 import tasks
-import server/scenarios { Reply, kill, start }
+import server/scenarios { Reply, kill, start, wait }
 import ./house { million }
 import ./scene { House, answer, refusal, with_house }
 
@@ -244,5 +244,58 @@ test "a proxy can send it back until edition 10, and still approve it" {
     expect refusal(firm.send_back("ono", id, "plate-chief", edition: 9)) == "409 stale_edition"
     expect refusal(firm.send_back("ono", id, "plate-chief", edition: 10)) == "409 too_many_editions"
     expect firm.seal("ono", id, "plate-chief", edition: 10).status() == 201
+  })
+}
+
+test "its readers see each edition, and how it was sent back" {
+  with_returned_sale(true, (firm, id) => {
+    path = "/proposals/{id}/editions"
+    (returned, first) = (firm.show(id), firm.by("noda").get(path))
+    expect first.int_at("editions.size") == 1 and first.text_at("editions.0.note") == ""
+    expect first.json_at("editions.0.made_at") == returned.json_at("submitted_at")
+    expect first.json_at("editions.0.sent_back") == returned.json_at("sent_back")
+
+    wait(1m)
+    amended = firm.amend("sato", id, Amendment { ..answer, title: "Thick plate" })
+    expect firm.seal("kato", id, "metals-director", edition: 2).text_at("status") == "approved"
+    kill()
+    start([])
+
+    both = firm.by("noda").get(path)
+    expect both.int_at("editions.size") == 2
+      and both.json_at("editions.0") == first.json_at("editions.0")
+    expect both.text_at("editions.0.title") == "Plate"
+      and both.text_at("editions.0.sent_back.comment") == "要再考"
+    expect both.int_at("editions.1.number") == 2
+      and both.text_at("editions.1.title") == "Thick plate"
+    expect both.text_at("editions.1.description") == "鋼板の販売"
+      and both.text_at("editions.1.note") == "修正済み"
+    expect both.json_at("editions.1.deal") == amended.json_at("deal")
+    expect both.json_at("editions.1.made_at") == amended.json_at("last_revision.revised_at")
+    expect not both.json_at("editions.1").contains("sent_back")
+    expect amended.json_at("submitted_at") == returned.json_at("submitted_at")
+    expect firm.by("ueda").get(path).status() == 404
+  })
+}
+
+test "each amendment builds on the last, and goes by how it was last sent back" {
+  with_returned_sale(true, (firm, id) => {
+    rewording = Amendment { ..answer, description: "厚板の販売" }
+    expect outcomes(firm.amend("sato", id, rewording)) == ["stands", "stands", "stands"]
+    _ = firm.send_back("kato", id, "metals-director", edition: 2)
+    expect outcomes(firm.amend("sato", id, each(answer, rewording)))
+      == ["stands", "stands", "stands"]
+
+    // Going back to the wording that they were given on is a change like any other.
+    _ = firm.send_back("kato", id, "metals-director", edition: 3)
+    restored = firm.amend("sato", id, Amendment { ..answer, description: "鋼板の販売" })
+    expect outcomes(restored) == ["amended", "amended", "amended"]
+
+    _ = firm.send_back("suzuki", id, "plate-chief", edition: 4)
+    _ = firm.by("sato").post("/proposals/{id}/withdrawal", "")
+    listed = firm.office.get("/proposals/{id}/editions")
+    expect List.filled_by(4, at => listed.text_at("editions.{at}.description"))
+      == ["鋼板の販売", "厚板の販売", "厚板の販売", "鋼板の販売"]
+    expect listed.text_at("editions.3.sent_back.owner") == firm.ids["suzuki"]
   })
 }

@@ -50,3 +50,23 @@ test "what was saved before there were editions is edition 1" {
     expect approved.text_at("status") == "approved" and approved.int_at("seals.1.edition") == 1
   })
 }
+
+test "what was saved before there were editions can be sent back and amended" {
+  with_old_data(() => {
+    (sato, mori) = (reset_and_log_in("sato"), reset_and_log_in("mori"))
+    path = "/proposals/{sato.get("/proposals").text_at("proposals.0.id")}"
+    first = sato.get("{path}/editions")
+    expect first.text_at("editions.0.description") == "鋼板の販売"
+
+    expect mori.post("{path}/return", `{"post":"president","comment":"Why?","keep_seals":true}`)
+        .status()
+      == 201
+    amended = sato.post("{path}/amendments", `{"note":"So","title":"Thick plate"}`)
+    expect amended.int_at("edition") == 2 and amended.json_at("seals.0.stands") == "true"
+
+    both = sato.get("{path}/editions")
+    expect both.text_at("editions.0.title") == "Plate"
+      and both.text_at("editions.1.title") == "Thick plate"
+    expect both.json_at("editions.0.made_at") == first.json_at("editions.0.made_at")
+  })
+}

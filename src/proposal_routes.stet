@@ -13,13 +13,14 @@ import ./refusal { Refusal }
 import ./reorganize
 import ./seal { Emergency, Stamp }
 import ./state { State, database }
-import ./views { Details, RevisionView, Summary }
+import ./views { Details, EditionView, RevisionView, Summary }
 
 pub fn add_routes(edit router: http.Router<Text>) {
   router.write("POST /proposals", submit)
   router.read("GET /proposals", list)
   router.read("GET /proposals/:id", show)
   router.read("GET /proposals/:id/revisions", list_revisions)
+  router.read("GET /proposals/:id/editions", list_editions)
   router.write("POST /proposals/:id/seals", add_seal)
   router.write("POST /proposals/:id/early-approval", approve_early)
   router.write("POST /proposals/:id/return", send_back)
@@ -118,6 +119,15 @@ fn list_revisions(caller: SignedIn<Text>, request: Request, id: Str, paging: Pag
     page =
       rows.page(paging.from, paging.limit, ((_, number), row) => views.revision_view(number, row))
     Revisions { revisions: page.items, next: page.next }
+  })
+}
+
+data Editions is Json { editions: List<EditionView> }
+
+// There are too few to need pages.
+fn list_editions(caller: SignedIn<Text>, request: Request, id: Str) -> Editions {
+  database.read(request, state => {
+    Editions { editions: views.editions(state, id, access.find(state, caller, id)) }
   })
 }
 

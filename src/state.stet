@@ -130,6 +130,15 @@ pub fn State.latest_edition(self, id: Str, proposal: Proposal) -> Edition {
   }
 }
 
+// Lists the oldest first.
+pub fn State.editions_of(self, id: Str, proposal: Proposal) -> List<Edition> {
+  if proposal.edition == 1 {
+    [@latest_edition(id, proposal)]
+  } else {
+    @editions.all().under(id).values()
+  }
+}
+
 // Returns none unless the proposal is `returned` now.
 pub fn State.sent_back(self, id: Str, proposal: Proposal) -> SentBack? {
   if proposal.status() is not :returned { return none }

@@ -3,7 +3,7 @@ import format
 import json { Json }
 import ./chart { Chart, Id, PostRecord }
 import ./checks { Deal, Duty, Signer }
-import ./edition { SentBack }
+import ./edition { Edition, SentBack }
 import ./proposal { Proposal, Status }
 import ./revision { Outcome, Revision }
 import ./route { Step }
@@ -102,4 +102,25 @@ pub fn details(state: State, id: Str, proposal: Proposal) -> Details {
     last_revision: state.revisions.get((id, last)).map(it => revision_view(last, it)),
     sent_back: state.sent_back(id, proposal),
   }
+}
+
+pub data EditionView {
+  number: Int,
+  title: Text,
+  description: Text,
+  deal: Deal,
+  note: Text,
+  made_at: Moment,
+  sent_back: SentBack?,
+}
+
+pub fn editions(state: State, id: Str, proposal: Proposal) -> List<EditionView> {
+  var shown = List<EditionView>()
+  for Edition { title, description, deal, note, made_at, .. } in state.editions_of(id, proposal) {
+    number = shown.size + 1
+    sent_back = state.returns.get((id, number))
+    shown.push(EditionView { number, title, description, deal, note, made_at, sent_back })
+  }
+
+  shown
 }
