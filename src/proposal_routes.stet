@@ -59,7 +59,8 @@ fn submit(caller: SignedIn<Text>, request: Request, sent: Submission) -> Respons
 const max_open = 2_000
 const max_open_per_drafter = 200
 
-// Closed proposals stay in memory, so this limits how fast one drafter can fill it.
+// Closed proposals and old editions stay in memory, so this limits how fast one drafter can fill
+// it.
 const max_daily_per_drafter = 300
 
 fn check_quotas(state: State, drafter: Str, now: Moment) {
@@ -71,10 +72,16 @@ fn check_quotas(state: State, drafter: Str, now: Moment) {
     fail error.conflict("the house has {max_open} proposals open", code: "too_many_open")
   }
 
-  recent = state.proposals.all_by(it => it.submitted).under(drafter).after((drafter, now - 24h))
-  if recent.count() >= max_daily_per_drafter {
+  check_daily_quota(state, drafter, now)
+}
+
+fn check_daily_quota(state: State, drafter: Str, now: Moment) {
+  since = now - 24h
+  submitted = state.proposals.all_by(it => it.submitted).under(drafter).after((drafter, since))
+  amended = state.editions.all_by(it => it.amended).under(drafter).after((drafter, since))
+  if submitted.count() + amended.count() >= max_daily_per_drafter {
     fail error.conflict(
-      "you have submitted {max_daily_per_drafter} proposals in 24 hours",
+      "you have made {max_daily_per_drafter} submissions and amendments in 24 hours",
       code: "too_many_today",
     )
   }
@@ -200,6 +207,7 @@ fn amend(caller: SignedIn<Text>, request: Request, id: Str, sent: Amendment) -> 
       }
     }
 
+    check_daily_quota(state, tx.user_id, tx.now)
     if found.edition == 2 { state.editions.insert((id, 1), latest) }
     state.editions.insert((id, found.edition), made)
     state.revisions.insert((id, found.revision_count), explanation)

@@ -51,6 +51,15 @@ pub ProposalIndexes is store.Indexes<Text, Proposal> {
   }
 }
 
+pub data EditionIndexes { amended: store.Index<(Text, Moment)> }  // by drafter and time
+
+pub EditionIndexes is store.Indexes<(Text, Int), Edition> {
+  fn add_keys(edit self, key: (Text, Int), edition: Edition) {
+    // The first was counted as a submission.
+    if key.1 > 1 { @amended.add((edition.made_by, edition.made_at)) }
+  }
+}
+
 pub type State {
   charts: store.Table<Text, Frozen<Chart>> = store.Table(),
   pub reorganizations: store.Table<Text, Reorganization, store.InMemory, ReorganizationIndexes> =
@@ -64,7 +73,7 @@ pub type State {
   pub returns: store.Table<(Text, Int), SentBack> = store.Table(),    // by proposal and edition
 
   // By proposal and number. One that has never been amended has no row here.
-  pub editions: store.Table<(Text, Int), Edition> = store.Table(),
+  pub editions: store.Table<(Text, Int), Edition, store.InMemory, EditionIndexes> = store.Table(),
 
   // When each account was reset, by its id and a number that counts from 0.
   resets: store.Table<(Text, Int), Moment> = store.Table(),
