@@ -1,6 +1,8 @@
 // Scenes in which a proposal is sent back and amended.
 import tasks
-import server/scenarios { Reply, kill, start, wait }
+import server/scenarios { Reply, kill, move_clock, start, wait }
+import ./chart { Id }
+import ./checks { Deal }
 import ./house { million }
 import ./scene { House, answer, refusal, with_house }
 
@@ -297,5 +299,128 @@ test "each amendment builds on the last, and goes by how it was last sent back" 
     expect List.filled_by(4, at => listed.text_at("editions.{at}.description"))
       == ["鋼板の販売", "厚板の販売", "厚板の販売", "鋼板の販売"]
     expect listed.text_at("editions.3.sent_back.owner") == firm.ids["suzuki"]
+  })
+}
+
+test "an amendment is checked as a submission is, and needs a note" {
+  with_returned_sale(true, (firm, id) => {
+    (path, before) = ("/proposals/{id}/amendments", firm.show(id))
+    for body in [`{"title":"Pipe"}`, `{"note":"\u3000"}`] {
+      expect refusal(firm.by("sato").post(path, body)) == "422 needs_comment"
+    }
+
+    expect firm.by("sato").post(path, `{"note":"N"}`.replace("N", "A".repeat(3_001))).status()
+      == 400
+    for field in [
+      `"title":" "`,
+      `"description":null`,
+      `"description":"D"`.replace("D", "A".repeat(30_001)),
+      `"amount_yen":-1`,
+      `"amount_yen":1000000000000001`,
+      `"also_involves":["Legal"]`,
+    ] {
+      expect refusal(firm.by("sato").post(path, `{"note":"So",F}`.replace("F", field)))
+        == "400 bad_request"
+    }
+
+    for field in [`"involves":[]`, `"department":"pipe"`, `"deal_type":"loan"`] {
+      expect refusal(firm.by("sato").post(path, `{"note":"So",F}`.replace("F", field)))
+        == "400 unknown_name"
+    }
+
+    expect firm.show(id).body == before.body
+  })
+}
+
+test "the longest amendment fits in a request, however it's escaped" {
+  with_returned_sale(true, (firm, id) => {
+    body = `{"note":"N","title":"T","description":"D"}`
+      .replace("N", `\u0041`.repeat(3_000))
+      .replace("T", `\u0041`.repeat(300))
+      .replace("D", `\u0041`.repeat(30_000))
+    expect firm.by("sato").post("/proposals/{id}/amendments", body.pad_end(205_000)).status() == 201
+  })
+}
+
+test "departments are added at the end, once each, up to ten" {
+  with_house(firm => {
+    nine: List<Id> = ["pipe"] + List.filled<Id>(8, "plate")
+    id = firm.submit(Deal { ..house.sale(200 * million), involves: nine })
+    _ = firm.send_back("suzuki", id, "plate-chief")
+    two_more = Amendment { ..answer, also_involves: ["legal", "credit"] }
+    expect refusal(firm.amend("sato", id, two_more)) == "400 bad_request"
+
+    one_more = Amendment { ..answer, also_involves: nine + ["legal", "pipe", "legal"] }
+    expect firm.amend("sato", id, one_more).json_at("deal.involves")
+      == json.encode(nine + ["legal"])
+  })
+}
+
+test "a proposal can be amended after its departments have merged, but can't add one that has" {
+  with_house(firm => {
+    id = firm.submit(Deal { ..house.sale(200 * million), involves: ["credit"] })
+    _ = firm.send_back("suzuki", id, "plate-chief")
+    _ = firm.reorganize([house.merge("plate", "pipe"), house.merge("credit", "legal")])
+    expect refusal(firm.amend("sato", id, Amendment { ..answer, also_involves: ["plate"] }))
+      == "422 no_such_department"
+
+    amended = firm.amend("sato", id, Amendment { ..answer, also_involves: ["credit"] })
+    expect amended.json_at("deal.involves") == `["credit"]`
+      and amended.text_at("deal.department") == "plate"
+    expect firm.inboxes(id) == ["endo"]
+  })
+}
+
+test "a drafter who holds no post can't amend, even from the secretariat" {
+  with_house(firm => {
+    people = firm.office.get("/people")
+    office = List
+        .filled_by(people.int_at("people.size"), at => people.text_at("people.{at}.id"))
+        .first_where(it => not firm.ids.values().has(it))
+      else panic("the secretariat is listed")
+
+    both = House {
+      ..firm,
+      clients: Map.of_pairs([("sato", firm.by("sato")), ("office", firm.office)]),
+    }
+
+    (name, holder) = each(("sato", "sato"), ("office", office))
+    _ = firm.reorganize([house.appoint("plate-clerk", holder)])
+    id = both.propose(name, house.sale(1)).text_at("id")
+    _ = firm.reorganize([house.vacate("plate-clerk")])
+    expect firm.send_back("suzuki", id, "plate-chief").json_at("is_stalled") == "true"
+    expect refusal(both.amend(name, id)) == "403 no_post"
+  })
+}
+
+test "nothing is sent back or amended while a reorganization is overdue" {
+  with_returned_sale(true, (firm, id) => {
+    other = firm.submit(house.sale(1))
+    _ = firm.reorganize([house.vacate("pipe-clerk")], Clock.now() + 1h)
+    wait(1s)
+    move_clock(1h)
+    reply = if each(true, false) {
+      firm.amend("sato", id)
+    } else {
+      firm.send_back("ono", other, "plate-chief")
+    }
+
+    expect refusal(reply) == "503 reorganizing"
+  })
+}
+
+test "a seal that races two amendments never lands on the new edition, and only one is made" {
+  with_returned_sale(true, (firm, id) => {
+    statuses = simulate(only: [], () => tasks.map_index(3, turn => {
+      if turn == 0 {
+        firm.seal("kato", id, "metals-director").status()
+      } else {
+        firm.amend("sato", id, Amendment { ..answer, title: "Plate {turn}" }).status()
+      }
+    }))
+
+    expect statuses == [409, 201, 409] or statuses == [409, 409, 201]
+    expect firm.show(id).text_at("title") == if statuses[1] == 201 { "Plate 1" } else { "Plate 2" }
+    expect firm.office.get("/proposals/{id}/editions").int_at("editions.size") == 2
   })
 }

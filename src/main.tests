@@ -3,6 +3,7 @@ import tasks
 import server/access_test { Customer }
 import server/request_search
 import server/scenarios { TestClient, anonymous, becomes_true, wait }
+import ./edition { Amendment }
 import ./house { million }
 import ./scene { House, log_in, with_house, with_server }
 
@@ -47,6 +48,28 @@ test "whatever fails, a merger is all or nothing, and a seal is saved once" {
     expect retrying.seal("suzuki", ids[1], "plate-chief").status() == 201
     expect firm.show(ids[1]).int_at("seals.size") == 1
     expect firm.show(ids[1]).int_at("last_revision.number") == 1
+  })
+}
+
+test "whatever fails, an amendment is all or nothing, and is made once" {
+  set_time_limit(5m)
+  with_house(firm => {
+    id = firm.submit(house.sale(10 * million))
+    _ = firm.seal("suzuki", id, "plate-chief")
+    _ = firm.send_back("ito", id, "steel-manager")
+    retrying = House { ..firm, clients: Map.of_pairs([("sato", keyed(firm.by("sato"), "amend"))]) }
+    rewording = Amendment { note: "Mended", description: "More" }
+    reply = simulate(() => retrying.amend("sato", id, rewording))
+
+    shown = firm.show(id)
+    is_amended = shown.int_at("edition") == 2
+    if reply.end is :status(201) { expect is_amended }
+    expect (shown.text_at("description") == "More") == is_amended
+    expect (shown.json_at("seals.0.stands") == "false") == is_amended
+    expect shown.contains("last_revision") == is_amended
+
+    expect retrying.amend("sato", id, rewording).status() == 201
+    expect firm.office.get("/proposals/{id}/editions").int_at("editions.size") == 2
   })
 }
 
