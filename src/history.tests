@@ -1,11 +1,14 @@
-// Takes one proposal through generated histories of seals and reorganizations. After each event it
-// checks the rules in NOTES.md from the chart and the seals, with none of the code's own helpers.
+// Takes one proposal through generated histories of seals, amendments and reorganizations. After
+// each event it checks the rules in NOTES.md from the chart and the seals, with none of the code's
+// own helpers.
 import ./authority { Consultation, ProxyRule, Tier, Yen }
 import ./changes { Change, SetDealType }
 import ./chart { Chart, Id, PostRecord, Rank }
 import ./checks { Deal, Duty, Signer }
+import ./edition { Amendment, Description, Return }
 import ./house { million }
 import ./proposal { Proposal }
+import ./refusal { Refusal }
 import ./revision { Outcome }
 import ./route { Step }
 import ./seal { Emergency, Kind, Seal, Stamp }
@@ -32,10 +35,15 @@ type Measure =
 
 type Measures = List<Measure> where it.size <= 3
 
+// Each part may be what the proposal has already.
+data Edit { title: Pick?, description: Pick?, amount: Pick?, department: Pick? }
+
 type Event =
   | seal_in_turn(step: Pick, candidate: Pick)
   | any_seal(person: Pick, step: Pick, Kind)
   | approve_early(post: Pick)
+  | send_back(step: Pick, keep_seals: Bool, meanwhile: Measure?, Edit)
+  | amend(Edit)
   | reorganize(Measure)
   | reorganize_widely(Measure, Measures)
 
@@ -43,6 +51,7 @@ type Events = List<Event> where it.size <= 24
 
 const departments: List<Id> = ["plate", "pipe", "steel", "credit", "legal", "metals", "head-office"]
 const amounts: List<Yen> = [0, 10 * million, 50 * million, 100 * million, 1_000 * million]
+const wordings: List<Text> = ["Plate", "Thick plate"]
 const now = Moment.epoch()
 
 fn pick<T: Copy>(items: [T], at: Pick) -> T { items[at % items.size] }
@@ -129,12 +138,19 @@ fn sales_rules(tiers: List<Tier>, consultations: List<Consultation>) -> Change {
   :set_deal_type(SetDealType { deal_type: "sale", name: "Sales", tiers, consultations })
 }
 
-data History { chart: Chart, proposal: Proposal, seals: List<Seal> = [] }
+// What the proposal said in one edition, and whether it was sent back with `keep_seals`.
+data Terms { title: Text, description: Description, amount: Yen, keep_seals: Bool = false }
+
+data History { chart: Chart, proposal: Proposal, editions: List<Terms>, seals: List<Seal> = [] }
 
 fn History.new(amount: Yen, involved: Id) -> History {
   chart = house.after([])
   deal = Deal { ..house.sale(amount), involves: [involved] }
-  History { chart, proposal: proposal.submit(chart, "sato", "Plate", deal, now) }
+  History {
+    chart,
+    proposal: proposal.submit(chart, "sato", "Plate", deal, now),
+    editions: [Terms { title: "Plate", description: "Plate", amount }],
+  }
 }
 
 fn History.happen(edit self, event: Event) {
@@ -144,6 +160,13 @@ fn History.happen(edit self, event: Event) {
     :any_seal(person, step, kind) =>
       _ = @stamp(pick(house.staff, person).0, pick(steps, step).post.id, kind)
     :approve_early(post) => @approve_early(pick_post(@chart, post))
+    :send_back(step, keep_seals, meanwhile, asked) => {
+      @send_back(step, keep_seals)
+      if meanwhile is some(measure) { @reorganize([measure]) }
+      @check_rules()
+      @amend(asked)
+    }
+    :amend(asked) => @amend(asked)
     :reorganize(measure) => @reorganize([measure])
     :reorganize_widely(first, rest) => @reorganize([first] + rest)
   }
@@ -169,7 +192,12 @@ fn History.seal_in_turn(edit self, first: Pick, candidate: Pick) -> Bool {
 
 fn History.stamp(edit self, person: Str, post: Id, kind: Kind) -> Bool {
   before = copy @proposal
-  made = @proposal.seal(@chart, person, Stamp { post, kind, comment: "Seen" }, now) catch _ {
+  made = @proposal.seal(
+    @chart,
+    person,
+    Stamp { post, kind, comment: "Seen", edition: @editions.size },
+    now,
+  ) catch _ {
     expect @proposal == before
     return false
   }
@@ -194,7 +222,7 @@ fn History.approve_early(edit self, post: Id) {
   (made, _) = @proposal.approve_early(
     @chart,
     person,
-    Emergency { post, reason: "Urgent" },
+    Emergency { post, reason: "Urgent", edition: @editions.size },
     now,
   ) catch _ {
     expect @proposal == before
@@ -206,8 +234,95 @@ fn History.approve_early(edit self, post: Id) {
   @record(person, made)
 }
 
+// The first who could reject it sends it back, and those who couldn't are refused alike.
+fn History.send_back(edit self, first: Pick, keep_seals: Bool) {
+  before = copy @proposal
+  (steps, edition) = (before.route.steps, @editions.size)
+  for offset in 0..steps.size {
+    step = steps[(first + offset) % steps.size]
+    person = before.route.candidates(step).last()?.person else "mori"
+    var rejected = copy before, objection: Refusal? = none
+    rejection = Stamp { post: step.post.id, kind: :rejection, comment: "Why?", edition }
+    _ = rejected.seal(@chart, person, rejection, now) catch why { objection = why }
+
+    sent = Return { post: step.post.id, comment: "Why?", keep_seals, edition }
+    made = @proposal.send_back(@chart, person, sent, now) catch why {
+      expect @proposal == before
+      expect some(why) == objection
+        or (objection is none and edition == 10 and why is :too_many_editions)
+      continue
+    }
+
+    expect objection is none and edition < 10
+    expect @is_as_charted(made.held) and @is_as_charted(made.for_post)
+    expect @may_answer(
+      Signer { person, post: made.held.id, capacity: made.capacity },
+      step.post.id,
+      step.duty,
+    )
+    expect @proposal.status() == :returned and @proposal.route == before.route
+    @editions[edition - 1].keep_seals = keep_seals
+    return
+  }
+}
+
+fn History.amend(edit self, asked: Edit) {
+  if @proposal.status() is not :returned { return }
+
+  (before, stood) = (copy @proposal, @standing())
+  was = copy @editions[@editions.size - 1]
+  amendment = Amendment {
+    note: "Mended",
+    title: asked.title.map(at => pick(wordings, at)),
+    description: asked.description.map(at => pick(wordings, at)),
+    amount_yen: asked.amount.map(at => pick(amounts, at)),
+    also_involves: if asked.department is some(at) { [pick(departments, at)] } else { [] },
+  }
+
+  added = amendment.also_involves.filter(id => not before.deal.involves.has(id))
+  (_, explanation) = @proposal.amend(
+    @chart, was.description, was.keep_seals, amendment, now,
+  ) catch e {
+    expect @proposal == before
+    has_merged = added.any(id => @chart.merged_into.has(id))
+    expect e is Refusal(why) and why == if has_merged { :no_such_department } else { :unstaffed }
+    return
+  }
+
+  terms = Terms {
+    title: amendment.title else was.title,
+    description: amendment.description else was.description,
+    amount: amendment.amount_yen else was.amount,
+  }
+
+  @editions.push(terms)
+  expect @proposal.title == terms.title and @proposal.edition == @editions.size
+  expect @proposal.deal
+    == Deal { ..house.sale(terms.amount), involves: before.deal.involves + added }
+  expect @proposal.status() == :circulating and not @proposal.is_stalled(@chart)
+
+  findings = explanation.findings
+  expect findings.map(it => it.seal).sorted() == stood
+  expect findings.filter(it => it.outcome is :stands).map(it => it.seal).sorted() == @standing()
+  expect findings.all(it => it.outcome == @fate_of(@seals[it.seal - 1]))
+}
+
+// Whether the amount has stayed as it was since this seal was given, and the wording too, except
+// when whoever sent it back allowed otherwise.
+fn History.is_unamended(self, seal: Seal) -> Bool {
+  for next in seal.edition..@editions.size {
+    (was, became) = (@editions[next - 1], @editions[next])
+    if became.amount != was.amount { return false }
+    if (became.title, became.description) != (was.title, was.description) and not was.keep_seals {
+      return false
+    }
+  }
+
+  true
+}
+
 fn History.record(edit self, person: Str, made: Seal) {
-  expect made.owner == person and made.sealed_at == now
+  expect made.owner == person and made.sealed_at == now and made.edition == @editions.size
   expect @is_as_charted(made.held) and @is_as_charted(made.for_post)
   signer = Signer { person, post: made.held.id, capacity: made.capacity }
   expect @may_answer(signer, made.for_post.id, made.duty)
@@ -264,11 +379,13 @@ fn History.reorganize(edit self, measures: [Measure]) {
   expect findings.filter(it => it.outcome is :stands).map(it => it.seal).sorted() == @standing()
   expect findings.all(it => it.outcome == @fate_of(@seals[it.seal - 1]))
   expect (@proposal.status() is :circulating) == (before.status() is :circulating)
+  expect (@proposal.status() is :returned) == (before.status() is :returned)
   @check_posts(before.route.steps)
 }
 
 // What should have become of a seal that stood until the route was last revised.
 fn History.fate_of(self, seal: Seal) -> Outcome {
+  if not @is_unamended(seal) { return :amended }
   if seal.is_early { return :stands }
   post = @chart.posts.get(seal.for_post.id) else return :post_abolished
   steps = @proposal.route.steps
@@ -367,7 +484,7 @@ fn History.check_rules(self) {
     if step.progress is :sealed(signer, number) {
       seal = @seals[number - 1]
       expect signer == Signer { person: seal.owner, post: seal.held.id, capacity: seal.capacity }
-      expect seal.for_post.id == step.post.id
+      expect seal.for_post.id == step.post.id and @is_unamended(seal)
       expect (seal.duty is :decision) == (step.duty is :decision)
     } else if @proposal.is_open() {
       expect @is_as_charted(step.post)
@@ -379,7 +496,12 @@ fn History.check_rules(self) {
   if status is :approved { expect owners.size == route.steps.size }
   if status is :under_review { expect @seals.any(it => it.is_early) }
 
-  if @has_a_holder_for_each_check() { expect not @proposal.is_stalled(@chart) }
+  if status is :returned { expect @proposal.waiting_on() == ["sato"] }
+  if status is :returned and @chart.posts.all((_, post) => post.holder != "sato") {
+    expect @proposal.is_stalled(@chart)
+  } else if @has_a_holder_for_each_check() {
+    expect not @proposal.is_stalled(@chart)
+  }
 
   // A reorganization that changes nothing costs no seal, unless that staffs a check.
   if @proposal.is_open() {
@@ -397,6 +519,7 @@ fn History.play(edit self, events: [Event], first: Pick, candidate: Pick) {
 
   // Whoever seals first, a route that isn't stalled can be finished.
   if @proposal.is_open() and not @proposal.is_stalled(@chart) {
+    @amend(Edit { title: none, description: none, amount: none, department: none })
     while @seal_in_turn(first, candidate) { @check_rules() }
     expect @proposal.status() == :approved
   }
@@ -480,4 +603,26 @@ test "a seal that's given up for a swap leaves nothing for the next reorganizati
       )
     }
   }
+}
+
+// Generated histories seldom have seals that last through more than one amendment.
+test "no three amendments break a rule" {
+  var history = History(100 * million, "plate")
+  note = Edit { title: none, description: none, amount: none, department: none }
+  edits = [
+    note,
+    Edit { ..note, title: 0 },
+    Edit { ..note, title: 1 },
+    Edit { ..note, description: 1 },
+    Edit { ..note, amount: 2 },
+    Edit { ..note, amount: 3, department: 4 },
+  ]
+
+  var events = List<Event>()
+  for _ in 0..3 {
+    events.push(:seal_in_turn(0, 0))
+    events.push(:send_back(0, each(true, false), none, each(edits)))
+  }
+
+  history.play(events, 0, 0)
 }
