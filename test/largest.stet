@@ -1,6 +1,7 @@
 // Runs the built server at its limits: the largest chart, with as many open proposals as it takes,
 // each on the longest route and with the longest names. It then reorganizes them all, at once and
-// on a schedule, and checks that the result outlasts a kill.
+// on a schedule, and checks that the result outlasts a kill. Last, it takes one to edition 10, and
+// sends the rest back.
 //
 // PROGRAM is the server, and URL is the address that it will listen on.
 import exec
@@ -9,9 +10,10 @@ import settings
 import tasks
 import web
 import /src/authority { Consultation, Tier }
-import /src/changes { Appoint, Change, Merge, SetDealType, SetDepartment, SetPost }
+import /src/changes { Appoint, Change, Merge, OnePost, SetDealType, SetDepartment, SetPost }
 import /src/chart { Id, Name, Proxies, Rank }
 import /src/checks { Deal }
+import /src/edition { Amendment, Return }
 
 const password = "a long password"
 const clerk_count = 11  // Ten of them fill the house's quota.
@@ -20,6 +22,7 @@ data Login is Json { name: Text, password: Text = password }
 data Session is Json { token: Text }
 data Invitation is Json { id: Text, name: Text, code: Text }
 data Saved is Json { id: Text, stage: Text = "" }
+data Page is Json { proposals: List<Saved>, next: Text? }
 
 fn start() -> exec.Child {
   program = settings.program("PROGRAM") else panic("PROGRAM isn't set")
@@ -46,6 +49,14 @@ fn log_in(name: Str) -> web.Client {
   session = api.post_json<Session>("/login", json.encode(Login { name }))
   api.auth = web.bearer_from_secret(copy session.token, url)
   api
+}
+
+fn join(office: web.Client, invitation: Invitation) -> web.Client {
+  _ = office.post(
+    "/join",
+    :json(json.object().put("code", invitation.code).put("password", password).finish()),
+  )
+  log_in(invitation.name)
 }
 
 fn long_id(stem: Str) -> Id { stem.pad_end(40, '-') }
@@ -119,11 +130,7 @@ fn found_house(office: web.Client) -> List<web.Client> {
   for n in 0..clerk_count {
     changes.push(post("clerk{n}", "line1", :staff))
     invitation = hire(office, edit changes, "clerk{n}")
-    _ = office.post(
-      "/join",
-      :json(json.object().put("code", invitation.code).put("password", password).finish()),
-    )
-    clerks.push(log_in(invitation.name))
+    clerks.push(join(office, invitation))
   }
 
   changes.push(:set_deal_type(SetDealType {
@@ -170,6 +177,47 @@ fn fill_quotas(clerks: [web.Client]) {
   if submit(clerks[0]).status() != some(409) { panic("the house went over its quota") }
 }
 
+fn send_back(head: web.Client, id: Str, edition: Int) {
+  sent = Return { post: long_id("line1"), comment: "鋼".repeat(1_000), edition }
+  _ = head.post("/proposals/{id}/return", :json(json.encode(sent)))
+}
+
+// Takes the newest proposal to edition 10, and sends the rest back.
+fn send_all_back(office: web.Client, drafter: web.Client, newest: Str) {
+  head = join(office, office.post_json<Invitation>("/people", `{"name":"line1"}`))
+  for edition in 1..10 {
+    send_back(head, newest, edition)
+    amendment = Amendment {
+      note: "鋼".repeat(1_000),
+      description: "{edition}".repeat(30_000),
+      amount_yen: 1_000_000_000_000_000 - edition,
+    }
+
+    _ = drafter.post("/proposals/{newest}/amendments", :json(json.encode(amendment)))
+  }
+
+  var from = ""
+  loop {
+    page = head.get_json<Page>("/inbox?limit=200&from={from}")
+    for it in page.proposals {
+      if it.id != newest { send_back(head, it.id, 1) }
+    }
+
+    from = page.next else return
+  }
+}
+
+// Once their drafters have left, only the newest isn't stalled.
+fn vacate_clerks(office: web.Client) {
+  _ = reorganize(office, List.filled_by(clerk_count, n => Change.vacate(OnePost {
+    post: long_id("clerk{n}"),
+  })))
+
+  if office.get_json<Page>("/proposals?is_stalled=false").proposals.size != 1 {
+    panic("a proposal with no drafter isn't stalled")
+  }
+}
+
 fn merger(from: Str, into: Str) -> List<Change> {
   [:merge(Merge { department: long_id(from), into: long_id(into) })]
 }
@@ -177,7 +225,8 @@ fn merger(from: Str, into: Str) -> List<Change> {
 fn main() {
   var server = start()
   office = log_in("office")
-  fill_quotas(found_house(office))
+  clerks = found_house(office)
+  fill_quotas(clerks)
 
   _ = reorganize(office, merger("side0", "side20"))
   scheduled = reorganize(office, merger("side20", "side1"), Clock.now() + 3s)
@@ -194,6 +243,11 @@ fn main() {
   if shown.at("last_revision").at("number").int() != 2 or shown.at("route").items().count() != 27 {
     panic("a revision is lost")
   }
+
+  send_all_back(office, clerks[clerk_count - 1], newest)
+  vacate_clerks(office)
+  editions = json.parse(office.get("/proposals/{newest}/editions").body).at("editions")
+  if editions.items().count() != 10 { panic("an edition is lost") }
 
   if exec.stop(server, :term, 30s) is not :exited(0) { panic("the server didn't stop cleanly") }
 }
