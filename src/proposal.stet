@@ -261,7 +261,7 @@ pub fn Proposal.amend(
   amendment: Amendment,
   now: Moment,
 ) -> (Edition, Revision) {
-  require @status() is :returned
+  proved require @status() is :returned
 
   claim if fails { identical(self, old self) }
   claim if succeeds { @amends(old self) and @status() is :circulating }

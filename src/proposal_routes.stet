@@ -208,10 +208,8 @@ fn amend(caller: SignedIn<Text>, request: Request, id: Str, sent: Amendment) -> 
     }
 
     check_daily_quota(state, tx.user_id, tx.now)
-    if found.edition == 2 { state.editions.insert((id, 1), latest) }
-    state.editions.insert((id, found.edition), made)
     state.revisions.insert((id, found.revision_count), explanation)
-    state.proposals.put(id, found)
+    state.save_amended(id, found, latest, made)
     Created(views.details(state, id, found)).respond()
   })
 }

@@ -99,7 +99,7 @@ spec fn only_revises(before: State, after: State) -> Bool {
       explanations(after, key) >= explanations(before, key)
         and match (before.proposals.row(key), after.proposals.row(key)) {
           (some(was), some(now)) => if was.is_open() {
-            now.has_terms_of(was)
+            now.has_terms_of(was) and now.route.has_only_seals_of(was.route.steps)
           } else {
             identical(now, was)
           }

@@ -124,6 +124,25 @@ pub fn State.save_sealed(edit self, id: Str, proposal: Proposal, seal: Seal) {
   @proposals.put(id, proposal)
 }
 
+// Saves a proposal, and the edition that has just replaced `latest`.
+pub fn State.save_amended(edit self, id: Str, proposal: Proposal, latest: Edition, made: Edition) {
+  proved require @proposals.row(id) is some(was)
+    and was.is_open()
+    and proposal.route.has_only_seals_of(was.route.steps)
+
+  claim if (old self).is_valid() {
+    every key: Text {
+      if @proposals.row(key) is some(row) { @has_seals_of(key, row) }
+    }
+  }
+
+  claim identical(self, State { ..old self, editions: @editions, proposals: @proposals })
+
+  if proposal.edition == 2 { @editions.insert((id, 1), latest) }
+  @editions.insert((id, proposal.edition), made)
+  @proposals.put(id, proposal)
+}
+
 pub fn State.latest_edition(self, id: Str, proposal: Proposal) -> Edition {
   if proposal.edition != 1 {
     return @editions.get((id, proposal.edition)) else panic("it's saved with its amendment")
@@ -335,7 +354,8 @@ fn State.keeps_seals_to_their_terms(self, before: State) -> Bool {
 // Whether an amendment keeps the amount, and the wording too unless it was allowed not to.
 fn State.spares_seals(self, before: State, id: Str, was: Proposal, now: Proposal) -> Bool {
   has_same_wording = now.title == was.title
-    and @latest_edition(id, now).description == before.latest_edition(id, was).description
+    and @editions.get((id, now.edition)) is some(made)
+    and made.description == before.latest_edition(id, was).description
 
   now.deal.amount_yen == was.deal.amount_yen
     and (has_same_wording or before.returns.get((id, was.edition))?.keep_seals == some(true))
