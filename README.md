@@ -3,7 +3,8 @@
 An HTTP service that circulates a trading house's proposals (*ringi*) for their seals. It derives
 each route from the deal's type, size and departments, and collects the seals from junior staff
 upward. When people are transferred or departments merge, it gives every open proposal a revised
-route, and says which seals still stand.
+route, and says which seals still stand. A proposal can also be sent back (*sashimodoshi*) for its
+drafter to amend.
 
 ## Running it
 
@@ -17,8 +18,8 @@ lost or stolen, start with a new `ADMIN_NAME`, which shuts the earlier ones. The
 Every proposal stays in memory. `STET_MEMORY` sets how much the server may use, as in
 `STET_MEMORY=1G`, and is otherwise all that the machine or its container has. Keep the data under
 half of it, since at three quarters submitting and sealing get 507. As measured, 10,000 ordinary
-proposals take about 30 MB, each with a description of 1 KB and five seals. A drafter may submit 300
-in any 24 hours, which add about 9 MB if each has the longest description.
+proposals take about 30 MB, each with a description of 1 KB and five seals. A drafter may make 300
+submissions and amendments in any 24 hours, which add about 15 MB if each has the longest texts.
 
 With curl and jq, this takes a proposal through a merger:
 
@@ -81,6 +82,12 @@ call $(log_in mori) /proposals/$id/seals '{"post": "president", "kind": "approva
   or lapses as `post_abolished`, `not_required`, `post_changed`, `now_decides` or
   `owner_needed_later`, which means that its owner has to take another check. A seal that lapses
   stays on record.
+- **Sending back** is open to whoever could reject, and uses up nobody's check. The proposal is then
+  `returned`, and waits on its drafter alone. It also `is_stalled` while they hold no post.
+- **An amendment** makes the next edition, up to 10, which circulates on the route that its deal
+  calls for today. Every seal lapses as `amended` if the amount changed, or if the title or the
+  description did and it was last sent back without `keep_seals`. Otherwise the seals stand or lapse
+  as after a reorganization.
 
 ## The API
 
@@ -103,9 +110,12 @@ retried with an `idempotency-key` header. A list that has a `next` goes on at `?
 | `POST /proposals` | a member of its department | `title`, `description`?, and `deal`: `deal_type`, `amount_yen`, `department`, `involves`? |
 | `GET /proposals` | its readers | `status`?, `is_stalled`? |
 | `GET /proposals/:id`, `GET /proposals/:id/revisions` | its readers | |
-| `GET /inbox` | any post's holder | Lists what the caller can seal now |
-| `POST /proposals/:id/seals` | a step's candidates | `post` (the step's), `kind`, `comment`? |
-| `POST /proposals/:id/early-approval` | the decider or above | `post` (the caller's), `reason` |
+| `GET /proposals/:id/editions` | its readers | Lists them all, oldest first |
+| `GET /inbox` | any post's holder | Lists what the caller can seal or amend now |
+| `POST /proposals/:id/seals` | a step's candidates | `post` (the step's), `kind`, `comment`?, `edition`? |
+| `POST /proposals/:id/early-approval` | the decider or above | `post` (the caller's), `reason`, `edition`? |
+| `POST /proposals/:id/return` | a step's candidates | `post` (the step's), `comment`, `keep_seals`?, `edition`? |
+| `POST /proposals/:id/amendments` | its drafter | `note`, `title`?, `description`?, `amount_yen`?, `also_involves`? |
 | `POST /proposals/:id/withdrawal` | its drafter, secretariat | |
 
 A reset is for a lost or stolen password. The secretariat could use its code itself, and then seal
@@ -113,9 +123,15 @@ as that person. So `GET /people` gives each person's `resets`, the time of every
 That records the risk, and doesn't remove it.
 
 A proposal's readers are its drafter, those on its route, the heads of its line and the secretariat.
-Its `status` is `circulating`, `under_review`, `approved`, `rejected` or `withdrawn`. A seal's `kind`
-is `approval` or `rejection`, or in a review `concurrence` or `objection`. A rejection or an
-objection needs a comment.
+Its `status` is `circulating`, `returned`, `under_review`, `approved`, `rejected` or `withdrawn`. A
+seal's `kind` is `approval` or `rejection`, or in a review `concurrence` or `objection`. A rejection
+or an objection needs a comment.
+
+A proposal shows its current `edition`, and a seal the one that it was given on. A request's is 1 if
+it's left out, and any but the current one gets 409 `stale_edition`. In the list, an edition has its
+`number`, `title`, `description`, `deal`, `note`, `made_at` and any `sent_back`. That has `owner`,
+`held`, `capacity`, `for_post`, `comment`, `keep_seals` and `sent_at`, and the proposal shows it too
+while it's `returned`.
 
 | A change's `type` | Fields | What it does |
 |-|-|-|
@@ -136,11 +152,17 @@ finish: one that panics saves nothing, and it's only tested that none does.
 
 **Proved of the saved data,** whichever route or job changes it:
 
-- No seal is rewritten or removed, no closed proposal changes, and nobody edits a proposal's title,
-  description, deal, drafter or time.
+- No seal is rewritten or removed, no closed proposal changes, and nobody edits a proposal's drafter,
+  time, type of deal or proposing department.
+- No edition or record of sending back is rewritten or removed. A title, a description or a deal
+  changes only as a `returned` proposal gets its next edition, which removes no department.
+- A new seal has its proposal's current edition. It outlasts an amendment only if the amount is the
+  same, and the wording is too or the proposal was last sent back with `keep_seals`. A seal that has
+  lapsed never counts again.
 - A seal has its caller and the time. It has the post that they hold and the one that they answer
   for, as the chart has them at that moment. Its capacity is true: they hold that post, hold one of
-  its proxies, or head a department at a higher rank. †
+  its proxies, or head a department at a higher rank. The same goes for a record of sending
+  back. †
 - Each new seal goes on its proposal's route, and each sealed step has a saved seal with that
   number, owner, posts and capacity. †
 - No account answers for two checks of a route, and the drafter's answers for none. The same goes
@@ -161,7 +183,12 @@ saved.
   amount calls for. It has each head below that one, unless they're the drafter, and the head of
   every department that has to be consulted.
 - Nobody is listed twice among a step's candidates.
-- A seal has the kind, the comment and the post that its owner asked for.
+- A seal has the kind, the comment, the post and the edition that its owner asked for. A record of
+  sending back has the comment, the post and the `keep_seals` that its owner asked for.
+- Sending back changes only the status, and a `returned` proposal takes no seal.
+- An amendment has the title, description, amount and departments that were asked for. Its route is
+  the one derived from the new deal and today's chart, with someone for every check. Its explanation
+  has each seal that stood, and says `stands` of just those that are still on the route.
 - An ordinary seal approves a proposal only if it's an approval for the deciding post, and leaves no
   check unsealed. A proposal that's `approved` has a seal on every step.
 - An early approval takes a head of the deal's own line, of at least the deciding post's rank, and
@@ -170,14 +197,17 @@ saved.
 - A reorganization takes no post off a route if the deal still calls for it. After an early
   approval, the route has every consultation, and the line below the rank that approved. Both go by
   the chart and the tiers as they are now, so a reorganization can end a review (see NOTES.md).
-- Revising a route doesn't decide a circulating proposal or undo an early approval. It keeps a seal
-  only for the same post, at the same rank and in the same department. Its explanation has each seal
-  that stood, and says `stands` of just those that are still on the route.
+- Revising a route doesn't decide a circulating proposal or undo an early approval, and leaves a
+  `returned` one so. It keeps a seal only for the same post, at the same rank and in the same
+  department. Its explanation has each seal that stood, and says `stands` of just those that are
+  still on the route.
 - Looking a proposal up by its id succeeds for its readers, and for nobody else. Anyone else gets
-  the very refusal that they'd get if it didn't exist.
+  the very refusal that they'd get if it didn't exist. Looking it up to amend it succeeds only for
+  its drafter.
 
 **Checked on every change,** which isn't saved if it fails: only the secretariat changes the chart,
-except as a scheduled order falls due; and only a reorganization takes a check off a route.
+except as a scheduled order falls due; and only a reorganization or a new amount takes a check off a
+route.
 
 **Only tested,** by examples, generated histories, simulated crashes and the built server at its
 limits:
@@ -192,6 +222,8 @@ limits:
 - That a seal isn't lost needlessly, and the reason that's given when it lapses.
 - That a drafter belongs to the proposing department and keeps to the daily limit, and who may
   withdraw a proposal.
+- That just those who could reject a proposal can send it back, that it has at most 10 editions, and
+  when a `returned` one is stalled. That data from before there were editions still works.
 - That a reset is shown with its time, and ends the old password, sessions and codes. That an
   invitation can't open an account that has a password, and that a new account for the secretariat
   shuts the earlier ones.
@@ -199,5 +231,5 @@ limits:
 - That a reply shows what was saved, and that an acknowledged write outlasts a crash.
 - That no reply to an outsider depends on a proposal that they have no part in. Each scene is played
   with it and without it, and all their replies are compared, including lists, pages, the inbox,
-  revisions and refusals. That leaves out how long a reply takes, and the house's limit on open
-  proposals (see NOTES.md).
+  revisions, editions and refusals. That leaves out how long a reply takes, and the house's limit on
+  open proposals (see NOTES.md).

@@ -59,8 +59,7 @@ fn submit(caller: SignedIn<Text>, request: Request, sent: Submission) -> Respons
 const max_open = 2_000
 const max_open_per_drafter = 200
 
-// Closed proposals and old editions stay in memory, so this limits how fast one drafter can fill
-// it.
+// Closed proposals and old editions stay in memory, so this limits how fast a drafter can fill it.
 const max_daily_per_drafter = 300
 
 fn check_quotas(state: State, drafter: Str, now: Moment) {
