@@ -2,7 +2,10 @@
 
 ## Open questions for the owner
 
-None.
+- Should giving a seal let its owner read the proposal for good? Today it doesn't: once their seal
+  has lapsed and they're off its route and its line, they get 404. `GET /seals` was asked to show
+  each seal's proposal, which would tell them its later titles, amounts and outcome, against rule 6.
+  So such an entry has the seal and a `proposal_id`, and no `proposal`.
 
 ## Rules that must always hold
 
@@ -24,6 +27,9 @@ None.
    unless whoever sent the proposal back allowed that each time.
 10. No edition, and no record of sending back, is ever rewritten or removed.
 11. However it's amended, a proposal is approved only on the route that its latest deal calls for.
+12. A person's list of seals never has someone else's, and never disagrees with the proposal about a
+    seal or whether it stands.
+13. Paging through that list never gives a seal twice, even if its owner seals something meanwhile.
 
 ## Other rules that a user would notice
 
@@ -49,6 +55,8 @@ None.
   those that it adds have to exist today. An eleventh, or a null, gets 400, as at submission. A note
   that's blank or missing gets 422 `needs_comment`.
 - Only an amendment's revision has an `edition`.
+- In `GET /seals`, an empty `stands=` gets 400. A `from` out of someone else's list gives the
+  caller's own first page.
 - Someone who holds several posts on a route keeps the decision, or else a check of the highest
   rank, in a review too. Of the unsealed ones of that rank they keep the last listed, unless keeping
   another gets more checks staffed. The rest go to a permitted proxy, or else to the nearest senior
