@@ -70,3 +70,23 @@ test "what was saved before there were editions can be sent back and amended" {
     expect both.json_at("editions.0.made_at") == first.json_at("editions.0.made_at")
   })
 }
+
+test "a seal that was saved before seals were listed is in its owner's list" {
+  with_old_data(() => {
+    (sato, suzuki) = (reset_and_log_in("sato"), reset_and_log_in("suzuki"))
+    first = sato.get("/proposals")
+    saved = sato.get("/proposals/{first.text_at("proposals.0.id")}").json_at("seals.0")
+    own = suzuki.get("/seals")
+    expect own.int_at("seals.size") == 1 and own.json_at("seals.0.seal") == saved
+    expect own.json_at("seals.0.proposal") == first.json_at("proposals.0")
+
+    body = `{"title":"Sheet","deal":DEAL}`.replace("DEAL", first.json_at("proposals.0.deal"))
+    id = sato.post("/proposals", body).text_at("id")
+    expect suzuki.post("/proposals/{id}/seals", `{"post":"plate-chief","kind":"approval"}`).status()
+      == 201
+
+    both = suzuki.get("/seals")
+    expect both.int_at("seals.size") == 2 and both.text_at("seals.0.proposal.id") == id
+    expect both.json_at("seals.1.seal") == saved
+  })
+}

@@ -10,6 +10,7 @@ import ./edition { Amendment, Description, Return, TooManyDepartments }
 import ./paging { Paging }
 import ./proposal { Proposal, Status, Title }
 import ./refusal { Refusal }
+import ./register { Register }
 import ./reorganize
 import ./seal { Emergency, Stamp }
 import ./state { State, database }
@@ -26,6 +27,7 @@ pub fn add_routes(edit router: http.Router<Text>) {
   router.write("POST /proposals/:id/return", send_back)
   router.write("POST /proposals/:id/withdrawal", withdraw)
   router.read("GET /inbox", inbox)
+  router.read("GET /seals", list_seals)
 
   // This is enough for the longest description and note, with every character escaped.
   router.with(
@@ -146,6 +148,10 @@ fn inbox(caller: SignedIn<Text>, request: Request, paging: Paging) -> Proposals 
     page = rows.page(paging.from, paging.limit, (id, row) => views.summary(chart, id, row))
     Proposals { proposals: page.items, next: page.next }
   })
+}
+
+fn list_seals(caller: SignedIn<Text>, request: Request, paging: Paging) -> Register {
+  database.read(request, state => register.page(state, caller, paging))
 }
 
 fn add_seal(caller: SignedIn<Text>, request: Request, id: Str, stamp: Stamp) -> Response {

@@ -51,6 +51,12 @@ pub ProposalIndexes is store.Indexes<Text, Proposal> {
   }
 }
 
+pub data SealIndexes { given: store.Index<(Text, Moment)> }  // by owner and time
+
+pub SealIndexes is store.Indexes<(Text, Int), Seal> {
+  fn add_keys(edit self, _key: (Text, Int), seal: Seal) { @given.add((seal.owner, seal.sealed_at)) }
+}
+
 pub data EditionIndexes { amended: store.Index<(Text, Moment)> }  // by drafter and time
 
 pub EditionIndexes is store.Indexes<(Text, Int), Edition> {
@@ -68,9 +74,11 @@ pub type State {
 
   // These are apart from their proposals, whose rows are saved again whenever they change.
   pub descriptions: store.Table<Text, Description> = store.Table(),   // as they were submitted
-  pub seals: store.Table<(Text, Int), Seal> = store.Table(),          // by proposal and number
-  pub revisions: store.Table<(Text, Int), Revision> = store.Table(),  // the same
+  pub revisions: store.Table<(Text, Int), Revision> = store.Table(),  // by proposal and number
   pub returns: store.Table<(Text, Int), SentBack> = store.Table(),    // by proposal and edition
+
+  // By proposal and number.
+  pub seals: store.Table<(Text, Int), Seal, store.InMemory, SealIndexes> = store.Table(),
 
   // By proposal and number. One that has never been amended has no row here.
   pub editions: store.Table<(Text, Int), Edition, store.InMemory, EditionIndexes> = store.Table(),

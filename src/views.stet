@@ -49,7 +49,7 @@ fn step_view(proposal: Proposal, step: Step) -> StepView {
 
 pub data SealView { number: Int, stands: Bool, seal: format.Flat<Seal> }
 
-fn seal_view(proposal: Proposal, number: Int, seal: Seal) -> SealView {
+pub fn seal_view(proposal: Proposal, number: Int, seal: Seal) -> SealView {
   SealView { number, stands: proposal.route.counts(number), seal: format.Flat(seal) }
 }
 

@@ -1,0 +1,142 @@
+// Scenes in which people list the seals that they've given.
+import server/scenarios { Reply, anonymous, kill, start, wait }
+import ./edition { Amendment }
+import ./house { million }
+import ./scene { House, answer, refusal, with_house }
+
+with scenarios
+
+// Sato's sale goes to Suzuki, then Ito and Noda, and then Kato.
+fn House.submit_sale(self) -> Text { @submit(house.sale(200 * million)) }
+
+fn with_sale(scene: fn(House, Text)) { with_house(firm => scene(firm, firm.submit_sale())) }
+
+// Approves it later than any seal so far.
+fn House.approve(self, name: Str, id: Str, post: Str, edition: Int = 1) {
+  wait(1s)
+  expect @seal(name, id, post, :approval, edition).status() == 201
+}
+
+fn House.seals_of(self, name: Str, query: Str = "") -> Reply { @by(name).get("/seals{query}") }
+
+// The proposal's id and the seal's number, for each entry of a page.
+fn listed(reply: Reply) -> List<(Text, Int)> {
+  List.filled_by(reply.int_at("seals.size"), at => {
+    (reply.text_at("seals.{at}.proposal.id"), reply.int_at("seals.{at}.seal.number"))
+  })
+}
+
+const no_seals = `{"seals":[]}`
+
+test "each person's list has their own seals, and what has become of the proposal" {
+  with_sale((firm, id) => {
+    firm.approve("suzuki", id, "plate-chief")
+    firm.approve("ito", id, "steel-manager")
+
+    own = firm.seals_of("suzuki")
+    expect listed(own) == [(id, 1)] and own.json_at("seals.0.seal.stands") == "true"
+    expect own.text_at("seals.0.seal.held.id") == "plate-chief"
+    expect own.text_at("seals.0.proposal.title") == "Plate"
+    expect own.text_at("seals.0.proposal.status") == "circulating"
+    expect own.json_at("seals.0.seal") == firm.show(id).json_at("seals.0")
+    expect own.json_at("seals.0.proposal") == firm.office.get("/proposals").json_at("proposals.0")
+    expect not own.contains("proposal_id")
+
+    expect listed(firm.seals_of("ito")) == [(id, 2)]
+    expect firm.seals_of("kato").body == no_seals and firm.office.get("/seals").body == no_seals
+    expect anonymous().get("/seals").status() == 401
+
+    firm.approve("noda", id, "credit-manager")
+    firm.approve("kato", id, "metals-director")
+    expect firm.seals_of("suzuki").text_at("seals.0.proposal.status") == "approved"
+  })
+}
+
+test "a proxy's seal is in their own list, and sending back is in nobody's" {
+  with_sale((firm, id) => {
+    firm.approve("ono", id, "plate-chief")
+    expect firm.send_back("noda", id, "credit-manager").status() == 201
+
+    own = firm.seals_of("ono")
+    expect listed(own) == [(id, 1)] and own.text_at("seals.0.proposal.status") == "returned"
+    expect own.text_at("seals.0.seal.held.id") == "plate-supervisor"
+    expect own.text_at("seals.0.seal.capacity") == "proxy"
+    expect own.text_at("seals.0.seal.for_post.id") == "plate-chief"
+    expect firm.seals_of("suzuki").body == no_seals and firm.seals_of("noda").body == no_seals
+  })
+}
+
+test "early approvals, objections and rejections are listed" {
+  with_sale((firm, id) => {
+    expect firm.approve_early("mori", id, "president", "It sails today").status() == 201
+    wait(1s)
+    expect firm.seal("noda", id, "credit-manager", :objection).status() == 201
+
+    early = firm.seals_of("mori")
+    expect listed(early) == [(id, 1)] and early.json_at("seals.0.seal.is_early") == "true"
+    expect early.text_at("seals.0.seal.comment") == "It sails today"
+
+    objected = firm.seals_of("noda")
+    expect objected.text_at("seals.0.seal.kind") == "objection"
+    expect objected.text_at("seals.0.proposal.status") == "under_review"
+    expect objected.json_at("seals.0.proposal.has_objection") == "true"
+
+    second = firm.submit_sale()
+    firm.approve("suzuki", second, "plate-chief")
+    expect firm.seal("noda", second, "credit-manager", :rejection).status() == 201
+    both = firm.seals_of("noda")
+    expect listed(both) == [(second, 2), (id, 2)]
+    expect both.text_at("seals.0.seal.kind") == "rejection"
+    expect both.text_at("seals.1.seal.kind") == "objection"
+  })
+}
+
+test "the newest seal comes first, and a new one doesn't disturb the next page" {
+  with_house(firm => {
+    (a, b, c, d) = (firm.submit_sale(), firm.submit_sale(), firm.submit_sale(), firm.submit_sale())
+    for id in [b, c, a] { firm.approve("suzuki", id, "plate-chief") }
+    first = firm.seals_of("suzuki", "?limit=2")
+    expect listed(first) == [(a, 1), (c, 1)]
+
+    firm.approve("suzuki", d, "plate-chief")
+    second = firm.seals_of("suzuki", "?limit=2&from={first.text_at("next")}")
+    expect listed(second) == [(b, 1)] and not second.contains(`"next"`)
+
+    kill()
+    start([])
+    expect listed(firm.seals_of("suzuki")) == [(d, 1), (a, 1), (c, 1), (b, 1)]
+    expect firm.seals_of("suzuki", "?limit=0").status() == 400
+  })
+}
+
+test "the list follows its owner to another post, and is refused to someone with none" {
+  with_sale((firm, id) => {
+    firm.approve("suzuki", id, "plate-chief")
+    transfer = [house.vacate("plate-chief"), house.appoint("pipe-chief", "suzuki")]
+    expect firm.reorganize(transfer).status() == 201
+
+    own = firm.seals_of("suzuki")
+    expect listed(own) == [(id, 1)] and own.json_at("seals.0.seal.stands") == "true"
+    expect own.text_at("seals.0.seal.held.id") == "plate-chief"
+    expect refusal(firm.seals_of("endo")) == "403 no_post"
+  })
+}
+
+test "someone who can no longer read a proposal is shown their seal, and only the proposal's id" {
+  with_sale((firm, id) => {
+    firm.approve("suzuki", id, "plate-chief")
+    transfer = [house.appoint("plate-chief", "endo"), house.appoint("pipe-chief", "suzuki")]
+    expect firm.reorganize(transfer).status() == 201
+    expect firm.send_back("ito", id, "steel-manager").status() == 201
+    expect firm.amend("sato", id, Amendment { ..answer, title: "Secret" }).status() == 201
+    expect firm.by("suzuki").get("/proposals/{id}").status() == 404
+
+    own = firm.seals_of("suzuki")
+    expect own.int_at("seals.size") == 1 and own.json_at("seals.0.seal.stands") == "false"
+    expect own.json_at("seals.0")
+      == "\{\"seal\":{firm.show(id).json_at("seals.0")},\"proposal_id\":\"{id}\"}"
+
+    expect firm.reorganize([house.appoint("plate-chief", "suzuki")]).status() == 201
+    expect firm.seals_of("suzuki").text_at("seals.0.proposal.title") == "Secret"
+  })
+}
