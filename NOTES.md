@@ -55,8 +55,8 @@
   those that it adds have to exist today. An eleventh, or a null, gets 400, as at submission. A note
   that's blank or missing gets 422 `needs_comment`.
 - Only an amendment's revision has an `edition`.
-- In `GET /seals`, an empty `stands=` gets 400. A `from` out of someone else's list gives the
-  caller's own first page.
+- In `GET /seals`, `stands` is exactly `true` or `false`, so `1` or an empty value gets 400. A
+  `from` out of someone else's list gives the caller's own first page.
 - Someone who holds several posts on a route keeps the decision, or else a check of the highest
   rank, in a review too. Of the unsealed ones of that rank they keep the last listed, unless keeping
   another gets more checks staffed. The rest go to a permitted proxy, or else to the nearest senior

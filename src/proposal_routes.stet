@@ -10,7 +10,7 @@ import ./edition { Amendment, Description, Return, TooManyDepartments }
 import ./paging { Paging }
 import ./proposal { Proposal, Status, Title }
 import ./refusal { Refusal }
-import ./register { Register }
+import ./register { Register, SealFilter }
 import ./reorganize
 import ./seal { Emergency, Stamp }
 import ./state { State, database }
@@ -150,8 +150,13 @@ fn inbox(caller: SignedIn<Text>, request: Request, paging: Paging) -> Proposals 
   })
 }
 
-fn list_seals(caller: SignedIn<Text>, request: Request, paging: Paging) -> Register {
-  database.read(request, state => register.page(state, caller, paging))
+fn list_seals(
+  caller: SignedIn<Text>,
+  request: Request,
+  filter: SealFilter,
+  paging: Paging,
+) -> Register {
+  database.read(request, state => register.page(state, caller, filter, paging))
 }
 
 fn add_seal(caller: SignedIn<Text>, request: Request, id: Str, stamp: Stamp) -> Response {

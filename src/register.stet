@@ -12,15 +12,22 @@ pub data Entry { seal: SealView, proposal: Summary? = none, proposal_id: Text? =
 pub data Register { seals: List<Entry>, next: Text? }
 pub Register is Json
 
+// A query's Bool would also take 1, on and yes.
+pub type TrueOrFalse = Text where it is "true" | "false", "must be true or false"
+
+pub data SealFilter { stands: TrueOrFalse? }
+pub SealFilter is http.Query { null_is_none = false }
+
 // Lists the newest first. Ties go by the seals' keys, so the newer proposal and then the higher
 // number comes first. Nothing in that order ever changes, so no seal can move past a cursor.
-pub fn page(state: State, caller: SignedIn<Text>, paging: Paging) -> Register {
+pub fn page(state: State, caller: SignedIn<Text>, filter: SealFilter, paging: Paging) -> Register {
   chart = state.chart()
   viewer = access.viewer_for(chart, caller)
   rows = state.seals.all_by(it => it.given).under(viewer.id).reversed()
   found = rows.page(paging.from, paging.limit, ((id, number), seal) => {
     proposal = state.proposals.get(id) else panic("a proposal is never removed")
     shown = views.seal_view(proposal, number, seal)
+    if filter.stands is some(wanted) and shown.stands != (wanted == "true") { return none }
     if viewer.may_read(chart, proposal) {
       Entry { seal: shown, proposal: views.summary(chart, id, proposal) }
     } else {

@@ -66,6 +66,36 @@ test "a proxy's seal is in their own list, and sending back is in nobody's" {
   })
 }
 
+test "a lapsed seal is listed with the latest edition, and `stands` picks those that stand or not" {
+  with_sale((firm, id) => {
+    firm.approve("suzuki", id, "plate-chief")
+    expect firm.send_back("ito", id, "steel-manager").status() == 201
+    raise = Amendment { ..answer, title: "Thick plate", amount_yen: 300 * million }
+    expect firm.amend("sato", id, raise).status() == 201
+    firm.approve("suzuki", id, "plate-chief", edition: 2)
+
+    own = firm.seals_of("suzuki")
+    expect listed(own) == [(id, 2), (id, 1)]
+    expect own.int_at("seals.0.seal.edition") == 2 and own.json_at("seals.0.seal.stands") == "true"
+    expect own.int_at("seals.1.seal.edition") == 1 and own.json_at("seals.1.seal.stands") == "false"
+    for at in 0..2 {
+      expect own.text_at("seals.{at}.proposal.title") == "Thick plate"
+      expect own.int_at("seals.{at}.proposal.deal.amount_yen") == 300 * million
+    }
+
+    expect listed(firm.seals_of("suzuki", "?stands=true")) == [(id, 2)]
+    expect listed(firm.seals_of("suzuki", "?stands=false")) == [(id, 1)]
+    expect not firm.seals_of("suzuki", "?stands=true&limit=1").contains(`"next"`)
+  })
+}
+
+test "`stands` is just true or false" {
+  with_house(firm => {
+    others: List<Text> = ["maybe", "", "1", "0", "on", "off", "yes", "TRUE", "null", "true%20"]
+    expect others.filter(it => firm.seals_of("suzuki", "?stands={it}").status() != 400) == []
+  })
+}
+
 test "early approvals, objections and rejections are listed" {
   with_sale((firm, id) => {
     expect firm.approve_early("mori", id, "president", "It sails today").status() == 201
