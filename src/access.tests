@@ -3,8 +3,9 @@
 import server/scenarios { anonymous }
 import server/two_worlds
 import ./checks { Deal }
+import ./edition { Amendment }
 import ./house { million }
-import ./scene { House, found_house, with_server }
+import ./scene { House, answer, found_house, with_server }
 
 with scenarios
 
@@ -42,7 +43,10 @@ fn House.page_through(self, name: Str, path: Str) {
 
 // Asks for what made-up requests wouldn't: later pages, and seals that name the route's own posts.
 fn House.pry(self, name: Str, id: Str) {
-  for path in ["/proposals", "/inbox", "/proposals/{id}/revisions"] { @page_through(name, path) }
+  for path in ["/proposals", "/inbox", "/seals", "/proposals/{id}/revisions"] {
+    @page_through(name, path)
+  }
+
   for post in ["plate-chief", "president", "pipe-chief"] {
     _ = @seal(name, id, post)
     _ = @seal(name, id, post, :concurrence)
@@ -93,5 +97,27 @@ test "someone who is transferred away can't tell what becomes of a proposal" {
     )
 
     for name in ["suzuki", "ueda"] { firm.pry(name, id) }
+  })
+}
+
+test "someone whose seal lapsed after their transfer can't tell what becomes of the proposal" {
+  set_time_limit(5m)
+  two_worlds.run(with_server, worlds => {
+    firm = small_house()
+    id = firm.submit(house.sale(10 * million))
+    expect firm.seal("suzuki", id, "plate-chief").status() == 201
+
+    swap = [house.appoint("plate-chief", "endo"), house.appoint("pipe-chief", "suzuki")]
+    expect firm.reorganize(swap).status() == 201
+    expect firm.send_back("mori", id, "president").status() == 201
+    expect firm.amend("sato", id, Amendment { ..answer, amount_yen: 20 * million }).status() == 201
+    _ = worlds.secretly_either(
+      owner: firm.by("sato"),
+      outsiders: [firm.by("suzuki")],
+      () => firm.approve_early("mori", id, "president", edition: 2),
+      () => firm.seal("endo", id, "plate-chief", :rejection, edition: 2),
+    )
+
+    firm.pry("suzuki", id)
   })
 }

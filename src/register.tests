@@ -1,5 +1,6 @@
 // Scenes in which people list the seals that they've given.
-import server/scenarios { Reply, anonymous, kill, start, wait }
+import tasks
+import server/scenarios { Reply, anonymous, kill, move_clock, start, wait }
 import ./edition { Amendment }
 import ./house { million }
 import ./scene { House, answer, refusal, with_house }
@@ -168,5 +169,91 @@ test "someone who can no longer read a proposal is shown their seal, and only th
 
     expect firm.reorganize([house.appoint("plate-chief", "suzuki")]).status() == 201
     expect firm.seals_of("suzuki").text_at("seals.0.proposal.title") == "Secret"
+  })
+}
+
+test "a senior's seal is in their own list, and not in the holder's" {
+  with_house(firm => {
+    expect firm.reorganize([house.appoint("credit-manager", "sato")]).status() == 201
+    id = firm.submit_sale()
+    firm.approve("suzuki", id, "plate-chief")
+    firm.approve("mori", id, "credit-manager")
+
+    own = firm.seals_of("mori")
+    expect listed(own) == [(id, 2)] and own.text_at("seals.0.seal.capacity") == "senior"
+    expect firm.seals_of("sato").body == no_seals
+  })
+}
+
+// Follows `next` from this page to the last, one entry at a time.
+fn House.read_on(self, name: Str, first: Reply) -> List<(Text, Int)> {
+  var page = first, entries = listed(first)
+  while page.contains(`"next"`) {
+    page = @seals_of(name, "?limit=1&from={page.text_at("next")}")
+    entries += listed(page)
+  }
+
+  entries
+}
+
+test "in a tie, the newer proposal comes first, and then the higher number" {
+  with_house(firm => {
+    (a, b, c, d) = (firm.submit_sale(), firm.submit_sale(), firm.submit_sale(), firm.submit_sale())
+    move_clock(-50s)  // The store's time stands still until the clock has caught up.
+    for id in [b, d, a] { firm.approve("suzuki", id, "plate-chief") }
+    expect firm.send_back("ito", b, "steel-manager").status() == 201
+    expect firm.amend("sato", b, Amendment { ..answer, title: "Thick plate" }).status() == 201
+    firm.approve("suzuki", b, "plate-chief", edition: 2)
+
+    whole = firm.seals_of("suzuki")
+    expect listed(whole) == [(d, 1), (b, 2), (b, 1), (a, 1)]
+    expect whole.text_at("seals.0.seal.sealed_at") == whole.text_at("seals.3.seal.sealed_at")
+
+    // A seal that's given between two pages may be the newest, tie with the rest or be the oldest.
+    first = firm.seals_of("suzuki", "?limit=2")
+    jump = each(1h, 0s, -1h)
+    move_clock(jump)
+    firm.approve("suzuki", c, "plate-chief")
+    expect firm.read_on("suzuki", first) == listed(whole) + if jump < 0s { [(c, 1)] } else { [] }
+  })
+}
+
+test "paging gives each seal once while its owner and others are sealing" {
+  with_house(firm => {
+    ids = List.filled_by(4, _ => firm.submit_sale())
+    for id in ids[..3] { firm.approve("suzuki", id, "plate-chief") }
+    earlier = listed(firm.seals_of("suzuki"))
+
+    wait(1s)
+    lists = simulate(only: [], () => tasks.map_index(3, turn => {
+      if turn == 1 {
+        expect firm.seal("suzuki", ids[3], "plate-chief").status() == 201
+      }
+
+      if turn == 2 {
+        expect firm.seal("ito", ids[0], "steel-manager").status() == 201
+      }
+
+      firm.read_on("suzuki", firm.seals_of("suzuki", "?limit=1"))
+    }))
+
+    later = [(ids[3], 1)] + earlier
+    expect lists[1] == later and lists.all(it => it == earlier or it == later)
+  })
+}
+
+test "a cursor from someone else's list, or a made-up one, gives the caller's own first page" {
+  with_house(firm => {
+    (a, b) = (firm.submit_sale(), firm.submit_sale())
+    for id in [a, b] {
+      firm.approve("suzuki", id, "plate-chief")
+      firm.approve("ito", id, "steel-manager")
+    }
+
+    for (name, other) in [("suzuki", "ito"), ("ito", "suzuki"), ("kato", "ito")] {
+      for from in [firm.seals_of(other, "?limit=1").text_at("next"), "nonsense"] {
+        expect firm.seals_of(name, "?from={from}").body == firm.seals_of(name).body
+      }
+    }
   })
 }
