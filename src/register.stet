@@ -1,8 +1,11 @@
 // The register of a person's seal (natsuinbo), which lists every use that they've made of it.
 import json { Json }
 import server/http { SignedIn }
-import ./access
+import ./access { Viewer }
+import ./chart { Chart }
 import ./paging { Paging }
+import ./proposal { Proposal }
+import ./seal { Seal }
 import ./state { State }
 import ./views { SealView, Summary }
 
@@ -26,14 +29,38 @@ pub fn page(state: State, caller: SignedIn<Text>, filter: SealFilter, paging: Pa
   rows = state.seals.all_by(it => it.given).under(viewer.id).reversed()
   found = rows.page(paging.from, paging.limit, ((id, number), seal) => {
     proposal = state.proposals.get(id) else panic("a proposal is never removed")
-    shown = views.seal_view(proposal, number, seal)
-    if filter.stands is some(wanted) and shown.stands != (wanted == "true") { return none }
-    if viewer.may_read(chart, proposal) {
-      Entry { seal: shown, proposal: views.summary(chart, id, proposal) }
-    } else {
-      Entry { seal: shown, proposal_id: id }
-    }
+    stands = proposal.route.counts(number)
+    if filter.stands is some(wanted) and stands != (wanted == "true") { return none }
+    entry_for(chart, viewer, id, proposal, number, seal)
   })
 
   Register { seals: found.items, next: found.next }
+}
+
+fn entry_for(
+  chart: Chart,
+  viewer: Viewer,
+  id: Str,
+  proposal: Proposal,
+  number: Int,
+  seal: Seal,
+) -> Entry {
+  // A proof can't see which rows a page of an index has, so this is checked on every call.
+  require seal.owner == viewer.id
+
+  // The seal is shown as it is, and stands just if it's on the route.
+  claim result.seal.number == number and result.seal.seal.value == seal
+  claim result.seal.stands
+    == any step in proposal.route.steps { step.progress is :sealed(_, it) and it == number }
+
+  // A reader is shown the proposal, and anyone else only its id.
+  claim if viewer.may_read(chart, proposal) {
+    result.proposal is some(summary) and summary.id == id
+  } else {
+    result.proposal is none and result.proposal_id is some(it) and it == id
+  }
+
+  shown = views.seal_view(proposal, number, seal)
+  if not viewer.may_read(chart, proposal) { return Entry { seal: shown, proposal_id: id } }
+  Entry { seal: shown, proposal: views.summary(chart, id, proposal) }
 }
