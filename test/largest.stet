@@ -1,7 +1,7 @@
 // Runs the built server at its limits: the largest chart, with as many open proposals as it takes,
 // each on the longest route and with the longest names. It then reorganizes them all, at once and
-// on a schedule, and checks that the result outlasts a kill. Last, it takes one to edition 10, and
-// sends the rest back.
+// on a schedule, and checks that the result outlasts a kill. Last, one head seals them all, one is
+// taken to edition 10 and the rest are sent back, and that head lists their seals.
 //
 // PROGRAM is the server, and URL is the address that it will listen on.
 import exec
@@ -14,6 +14,7 @@ import /src/changes { Appoint, Change, Merge, OnePost, SetDealType, SetDepartmen
 import /src/chart { Id, Name, Proxies, Rank }
 import /src/checks { Deal }
 import /src/edition { Amendment, Return }
+import /src/seal { Stamp }
 
 const password = "a long password"
 const clerk_count = 11  // Ten of them fill the house's quota.
@@ -23,6 +24,8 @@ data Session is Json { token: Text }
 data Invitation is Json { id: Text, name: Text, code: Text }
 data Saved is Json { id: Text, stage: Text = "" }
 data Page is Json { proposals: List<Saved>, next: Text? }
+data Entry is Json { proposal: Saved }
+data Register is Json { seals: List<Entry>, next: Text? }
 
 fn start() -> exec.Child {
   program = settings.program("PROGRAM") else panic("PROGRAM isn't set")
@@ -177,6 +180,38 @@ fn fill_quotas(clerks: [web.Client]) {
   if submit(clerks[0]).status() != some(409) { panic("the house went over its quota") }
 }
 
+// Has the head of a consulted department approve every proposal, and returns that head.
+fn seal_all(office: web.Client) -> web.Client {
+  head = join(office, office.post_json<Invitation>("/people", `{"name":"side2"}`))
+  stamp = Stamp { post: long_id("side2"), kind: :approval, comment: "鋼".repeat(1_000) }
+  loop {
+    page = head.get_json<Page>("/inbox?limit=200")
+    for it in page.proposals {
+      _ = head.post("/proposals/{it.id}/seals", :json(json.encode(stamp)))
+    }
+
+    if page.next is none { return head }
+  }
+}
+
+// Each of the 2,000 seals is listed once, and only the one on the amended proposal has lapsed.
+fn check_register(head: web.Client, amended: Str) {
+  var ids = Set<Text>(), from = ""
+  loop {
+    page = head.get_json<Register>("/seals?limit=200&from={from}")
+    for it in page.seals {
+      if ids.has(it.proposal.id) { panic("a seal is listed twice") }
+      ids.add(it.proposal.id)
+    }
+
+    from = page.next else break
+  }
+
+  if ids.size != 2_000 { panic("a seal isn't listed") }
+  [lapsed] = head.get_json<Register>("/seals?stands=false").seals else panic("one seal has lapsed")
+  if lapsed.proposal.id != amended { panic("the wrong seal is listed as lapsed") }
+}
+
 fn send_back(head: web.Client, id: Str, edition: Int) {
   sent = Return { post: long_id("line1"), comment: "鋼".repeat(1_000), edition }
   _ = head.post("/proposals/{id}/return", :json(json.encode(sent)))
@@ -244,8 +279,10 @@ fn main() {
     panic("a revision is lost")
   }
 
+  sealer = seal_all(office)
   send_all_back(office, clerks[clerk_count - 1], newest)
   vacate_clerks(office)
+  check_register(sealer, newest)
   editions = json.parse(office.get("/proposals/{newest}/editions").body).at("editions")
   if editions.items().count() != 10 { panic("an edition is lost") }
 
