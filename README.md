@@ -112,6 +112,7 @@ retried with an `idempotency-key` header. A list that has a `next` goes on at `?
 | `GET /proposals/:id`, `GET /proposals/:id/revisions` | its readers | |
 | `GET /proposals/:id/editions` | its readers | Lists them all, oldest first |
 | `GET /inbox` | any post's holder | Lists what the caller can seal or amend now |
+| `GET /seals` | any post's holder, secretariat | `stands`?. Lists the seals that the caller has given |
 | `POST /proposals/:id/seals` | a step's candidates | `post` (the step's), `kind`, `comment`?, `edition`? |
 | `POST /proposals/:id/early-approval` | the decider or above | `post` (the caller's), `reason`, `edition`? |
 | `POST /proposals/:id/return` | a step's candidates | `post` (the step's), `comment`, `keep_seals`?, `edition`? |
@@ -132,6 +133,13 @@ it's left out, and any but the current one gets 409 `stale_edition`. In the list
 `number`, `title`, `description`, `deal`, `note`, `made_at` and any `sent_back`. That has `owner`,
 `held`, `capacity`, `for_post`, `comment`, `keep_seals` and `sent_at`, and the proposal shows it too
 while it's `returned`.
+
+`GET /seals` is the register of the caller's own seal (*natsuinbo*). Each of its `seals` has the
+`seal` as its proposal shows it, and the `proposal` as `GET /proposals` does. If the caller is no
+longer one of its readers, there's just a `proposal_id` in place of that. A proxy's or a senior's
+seal is listed for whoever gave it. The newest `sealed_at` comes first, and in a tie the newer
+proposal, and then the higher `number`. `stands=true` or `stands=false` lists only those that stand,
+or that have lapsed.
 
 | A change's `type` | Fields | What it does |
 |-|-|-|
@@ -204,10 +212,15 @@ saved.
 - Looking a proposal up by its id succeeds for its readers, and for nobody else. Anyone else gets
   the very refusal that they'd get if it didn't exist. Looking it up to amend it succeeds only for
   its drafter.
+- An entry in a list of seals has the seal that it was made from, and says that it `stands` just if
+  it's on the proposal's route. It has a summary for the proposal's readers, and for nobody else.
+  Finding the seals and their proposals is only tested.
 
 **Checked on every change,** which isn't saved if it fails: only the secretariat changes the chart,
 except as a scheduled order falls due; and only a reorganization or a new amount takes a check off a
 route.
+
+**Checked on every request** for a list of seals: each one that's shown is the caller's own.
 
 **Only tested,** by examples, generated histories, simulated crashes and the built server at its
 limits:
@@ -227,9 +240,12 @@ limits:
 - That a reset is shown with its time, and ends the old password, sessions and codes. That an
   invitation can't open an account that has a password, and that a new account for the secretariat
   shuts the earlier ones.
+- That a person's list has all of their seals, old ones too, in order and as `stands` asks, and that
+  paging gives none twice while they go on sealing.
 - That a valid request is accepted, and that a route which isn't stalled can be finished.
 - That a reply shows what was saved, and that an acknowledged write outlasts a crash.
 - That no reply to an outsider depends on a proposal that they have no part in. Each scene is played
   with it and without it, and all their replies are compared, including lists, pages, the inbox,
-  revisions, editions and refusals. That leaves out how long a reply takes, and the house's limit on
-  open proposals (see NOTES.md).
+  seals, revisions, editions and refusals. That leaves out how long a reply takes, and the house's
+  limit on open proposals (see NOTES.md). Someone who sealed it and is now an outsider still sees
+  that seal, and nothing of what happens to the proposal.
