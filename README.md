@@ -123,10 +123,13 @@ A reset is for a lost or stolen password. The secretariat could use its code its
 as that person. So `GET /people` gives each person's `resets`, the time of every one, oldest first.
 That records the risk, and doesn't remove it.
 
-A proposal's readers are its drafter, those on its route, the heads of its line and the secretariat.
-Its `status` is `circulating`, `returned`, `under_review`, `approved`, `rejected` or `withdrawn`. A
-seal's `kind` is `approval` or `rejection`, or in a review `concurrence` or `objection`. A rejection
-or an objection needs a comment.
+A proposal's readers are the secretariat and, while they hold any post: its drafter, the people and
+proxies that its route names, whoever holds one of the route's posts today, and today's head of its
+department and every head above, up to the president.
+
+A proposal's `status` is `circulating`, `returned`, `under_review`, `approved`, `rejected` or
+`withdrawn`. A seal's `kind` is `approval` or `rejection`, or in a review `concurrence` or
+`objection`. A rejection or an objection needs a comment.
 
 A proposal shows its current `edition`, and a seal the one that it was given on. A request's is 1 if
 it's left out, and any but the current one gets 409 `stale_edition`. In the list, an edition has its
@@ -164,19 +167,18 @@ finish: one that panics saves nothing, and it's only tested that none does.
   time, type of deal or proposing department.
 - No edition or record of sending back is rewritten or removed. A title, a description or a deal
   changes only as a `returned` proposal gets its next edition, which removes no department.
-- A new seal has its proposal's current edition. It outlasts an amendment only if the amount is the
-  same, and the wording is too or the proposal was last sent back with `keep_seals`. A seal that has
-  lapsed never counts again.
-- A seal has its caller and the time. It has the post that they hold and the one that they answer
-  for, as the chart has them at that moment. Its capacity is true: they hold that post, hold one of
-  its proxies, or head a department at a higher rank. The same goes for a record of sending
-  back. †
+- A new seal is for its proposal's current edition. A new amount makes every seal lapse, and so does
+  new wording unless the proposal was last sent back with `keep_seals`. A seal that has lapsed never
+  counts again.
+- A seal records who gave it and when, the post that they held and the post that they answered for,
+  as the chart had them at that moment. It says truly whether they acted as that post's holder, as
+  its proxy, or as a department's head of higher rank. So does a record of sending back. †
 - Each new seal goes on its proposal's route, and each sealed step has a saved seal with that
   number, owner, posts and capacity. †
 - No account answers for two checks of a route, and the drafter's answers for none. The same goes
-  for the saved seals that stand. †
-- After a reorganization, no open proposal waits on a post that isn't in the chart. Nor does it wait
-  on a holder, a proxy or a senior who has lost their post, or whose post has lost that capacity.
+  for the saved seals that stand. Giving each person just one account is up to the secretariat. †
+- After a reorganization, no open proposal waits on a post that isn't in the chart, or on someone
+  who is no longer that post's holder, proxy or senior. A check may be left with nobody, though.
 - A reorganization adds an explanation to each open proposal, and none is rewritten or removed.
 - The record of a reset is never rewritten or removed, and the change that clears a password adds
   one.
@@ -187,28 +189,32 @@ saved.
 
 **Proved of the functions that decide.** That the handlers call them is only tested.
 
-- A route is derived with a deciding post in the deal's own line, of at least the rank that the
-  amount calls for. It has each head below that one, unless they're the drafter, and the head of
-  every department that has to be consulted.
+- A deal is decided by its department's head or a head above them, of at least the rank that the
+  amount calls for. Its route has each head on the way up, unless they're the drafter, and the head
+  of every department that has to be consulted.
 - Nobody is listed twice among a step's candidates.
 - A seal has the kind, the comment, the post and the edition that its owner asked for. A record of
   sending back has the comment, the post and the `keep_seals` that its owner asked for.
 - Sending back changes only the status, and a `returned` proposal takes no seal.
 - An amendment has the title, description, amount and departments that were asked for. Its route is
-  the one derived from the new deal and today's chart, with someone for every check. Its explanation
-  has each seal that stood, and says `stands` of just those that are still on the route.
-- An ordinary seal approves a proposal only if it's an approval for the deciding post, and leaves no
-  check unsealed. A proposal that's `approved` has a seal on every step.
-- An early approval takes a head of the deal's own line, of at least the deciding post's rank, and
-  its seal says so. It seals no other step, and takes no post off a route that was derived from
-  today's chart.
-- A reorganization takes no post off a route if the deal still calls for it. After an early
-  approval, the route has every consultation, and the line below the rank that approved. Both go by
-  the chart and the tiers as they are now, so a reorganization can end a review (see NOTES.md).
-- Revising a route doesn't decide a circulating proposal or undo an early approval, and leaves a
-  `returned` one so. It keeps a seal only for the same post, at the same rank and in the same
-  department. Its explanation has each seal that stood, and says `stands` of just those that are
-  still on the route.
+  the one derived from the new deal and today's chart, with someone for every check.
+- Unless it's approved early, a proposal is approved only by an approval for the deciding post, once
+  every other check is sealed. One that's `approved` has a seal on every step, though after an early
+  approval some may be objections.
+- Only the deciding post's holder or a head above them approves early, and their seal says that it
+  was early. It seals no other step, and takes no check off an up-to-date route.
+- After an early approval, the route has every consultation, and each post of the line that ranks
+  below the approver. The line ends at the usual decider, so a head between them and the approver
+  owes no review, unless they're consulted.
+- A reorganization takes no post off a route if the deal still calls for it. That goes by the new
+  chart and tiers, so a reorganization can end a review that was never given (see NOTES.md).
+- A reorganization doesn't decide a circulating proposal, undo an early approval or put a `returned`
+  proposal back into circulation.
+- Until a proposal is decided, a seal stands after a reorganization only if its post is still on the
+  route, at the same rank and in the same department. During a review that's only tested, and the
+  early approval itself stands whatever becomes of its post.
+- The explanation of a reorganization or an amendment has each seal that stood, and says `stands` of
+  just those that are still on the route.
 - Looking a proposal up by its id succeeds for its readers, and for nobody else. Anyone else gets
   the very refusal that they'd get if it didn't exist. Looking it up to amend it succeeds only for
   its drafter.
@@ -229,9 +235,10 @@ limits:
 - That a route has no post that it doesn't need, and that lower ranks go first.
 - Who is chosen as a proxy or a senior: that the tier permits the proxy, and that the senior is in
   the line above.
-- That a route has as many checks staffed as the rules allow, in whatever order they're listed.
-  Routes of up to six checks are compared with a search of every way. Nor is one stalled if each of
-  its posts has a different holder, none of whom drafted it or approved it early in another post.
+- That a new or revised route has as many checks staffed as the rules allow, in whatever order
+  they're listed. Routes of up to six checks are compared with a search of every way. Nor is one
+  stalled if each of its posts has a different holder, none of whom drafted it or approved it early
+  in another post.
 - That a seal isn't lost needlessly, and the reason that's given when it lapses.
 - That a drafter belongs to the proposing department and keeps to the daily limit, and who may
   withdraw a proposal.
