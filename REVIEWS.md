@@ -76,3 +76,76 @@ README.md or NOTES.md allows each of these, but they could hurt someone.
   that were sampled all outlasted a kill. Paging gave each proposal and seal once, and an outsider
   got an empty page with no `next`.
 - Not tried: a full disk or memory, damaged files, and a clock that's set back.
+
+## 2027-01-07, a second review, of be869f7
+
+The code is the same as above, so bugs 1 to 3 are still open. This review looked where that one
+didn't. Each result was seen on the built server.
+
+### Bugs, worst first
+
+Neither loses data or lets one person satisfy two checks.
+
+**4. A scheduled reorganization can stop the whole house, with memory sized as README.md says.**
+
+- Input: a house like that of test/largest.stet, with 2,000 open proposals on routes of 28 checks,
+  three proxies for each, the longest ids and names, and no descriptions. Start it with
+  `STET_MEMORY=256M`. The server logs that it uses 82 to 85 MB, a third of that. Schedule an order
+  that vacates one clerk's post, for a second later.
+- Right answer: it takes effect, usually in under a second, as NOTES.md says. The house is within
+  every limit, and README.md asks only that the data be under half of the memory.
+- What it did: the order got 201, and was still `scheduled` 200 s after its time, and after a
+  restart. Every seal and submission that was tried got 503 `reorganizing`, while `/healthz` said
+  `ok`. The clerk who should have lost their post could still read and withdraw proposals. The log
+  said that the job "ran out of memory". The same order with no `effective_at` got 507
+  `over_memory`, so nobody can be transferred or dismissed at all.
+- It failed up to 400M, where the data is a fifth of the memory. An order went through at 450M.
+  Canceling the order let people seal again, and a start with 512M carried it out.
+- Ordinary proposals meet it only near the half: 7,000 closed and 1,990 open ones, of five checks
+  each, take 29 MB. They stuck in the same way at 56M, which is just past it, and worked at 64M.
+
+**5. Someone who has lost their last post is still sent a proposal, if they repeat a write.** This
+one is small, since they get only the reply that they were sent before, and only for a day.
+
+- Input: Sato submits a `sale` of 200 million for `plate`. Suzuki approves it, with an
+  `idempotency-key`. Vacate `plate-chief`. Suzuki sends the same request again.
+- Right answer: a reply without the proposal. NOTES.md says that someone who holds no post "can't
+  read or do anything with a proposal", and Suzuki's `GET` of it does get 403 `no_post`.
+- What it did: 201, with the whole proposal, including its description and amount.
+
+### For the owner to decide
+
+README.md or NOTES.md allows each of these, but they could hurt someone.
+
+- **Should a start fail if it can't replace a stolen secretariat's account?** The old account invited
+  someone called `office2`. A start with `ADMIN_NAME=office2` then served as usual, and the old
+  session kept all its powers. So did a start with a new name and a short or common password. The
+  only sign is a warning in the log.
+- **May a drafter shed the department that sent a proposal back?** Noda sent back a sale of 50 million
+  for Credit. Sato made it 49,999,999 yen, and Suzuki and Ito approved it. Noda got 404 from the
+  amendment on, and so can't learn what became of it.
+- **Should an early approver be told that they'll stall the review?** With `legal-manager` vacant,
+  Mori sealed for it as the senior, and then approved early. That seal lapsed, and nobody was left
+  to review for Legal. The proposal can't be finished or withdrawn until the chart changes.
+- **Should orders count in README.md's advice on memory?** Each one adds an explanation to every open
+  proposal for good, even if it changes nothing for them. With 2,000 open, 250 orders that changed
+  nothing took the server from 18 MB to 78 MB.
+
+### What was tried, and found right
+
+- A full disk: writes got 507, reads went on, and an order that fell due meanwhile took effect once
+  there was room. With memory full, writes got 507 and logins 503, and a withdrawal still worked.
+- Each data file cut short, removed or with a bit flipped, after a kill and after a clean stop. The
+  server had everything or refused to start, except that a journal cut short after a kill loses its
+  end, with a line in the log. A second server on the same folder was refused.
+- The clock set back an hour, and forward by a day, 8 days and 400 days. The daily limit, codes and
+  sessions ran out, and people whose codes had expired kept their ids when invited again. After it's
+  set back, a later seal can have an earlier `sealed_at`.
+- Random charts and histories: about 11,000 proposals, 63,000 seals and other acts, and 9,500
+  reorganizations. They checked who is chosen: the holder, then a proxy that the tier permits, then
+  the nearest senior. They also checked that `owner_needed_later` is true whenever it's given.
+- Random histories saved by the builds of feac432 and 5b099cd, and opened by this one. They read the
+  same, but for the reworded sentence for `owner_needed_later`, and `GET /seals` counted every seal.
+- 210,000 proposals: an outsider's list took 0.6 s, and a restart 3 s. Orders of 2,000 changes, 200
+  times over. With memory to spare, replacing every head of 2,000 routes of 28 checks took 2.3 s.
+- Names that differ by case or by Unicode form, blank titles, and an `ADMIN_NAME` that's a clerk's.
