@@ -158,15 +158,18 @@ The ranks are `staff`, `supervisor`, `section_chief`, `deputy_manager`, `general
 
 ## What's proved, and what isn't
 
-The proofs take the store and the rest of the server library on trust. They're about requests that
-finish: one that panics saves nothing, and it's only tested that none does.
+The proofs take the store and the rest of the server library on trust. They're about changes that
+finish: one that panics or runs out of memory saves nothing, and it's only tested that none panics.
+So it isn't proved that a scheduled reorganization takes effect. One can run out of memory (see
+REVIEWS.md), and nobody can then submit or seal until it's canceled or the server is given more.
 
 **Proved of the saved data,** whichever route or job changes it:
 
 - No seal is rewritten or removed, no closed proposal changes, and nobody edits a proposal's drafter,
   time, type of deal or proposing department.
 - No edition or record of sending back is rewritten or removed. A title, a description or a deal
-  changes only as a `returned` proposal gets its next edition, which removes no department.
+  changes only as a `returned` proposal gets its next edition, which removes no department from
+  `involves`. A lower amount can still drop a consultation that only the type of deal called for.
 - A new seal is for its proposal's current edition. A new amount makes every seal lapse, and so does
   new wording unless the proposal was last sent back with `keep_seals`. A seal that has lapsed never
   counts again.
@@ -189,8 +192,9 @@ saved.
 
 **Proved of the functions that decide.** That the handlers call them is only tested.
 
-- A deal is decided by its department's head or a head above them, of at least the rank that the
-  amount calls for. Its route has each head on the way up, unless they're the drafter, and the head
+- A deal's deciding post is that of its department's head or a head above them, and has at least the
+  rank that the amount calls for. A proxy who seals for that post may rank lower.
+- A route has each head on the way up to the deciding post, unless they're the drafter, and the head
   of every department that has to be consulted.
 - Nobody is listed twice among a step's candidates.
 - A seal has the kind, the comment, the post and the edition that its owner asked for. A record of
@@ -217,7 +221,8 @@ saved.
   just those that are still on the route.
 - Looking a proposal up by its id succeeds for its readers, and for nobody else. Anyone else gets
   the very refusal that they'd get if it didn't exist. Looking it up to amend it succeeds only for
-  its drafter.
+  its drafter. A write that's repeated with its `idempotency-key` isn't looked up again, and gets
+  its first reply even if the caller is no longer a reader.
 - An entry in a list of seals has the seal that it was made from, and says that it `stands` just if
   it's on the proposal's route. It has a summary for the proposal's readers, and for nobody else.
   Finding the seals and their proposals is only tested.
