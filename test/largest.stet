@@ -2,187 +2,20 @@
 // each on the longest route and with the longest names. It then reorganizes them all, at once and
 // on a schedule, and checks that the result outlasts a kill. Last, one head seals them all, one is
 // taken to edition 10 and the rest are sent back, and that head lists their seals.
-//
-// PROGRAM is the server, and URL is the address that it will listen on.
 import exec
 import json { Json }
-import settings
-import tasks
 import web
-import /src/authority { Consultation, Tier }
-import /src/changes { Appoint, Change, Merge, OnePost, SetDealType, SetDepartment, SetPost }
-import /src/chart { Id, Name, Proxies, Rank }
-import /src/checks { Deal }
+import /src/changes { Change, Merge }
 import /src/edition { Amendment, Return }
 import /src/seal { Stamp }
+import ./large_house { Page, Saved, clerk_count, let_in, long_id, reorganize, start }
 
-const password = "a long password"
-const clerk_count = 11  // Ten of them fill the house's quota.
-
-data Login is Json { name: Text, password: Text = password }
-data Session is Json { token: Text }
-data Invitation is Json { id: Text, name: Text, code: Text }
-data Saved is Json { id: Text, stage: Text = "" }
-data Page is Json { proposals: List<Saved>, next: Text? }
 data Entry is Json { proposal: Saved }
 data Register is Json { seals: List<Entry>, next: Text? }
 
-fn start() -> exec.Child {
-  program = settings.program("PROGRAM") else panic("PROGRAM isn't set")
-  admin: List<exec.EnvVar> = [
-    exec.EnvVar { name: "ADMIN_NAME", value: "office" },
-    exec.EnvVar { name: "ADMIN_PASSWORD", value: "a long password" },
-  ]
-
-  options = exec.Start {
-    output: :pipe,
-    error: :discard,
-    settings: admin,
-    overrides: exec.any_environment(),
-  }
-
-  :started(server) = exec.start(program, options) else panic("the server didn't start")
-  if Exec.stream(server, :output)?.next() is none { panic("the server didn't start") }
-  server
-}
-
-fn log_in(name: Str) -> web.Client {
-  url = settings.url("URL") else panic("URL isn't set")
-  var api = web.Client { site: web.site(url), timeout: 60s }
-  session = api.post_json<Session>("/login", json.encode(Login { name }))
-  api.auth = web.bearer_from_secret(copy session.token, url)
-  api
-}
-
-fn join(office: web.Client, invitation: Invitation) -> web.Client {
-  _ = office.post(
-    "/join",
-    :json(json.object().put("code", invitation.code).put("password", password).finish()),
-  )
-  log_in(invitation.name)
-}
-
-fn long_id(stem: Str) -> Id { stem.pad_end(40, '-') }
-
-fn long_name() -> Name { "鋼".repeat(40) }
-
-fn post(stem: Str, department: Str, rank: Rank, proxies: Proxies = []) -> Change {
-  :set_post(SetPost {
-    post: long_id(stem),
-    title: long_name(),
-    department: long_id(department),
-    rank,
-    proxies,
-  })
-}
-
-// Invites someone to a post of the same name.
-fn hire(office: web.Client, edit changes: List<Change>, stem: Str) -> Invitation {
-  invitation = office.post_json<Invitation>("/people", json.object().put("name", stem).finish())
-  changes.push(:appoint(Appoint { post: long_id(stem), holder: invitation.id }))
-  invitation
-}
-
-// Adds a department, with a head who has three proxies.
-fn add_department(
-  office: web.Client,
-  edit changes: List<Change>,
-  stem: Str,
-  parent: Str?,
-  rank: Rank,
-) {
-  id = long_id(stem)
-  changes.push(:set_department(SetDepartment {
-    department: id,
-    name: long_name(),
-    parent: parent.map(long_id),
-    head: id,
-  }))
-
-  proxies = List.filled_by(3, n => "{stem}-proxy{n}")
-  for proxy in proxies { changes.push(post(proxy, stem, :staff)) }
-  changes.push(post(stem, stem, rank, proxies.map(proxy => long_id(proxy))))
-  for person in proxies + [stem] { _ = hire(office, edit changes, person) }
-}
-
-fn reorganize(office: web.Client, changes: [Change], at: Moment? = none) -> Saved {
-  var order = json.object().put("title", "Spring").put("changes", changes)
-  if at is some(time) { order = order.put("effective_at", time) }
-  office.post_json<Saved>("/reorganizations", order.finish())
-}
-
-// Makes a chart of 5,000 posts, with a line of eight ranks and 21 departments to consult. Returns
-// the clerks.
-fn found_house(office: web.Client) -> List<web.Client> {
-  var changes = List<Change>(), clerks = List<web.Client>()
-  for rank in Rank.all {
-    parent = "line{rank.level + 1}"
-    add_department(
-      office,
-      edit changes,
-      "line{rank.level}",
-      if rank is :president { none } else { parent },
-      rank,
-    )
-  }
-
-  for n in 0..21 {
-    add_department(office, edit changes, "side{n}", "line2", :staff)
-  }
-
-  for n in 0..clerk_count {
-    changes.push(post("clerk{n}", "line1", :staff))
-    invitation = hire(office, edit changes, "clerk{n}")
-    clerks.push(join(office, invitation))
-  }
-
-  changes.push(:set_deal_type(SetDealType {
-    deal_type: "sale",
-    name: long_name(),
-    tiers: [Tier { from_yen: 0, decided_by: :president, proxies: :allowed }],
-    consultations: List.filled_by(10, n => Consultation { department: long_id("side{n}") }),
-  }))
-
-  _ = reorganize(office, changes)
-  spare = List.filled_by(
-    5_000 - changes.count(it => it is :set_post(_)),
-    n => post("spare{n}", "line1", :staff),
-  )
-  for some_posts in spare.chunks(2_000) { _ = reorganize(office, some_posts) }
-  clerks
-}
-
-fn submit(clerk: web.Client) -> web.SendResult {
-  involves = List.filled_by(10, n => long_id("side{10 + n}"))
-  deal = Deal {
-    deal_type: "sale",
-    amount_yen: 1_000_000_000_000_000,
-    department: long_id("line1"),
-    involves,
-  }
-
-  body = json.object()
-    .put("title", "鋼".repeat(100))
-    .put("description", "鋼".repeat(10_000))
-    .put("deal", deal)
-  clerk.send("/proposals", web.Request { method: "POST", body: :json(body.finish()) })
-}
-
-fn fill_quotas(clerks: [web.Client]) {
-  for clerk in clerks[1..] {
-    for _ in 0..200 {
-      if submit(clerk).status() != some(201) { panic("a proposal within the quotas was refused") }
-    }
-
-    if submit(clerk).status() != some(409) { panic("a clerk went over their quota") }
-  }
-
-  if submit(clerks[0]).status() != some(409) { panic("the house went over its quota") }
-}
-
 // Has the head of a consulted department approve every proposal, and returns that head.
 fn seal_all(office: web.Client) -> web.Client {
-  head = join(office, office.post_json<Invitation>("/people", `{"name":"side2"}`))
+  head = let_in(office, "side2")
   stamp = Stamp { post: long_id("side2"), kind: :approval, comment: "鋼".repeat(1_000) }
   loop {
     page = head.get_json<Page>("/inbox?limit=200")
@@ -219,7 +52,7 @@ fn send_back(head: web.Client, id: Str, edition: Int) {
 
 // Takes the newest proposal to edition 10, and sends the rest back.
 fn send_all_back(office: web.Client, drafter: web.Client, newest: Str) {
-  head = join(office, office.post_json<Invitation>("/people", `{"name":"line1"}`))
+  head = let_in(office, "line1")
   for edition in 1..10 {
     send_back(head, newest, edition)
     amendment = Amendment {
@@ -244,10 +77,7 @@ fn send_all_back(office: web.Client, drafter: web.Client, newest: Str) {
 
 // Once their drafters have left, only the newest isn't stalled.
 fn vacate_clerks(office: web.Client) {
-  _ = reorganize(office, List.filled_by(clerk_count, n => Change.vacate(OnePost {
-    post: long_id("clerk{n}"),
-  })))
-
+  _ = reorganize(office, List.filled_by(clerk_count, n => large_house.vacate("clerk{n}")))
   if office.get_json<Page>("/proposals?is_stalled=false").proposals.size != 1 {
     panic("a proposal with no drafter isn't stalled")
   }
@@ -259,17 +89,13 @@ fn merger(from: Str, into: Str) -> List<Change> {
 
 fn main() {
   var server = start()
-  office = log_in("office")
-  clerks = found_house(office)
-  fill_quotas(clerks)
+  office = large_house.log_in("office")
+  clerks = large_house.found_house(office)
+  large_house.fill_quotas(clerks)
 
   _ = reorganize(office, merger("side0", "side20"))
   scheduled = reorganize(office, merger("side20", "side1"), Clock.now() + 3s)
-  deadline = Clock.now() + 60s
-  while office.get_json<Saved>("/reorganizations/{scheduled.id}").stage != "in_effect" {
-    if Clock.now() > deadline { panic("the scheduled merger didn't take effect") }
-    _ = tasks.sleep(200ms)
-  }
+  large_house.wait_for_effect(office, scheduled)
 
   _ = exec.stop(server, :kill, 0s)
   server = start()
