@@ -2,6 +2,7 @@
 //
 // PROGRAM is the server, and URL is the address that it will listen on.
 import exec
+import io
 import json { Json }
 import settings
 import tasks
@@ -10,6 +11,7 @@ import /src/authority { Consultation, Tier }
 import /src/changes { Appoint, Change, OnePost, SetDealType, SetDepartment, SetPost }
 import /src/chart { Id, Name, Proxies, Rank }
 import /src/checks { Deal }
+import /src/seal { Stamp }
 
 const password = "a long password"
 pub const clerk_count = 11  // Ten of them fill the house's quota.
@@ -24,16 +26,22 @@ pub Saved is Json
 pub data Page { proposals: List<Saved>, next: Text? }
 pub Page is Json
 
-pub fn start() -> exec.Child {
+pub fn start(folder: Str = "data", megabytes: Int? = none) -> exec.Child {
   program = settings.program("PROGRAM") else panic("PROGRAM isn't set")
   admin: List<exec.EnvVar> = [
     exec.EnvVar { name: "ADMIN_NAME", value: "office" },
     exec.EnvVar { name: "ADMIN_PASSWORD", value: "a long password" },
   ]
 
+  var env: List<exec.Variable> = [exec.Variable { name: "DATA", value: folder }]
+  if megabytes is some(limit) {
+    env.push(exec.Variable { name: "STET_MEMORY", value: "{limit}M" })
+  }
+
   options = exec.Start {
     output: :pipe,
-    error: :discard,
+    error: :file("server.log", :truncate),
+    env,
     settings: admin,
     overrides: exec.any_environment(),
   }
@@ -41,6 +49,20 @@ pub fn start() -> exec.Child {
   :started(server) = exec.start(program, options) else panic("the server didn't start")
   if Exec.stream(server, :output)?.next() is none { panic("the server didn't start") }
   server
+}
+
+pub fn stop(server: exec.Child) {
+  if exec.stop(server, :term, 30s) is not :exited(0) { panic("the server didn't stop cleanly") }
+}
+
+// The least memory that README.md asks for with this folder's data, in megabytes.
+pub fn advised_memory(folder: Str) -> Int {
+  stop(start(folder, 2_000))  // With a much larger limit, it doesn't log what it uses.
+  logged = io.read_text("server.log")
+  used = logged.cut_text("Data and code now use ").1?.cut(' ').0.to_int()
+    else panic("the server didn't log how much it uses")
+
+  2 * used
 }
 
 pub fn log_in(name: Str) -> web.Client {
@@ -85,26 +107,53 @@ fn hire(office: web.Client, edit changes: List<Change>, stem: Str) -> Invitation
   invitation
 }
 
-// Adds a department, with a head who has three proxies.
-fn add_department(
+// Adds or redefines a department, with a new head who has three new proxies.
+fn set_department(
   office: web.Client,
   edit changes: List<Change>,
+  prefix: Str,
   stem: Str,
   parent: Str?,
   rank: Rank,
 ) {
-  id = long_id(stem)
+  head = "{prefix}{stem}"
   changes.push(:set_department(SetDepartment {
-    department: id,
+    department: long_id(stem),
     name: long_name(),
     parent: parent.map(long_id),
-    head: id,
+    head: long_id(head),
   }))
 
-  proxies = List.filled_by(3, n => "{stem}-proxy{n}")
+  proxies = List.filled_by(3, n => "{head}-proxy{n}")
   for proxy in proxies { changes.push(post(proxy, stem, :staff)) }
-  changes.push(post(stem, stem, rank, proxies.map(proxy => long_id(proxy))))
-  for person in proxies + [stem] { _ = hire(office, edit changes, person) }
+  changes.push(post(head, stem, rank, proxies.map(proxy => long_id(proxy))))
+  for person in proxies + [head] { _ = hire(office, edit changes, person) }
+}
+
+// Gives a line of eight ranks, and 21 departments to consult, new heads and proxies in new posts.
+// Their names begin with the prefix.
+pub fn new_heads(office: web.Client, prefix: Str) -> List<Change> {
+  var changes = List<Change>()
+  for rank in Rank.all {
+    above = "line{rank.level + 1}"
+    parent: Str? = if rank is :president { none } else { above }
+    set_department(office, edit changes, prefix, "line{rank.level}", parent, rank)
+  }
+
+  for n in 0..21 {
+    set_department(office, edit changes, prefix, "side{n}", "line2", :staff)
+  }
+
+  changes
+}
+
+pub fn sales_rules(decided_by: Rank, consulted: Size) -> Change {
+  :set_deal_type(SetDealType {
+    deal_type: "sale",
+    name: long_name(),
+    tiers: [Tier { from_yen: 0, decided_by, proxies: :allowed }],
+    consultations: List.filled_by(consulted, n => Consultation { department: long_id("side{n}") }),
+  })
 }
 
 pub fn reorganize(office: web.Client, changes: [Change], at: Moment? = none) -> Saved {
@@ -123,37 +172,14 @@ pub fn wait_for_effect(office: web.Client, order: Saved) {
 
 pub fn vacate(stem: Str) -> Change { :vacate(OnePost { post: long_id(stem) }) }
 
-// Makes a chart of 5,000 posts, with a line of eight ranks and 21 departments to consult. Returns
-// the clerks.
-pub fn found_house(office: web.Client) -> List<web.Client> {
-  var changes = List<Change>(), clerks = List<web.Client>()
-  for rank in Rank.all {
-    parent = "line{rank.level + 1}"
-    add_department(
-      office,
-      edit changes,
-      "line{rank.level}",
-      if rank is :president { none } else { parent },
-      rank,
-    )
-  }
-
-  for n in 0..21 {
-    add_department(office, edit changes, "side{n}", "line2", :staff)
-  }
-
+// Makes a chart of 5,000 posts, and returns the clerks.
+pub fn found_house(office: web.Client, rules: Change) -> List<web.Client> {
+  var changes = new_heads(office, "") + [rules], clerks = List<web.Client>()
   for n in 0..clerk_count {
     changes.push(post("clerk{n}", "line1", :staff))
     invitation = hire(office, edit changes, "clerk{n}")
     clerks.push(join(office, invitation))
   }
-
-  changes.push(:set_deal_type(SetDealType {
-    deal_type: "sale",
-    name: long_name(),
-    tiers: [Tier { from_yen: 0, decided_by: :president, proxies: :allowed }],
-    consultations: List.filled_by(10, n => Consultation { department: long_id("side{n}") }),
-  }))
 
   _ = reorganize(office, changes)
   spare = List.filled_by(
@@ -164,8 +190,8 @@ pub fn found_house(office: web.Client) -> List<web.Client> {
   clerks
 }
 
-fn submit(clerk: web.Client) -> web.SendResult {
-  involves = List.filled_by(10, n => long_id("side{10 + n}"))
+fn submit(clerk: web.Client, involved: Size, description: Str) -> web.SendResult {
+  involves = List.filled_by(involved, n => long_id("side{10 + n}"))
   deal = Deal {
     deal_type: "sale",
     amount_yen: 1_000_000_000_000_000,
@@ -173,21 +199,37 @@ fn submit(clerk: web.Client) -> web.SendResult {
     involves,
   }
 
-  body = json.object()
-    .put("title", "鋼".repeat(100))
-    .put("description", "鋼".repeat(10_000))
-    .put("deal", deal)
+  body =
+    json.object().put("title", "鋼".repeat(100)).put("description", description).put("deal", deal)
   clerk.send("/proposals", web.Request { method: "POST", body: :json(body.finish()) })
 }
 
-pub fn fill_quotas(clerks: [web.Client]) {
+// Opens 2,000 proposals, each of which involves this many departments.
+pub fn fill_quotas(clerks: [web.Client], involved: Size, description: Str = "") {
   for clerk in clerks[1..] {
     for _ in 0..200 {
-      if submit(clerk).status() != some(201) { panic("a proposal within the quotas was refused") }
+      if submit(clerk, involved, description).status() != some(201) {
+        panic("a proposal within the quotas was refused")
+      }
     }
 
-    if submit(clerk).status() != some(409) { panic("a clerk went over their quota") }
+    if submit(clerk, involved, description).status() != some(409) {
+      panic("a clerk went over their quota")
+    }
   }
 
-  if submit(clerks[0]).status() != some(409) { panic("the house went over its quota") }
+  if submit(clerks[0], involved, description).status() != some(409) {
+    panic("the house went over its quota")
+  }
+}
+
+pub fn newest_proposal(office: web.Client) -> Text {
+  office.get_json<Page>("/proposals?limit=1").proposals[0].id
+}
+
+pub fn approve(head: web.Client, id: Str, stem: Str) -> web.Response {
+  stamp = json.encode(Stamp { post: long_id(stem), kind: :approval })
+  sent = head.send("/proposals/{id}/seals", web.Request { method: "POST", body: :json(stamp) })
+  :response(reply) = sent else panic("a seal got no reply")
+  reply
 }

@@ -90,8 +90,8 @@ fn merger(from: Str, into: Str) -> List<Change> {
 fn main() {
   var server = start()
   office = large_house.log_in("office")
-  clerks = large_house.found_house(office)
-  large_house.fill_quotas(clerks)
+  clerks = large_house.found_house(office, large_house.sales_rules(:president, 10))
+  large_house.fill_quotas(clerks, 10, "鋼".repeat(10_000))
 
   _ = reorganize(office, merger("side0", "side20"))
   scheduled = reorganize(office, merger("side20", "side1"), Clock.now() + 3s)
@@ -99,7 +99,7 @@ fn main() {
 
   _ = exec.stop(server, :kill, 0s)
   server = start()
-  newest = json.parse(office.get("/proposals?limit=1").body).at("proposals").item(0).at("id").text()
+  newest = large_house.newest_proposal(office)
   shown = json.parse(office.get("/proposals/{newest}").body)
   if shown.at("last_revision").at("number").int() != 2 or shown.at("route").items().count() != 27 {
     panic("a revision is lost")
@@ -112,5 +112,5 @@ fn main() {
   editions = json.parse(office.get("/proposals/{newest}/editions").body).at("editions")
   if editions.items().count() != 10 { panic("an edition is lost") }
 
-  if exec.stop(server, :term, 30s) is not :exited(0) { panic("the server didn't stop cleanly") }
+  large_house.stop(server)
 }
