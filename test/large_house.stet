@@ -132,7 +132,7 @@ fn set_department(
 
 // Gives a line of eight ranks, and 21 departments to consult, new heads and proxies in new posts.
 // Their names begin with the prefix.
-pub fn new_heads(office: web.Client, prefix: Str) -> List<Change> {
+fn new_heads(office: web.Client, prefix: Str) -> List<Change> {
   var changes = List<Change>()
   for rank in Rank.all {
     above = "line{rank.level + 1}"
@@ -145,6 +145,16 @@ pub fn new_heads(office: web.Client, prefix: Str) -> List<Change> {
   }
 
   changes
+}
+
+// Abolishes the posts of every head and proxy, which have the former prefix, and makes new ones.
+pub fn replace_everyone(office: web.Client, prefix: Str, former: Str = "") -> List<Change> {
+  added = new_heads(office, prefix)
+  added + added.filter_map(change => {
+    :set_post(it) = change else return none
+    stem = it.post.trim_prefix(prefix).trim_chars("-")
+    Change.abolish_post(OnePost { post: long_id("{former}{stem}") })
+  })
 }
 
 pub fn sales_rules(decided_by: Rank, consulted: Size) -> Change {
@@ -232,4 +242,20 @@ pub fn approve(head: web.Client, id: Str, stem: Str) -> web.Response {
   sent = head.send("/proposals/{id}/seals", web.Request { method: "POST", body: :json(stamp) })
   :response(reply) = sent else panic("a seal got no reply")
   reply
+}
+
+// Opens 2,000 proposals, and then starts the server again with the memory that they call for.
+pub fn start_full(folder: Str, rules: Change, involved: Size) -> exec.Child {
+  server = start(folder)
+  fill_quotas(found_house(log_in("office"), rules), involved)
+  stop(server)
+  start(folder, advised_memory(folder))
+}
+
+pub fn order_now(office: web.Client, changes: [Change]) {
+  if reorganize(office, changes).stage != "in_effect" { panic("an order didn't take effect") }
+}
+
+pub fn schedule(office: web.Client, changes: [Change]) {
+  wait_for_effect(office, reorganize(office, changes, Clock.now() + 2s))
 }
