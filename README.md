@@ -16,10 +16,20 @@ lost or stolen, start with a new `ADMIN_NAME`, which shuts the earlier ones. The
 `HOST` and `PORT` (127.0.0.1:8080), and keeps its data in the folder `DATA` (data/).
 
 Every proposal stays in memory. `STET_MEMORY` sets how much the server may use, as in
-`STET_MEMORY=1G`, and is otherwise all that the machine or its container has. Keep the data under
-half of it, since at three quarters submitting and sealing get 507. As measured, 10,000 ordinary
-proposals take about 30 MB, each with a description of 1 KB and five seals. A drafter may make 300
-submissions and amendments in any 24 hours, which add about 15 MB if each has the longest texts.
+`STET_MEMORY=1G`, and is otherwise all that the machine or its container has. **Give it twice the
+size of its data, plus 600 MB.** The 600 MB is for an order, which saves every open route at once.
+It's enough for one that gives 2,000 proposals the longest routes, with new people for every check.
+
+With a `STET_MEMORY` under 2G, each start logs the data's size, as "Data and code now use 84 MB".
+Count what's still to come as well. As measured:
+
+- 10,000 ordinary proposals take about 30 MB, each with a description of 1 KB and five seals. 2,000
+  on the longest routes take 84 MB with no descriptions, and so call for 768 MB.
+- Each order, scheduled ones too, leaves an explanation with every open proposal for good. With 2,000
+  open, that's 0.2 MB an order if they have few seals and keep their posts, 4 MB if they have 27
+  seals each, and 9 MB more if every post of the longest routes is replaced.
+- A drafter may make 300 submissions and amendments in any 24 hours, which add about 15 MB if each
+  has the longest texts.
 
 With curl and jq, this takes a proposal through a merger:
 
@@ -160,8 +170,7 @@ The ranks are `staff`, `supervisor`, `section_chief`, `deputy_manager`, `general
 
 The proofs take the store and the rest of the server library on trust. They're about changes that
 finish: one that panics or runs out of memory saves nothing, and it's only tested that none panics.
-So it isn't proved that a scheduled reorganization takes effect. One can run out of memory (see
-REVIEWS.md), and nobody can then submit or seal until it's canceled or the server is given more.
+So it's only tested that an order takes effect, with the least memory that's asked for above.
 
 **Proved of the saved data,** whichever route or job changes it:
 

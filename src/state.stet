@@ -369,14 +369,13 @@ fn State.spares_seals(self, before: State, id: Str, was: Proposal, now: Proposal
     and (has_same_wording or before.returns.get((id, was.edition))?.keep_seals == some(true))
 }
 
-// A new chart has to suit every open proposal, and not just those that the change touched.
+// A new chart has to suit every open proposal, and not just those that the change touched. They're
+// read one at a time, since a list of them all can take 100 MB.
 fn State.has_current_routes(self, before: State) -> Bool {
   chart = @chart()
   @has_same_chart(before)
-    or @proposals
-      .all_with_key(it => it.is_open, true)
-      .values()
-      .all(row => waits_on_posts_of(chart, row))
+    or @open_proposals()
+      .all(id => @proposals.get(id) is some(row) and waits_on_posts_of(chart, row))
 }
 
 fn State.saves_current_routes(self, before: State) -> Bool {

@@ -62,7 +62,7 @@ pub fn advised_memory(folder: Str) -> Int {
   used = logged.cut_text("Data and code now use ").1?.cut(' ').0.to_int()
     else panic("the server didn't log how much it uses")
 
-  2 * used
+  2 * used + 600
 }
 
 pub fn log_in(name: Str) -> web.Client {
