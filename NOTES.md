@@ -93,7 +93,8 @@
 - A reorganization can't be backdated. Those for the same time take effect as they were ordered. An
   order or a cancellation is refused if a scheduled one would no longer fit the chart.
 - Between a reorganization's time and its taking effect, which is usually under a second, submitting,
-  sealing, sending back and amending get 503 `reorganizing`.
+  sealing, sending back and amending get 503 `reorganizing`. From a minute after its time, the code
+  is `reorganization_overdue`. The server keeps trying, and the order can still be canceled.
 - A drafter may make 300 submissions and amendments in any 24 hours, however they ended. The next
   gets 409 `too_many_today`, unless there's another reason to refuse it. Refused ones don't count,
   and a restart doesn't clear the count.

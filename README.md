@@ -31,6 +31,10 @@ Count what's still to come as well. As measured:
 - A drafter may make 300 submissions and amendments in any 24 hours, which add about 15 MB if each
   has the longest texts.
 
+With too little memory, an order changes nothing. One that's scheduled then holds up submitting and
+sealing, which get 503 `reorganization_overdue` from a minute after its time. Cancel it, or start the
+server with more.
+
 With curl and jq, this takes a proposal through a merger:
 
 ```sh

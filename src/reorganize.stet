@@ -137,9 +137,21 @@ pub fn settled_chart(state: State, now: Moment) -> Frozen<Chart> {
   }
 
   if state.has_reorganization_due(now) {
-    busy = error.unavailable("a reorganization is taking effect", code: "reorganizing")
+    busy = if state.has_reorganization_due(now - 1m) {
+      overdue()
+    } else {
+      error.unavailable("a reorganization is taking effect", code: "reorganizing")
+    }
+
     fail error.with_retry_after(busy, 1s)
   }
 
   state.chart()
+}
+
+fn overdue() -> error.Error {
+  error.with_client_message(
+    error.unavailable("a reorganization is overdue", code: "reorganization_overdue"),
+    "a reorganization is overdue. If this lasts, the secretariat must cancel the order, or the server needs more memory",
+  )
 }

@@ -306,6 +306,25 @@ test "nobody seals while a reorganization is overdue" {
   expect rule == "a seal records its owner, and the post that they hold"
 }
 
+test "the refusal changes once the first order that's waiting is a minute overdue" {
+  (late, code) = each(
+    (0s, "reorganizing"),
+    (1m - 1ms, "reorganizing"),
+    (1m, "reorganization_overdue"),
+    (24h, "reorganization_overdue"),
+  )
+
+  now = Moment.epoch() + late
+  var state = with_schedule(Moment.epoch())
+  state.reorganizations.insert("a", order_of(house.vacate("pipe-clerk"), now))
+  _ = reorganize.settled_chart(state, now) catch refusal {
+    expect refusal.status == 503 and refusal.code == code
+    return
+  }
+
+  panic("it wasn't refused")
+}
+
 // Noda sends "a" back, and the record is saved after `forge` has edited it.
 fn send_back(edit state: State, forge: fn(edit SentBack)) {
   var returned = state.proposals.get("a") else panic("the sample has it")
