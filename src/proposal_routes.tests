@@ -311,3 +311,49 @@ test "an amendment counts once, against its own drafter, for 24 hours from when 
     expect statuses.sorted() == [201, 409]
   })
 }
+
+// Ito holds two of the posts that owe a review, and nobody is left for the lower.
+fn House.stall_review(self) -> Text {
+  _ = @reorganize([house.appoint("plate-chief", "ito"), house.vacate("plate-supervisor")])
+  id = @submit(house.sale(200 * million))
+  expect @approve_early("mori", id, "president").json_at("is_stalled") == "true"
+  id
+}
+
+test "a holder whom a proxy's seal has freed gets their other post's check" {
+  with_house(firm => {
+    id = firm.stall_review()
+    freed = firm.seal("abe", id, "steel-manager", :concurrence)
+    expect freed.json_at("is_stalled") == "false" and freed.int_at("last_revision.number") == 1
+    expect firm.inboxes(id) == ["noda", "kato", "ito"]
+
+    _ = firm.seal("noda", id, "credit-manager", :concurrence)
+    _ = firm.seal("kato", id, "metals-director", :concurrence)
+    expect firm.seal("ito", id, "plate-chief", :concurrence).text_at("status") == "approved"
+  })
+}
+
+test "a holder who seals their own check isn't freed for another" {
+  with_house(firm => {
+    id = firm.stall_review()
+    expect firm.seal("ito", id, "steel-manager", :concurrence).json_at("is_stalled") == "true"
+    expect refusal(firm.seal("ito", id, "plate-chief", :concurrence)) == "403 not_independent"
+  })
+}
+
+test "a senior whom a proxy's seal has freed stands in for a vacant post" {
+  with_house(firm => {
+    id = firm.submit(Deal { ..house.sale(200 * million), involves: ["legal"] })
+    _ = firm.reorganize([house.appoint("plate-chief", "mori"), house.vacate("legal-manager")])
+    expect firm.show(id).json_at("is_stalled") == "true"
+
+    freed = firm.seal("ono", id, "plate-chief")
+    expect freed.json_at("is_stalled") == "false" and freed.int_at("last_revision.number") == 1
+    expect firm.inboxes(id) == ["mori", "noda", "ito", "abe"]
+    expect firm.seal("mori", id, "legal-manager").text_at("seals.1.capacity") == "senior"
+
+    _ = firm.seal("ito", id, "steel-manager")
+    _ = firm.seal("noda", id, "credit-manager")
+    expect firm.seal("kato", id, "metals-director").text_at("status") == "approved"
+  })
+}
