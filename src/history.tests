@@ -191,7 +191,7 @@ fn History.seal_in_turn(edit self, first: Pick, candidate: Pick) -> Bool {
 }
 
 fn History.stamp(edit self, person: Str, post: Id, kind: Kind) -> Bool {
-  before = copy @proposal
+  (before, stood) = (copy @proposal, @standing())
   made = @proposal.seal(
     @chart,
     person,
@@ -200,6 +200,14 @@ fn History.stamp(edit self, person: Str, post: Id, kind: Kind) -> Bool {
   ) catch _ {
     expect @proposal == before
     return false
+  }
+
+  // No seal lapses for it, and on a route that wasn't stalled no other check changes hands.
+  expect @standing() == stood + [@seals.size + 1]
+  expect @proposal.revision_count == before.revision_count
+  expect @proposal.route.posts() == before.route.posts()
+  if not before.route.is_stalled() {
+    expect @proposal.route.steps.all(it => it.post.id == post or before.route.steps.has(it))
   }
 
   expect before.waiting_on().has(person)
@@ -475,6 +483,16 @@ fn History.has_a_holder_for_each_check(self) -> Bool {
 
 fn gaps(steps: [Step]) -> Int { steps.count(step => step.progress is :unstaffed) }
 
+// Whether someone who could answer for this step didn't draft the proposal, and has no check.
+fn History.has_someone_free_for(self, step: Step) -> Bool {
+  busy = @proposal.route.steps.filter_map(it => {
+    if it.progress is :waiting(signer) | :sealed(signer, _) { signer.person } else { none }
+  })
+
+  posts = [step.post.id] + step.proxies.map(it => it.post) + @heads_from(step.post.department)[1..]
+  posts.any(id => @chart.posts[id].holder is some(it) and it != "sato" and not busy.has(it))
+}
+
 fn History.check_rules(self) {
   route = @proposal.route
   owners = @standing().map(number => @seals[number - 1].owner)
@@ -488,6 +506,7 @@ fn History.check_rules(self) {
       expect (seal.duty is :decision) == (step.duty is :decision)
     } else if @proposal.is_open() {
       expect @is_as_charted(step.post)
+      if step.progress is :unstaffed { expect not @has_someone_free_for(step) }
       expect route.candidates(step).all(it => @may_answer(it, step.post.id, step.duty))
     }
   }
@@ -503,14 +522,14 @@ fn History.check_rules(self) {
     expect not @proposal.is_stalled(@chart)
   }
 
-  // A reorganization that changes nothing costs no seal, unless that staffs a check.
+  // A reorganization that changes nothing costs no seal unless that staffs a check, and staffs no
+  // check unless that costs a seal.
   if @proposal.is_open() {
     @check_posts(route.steps)
     var untouched = copy @proposal
     findings = untouched.revise(@chart, "r", now).findings
-    if gaps(untouched.route.steps) >= gaps(route.steps) {
-      expect findings.all(it => it.outcome is :stands)
-    }
+    expect (gaps(untouched.route.steps) >= gaps(route.steps))
+      == findings.all(it => it.outcome is :stands)
   }
 }
 
@@ -573,6 +592,20 @@ test "no swap of holders stalls a proposal, however far it has gone" {
     for other in 0..step {
       var history = copy begun
       history.play([:reorganize(:swap_holders(step, other))], 0, 0)
+    }
+  }
+}
+
+// Generated histories seldom have a stall, and then a proxy's seal.
+test "no second post and vacancy leave a proposal stalled for want of someone who is free" {
+  var begun = History(100 * million, "legal")
+  if each(true, false) { begun.approve_early("president") }
+  (post, first) = (each(0..11), each(0..3))
+  for person in 0..11 {
+    for vacant in 0..11 {
+      var history = copy begun
+      history.happen(:reorganize_widely(:appoint(post, person), [:vacate(vacant)]))
+      while history.seal_in_turn(first, 1) { history.check_rules() }
     }
   }
 }
