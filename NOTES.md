@@ -30,6 +30,7 @@
 12. A person's list of seals never has someone else's, and never disagrees with the proposal about a
     seal or whether it stands.
 13. Paging through that list never gives a seal twice, even if its owner seals something meanwhile.
+14. A proposal is never stalled for want of someone whom a seal has freed.
 
 ## Other rules that a user would notice
 
@@ -61,6 +62,10 @@
   rank, in a review too. Of the unsealed ones of that rank they keep the last listed, unless keeping
   another gets more checks staffed. The rest go to a permitted proxy, or else to the nearest senior
   who has no check yet. None is dropped.
+- After each seal, a stalled route's unsealed checks are staffed again as a reorganization would
+  staff them, so one may change hands. But no seal lapses, even if that would staff another, and no
+  revision is added. A route that isn't stalled keeps its stand-ins. One that an earlier version
+  left stalled is put right at its next seal or reorganization.
 - Checks of one rank are listed in this order: the line, the type's consultations, and the deal's
   `involves` as the drafter gave them.
 - A post that the drafter holds has no proxy, and someone who holds a post on a route isn't a proxy

@@ -89,7 +89,8 @@ call $(log_in mori) /proposals/$id/seals '{"post": "president", "kind": "approva
   vacant, or its holder is the drafter or has another check, it goes to a proxy, or else to the
   nearest senior who has no check yet. A stand-in is moved to another check if that gets more
   staffed, and so is someone who holds two posts of one rank. If nobody is left, a new proposal is
-  refused, and an open one `is_stalled` until the secretariat changes the chart.
+  refused, and an open one `is_stalled` until a seal frees someone or the secretariat changes the
+  chart.
 - **In an emergency,** the decider or a head above them approves early, and gives a reason. The
   proposal is then `under_review` until each check that was skipped has concurred or objected.
 - **A reorganization** derives each open proposal's route again. Each seal that stood then `stands`,
@@ -212,6 +213,7 @@ saved.
 - Nobody is listed twice among a step's candidates.
 - A seal has the kind, the comment, the post and the edition that its owner asked for. A record of
   sending back has the comment, the post and the `keep_seals` that its owner asked for.
+- Sealing a check makes no other seal lapse, and adds no revision.
 - Sending back changes only the status, and a `returned` proposal takes no seal.
 - An amendment has the title, description, amount and departments that were asked for. Its route is
   the one derived from the new deal and today's chart, with someone for every check.
@@ -257,6 +259,8 @@ limits:
   they're listed. Routes of up to six checks are compared with a search of every way. Nor is one
   stalled if each of its posts has a different holder, none of whom drafted it or approved it early
   in another post.
+- That no check is left with nobody while its holder or a stand-in is free, and that after a seal a
+  stalled route is staffed as a reorganization would staff it.
 - That a seal isn't lost needlessly, and the reason that's given when it lapses.
 - That a drafter belongs to the proposing department and keeps to the daily limit, and who may
   withdraw a proposal.

@@ -217,9 +217,18 @@ fn check(chart: Chart, post: PostRecord, duty: Duty, terms: Terms) -> Check {
   // A proxy acts in the holder's name, so the drafter's proxy wouldn't be an independent check.
   takes_proxies = permits(terms.proxies, duty) and not chart.holds(terms.drafter, post.id)
   proxies = if takes_proxies { signers(chart, chart.posts[post.id].proxies, :proxy) } else { [] }
-  seniors = signers(chart, chart.line(post.department)[1..].map(it => it.id), :senior)
+  seniors = seniors_of(chart, post)
   is_consulted = terms.consulted.has(post.id)
   Check { post, duty, is_consulted, holder: chart.posts[post.id].holder, proxies, seniors }
+}
+
+// Those who could stand in for this post as its seniors, nearest first.
+pub fn seniors_of(chart: Chart, post: PostRecord) -> List<Signer> {
+  claim if chart.is_sound() and chart.agrees_with(post) {
+    every it in result { it.may_answer_for(chart, post) }
+  }
+
+  signers(chart, chart.line(post.department)[1..].map(it => it.id), :senior)
 }
 
 // The holders of those of these posts that aren't vacant.

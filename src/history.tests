@@ -220,6 +220,14 @@ fn History.stamp(edit self, person: Str, post: Id, kind: Kind) -> Bool {
     }
   }
 
+  // One that was stalled is staffed as a reorganization would staff it, unless that costs a seal.
+  if before.route.is_stalled() and @proposal.is_open() {
+    var revised = copy @proposal
+    if revised.revise(@chart, "r", now).findings.all(it => it.outcome is :stands) {
+      expect @proposal.route == revised.route
+    }
+  }
+
   @record(person, made)
   true
 }

@@ -154,7 +154,17 @@ pub fn Proposal.seal(edit self, chart: Chart, person: Str, stamp: Stamp, now: Mo
 
   // The seal has the post that its owner holds, the one that they answer for, and their capacity.
   claim if succeeds and (old @route).is_current(chart) {
-    result.is_true_to(chart) and result.sealed_at == now and @route.is_current(chart)
+    result.is_true_to(chart) and result.sealed_at == now
+  }
+
+  claim if succeeds and chart.is_sound() and (old @route).is_current(chart) {
+    @route.is_current(chart)
+  }
+
+  // No other seal lapses for it, and it adds no revision.
+  claim @revision_count == old @revision_count
+  claim every was in (old @route).steps {
+    if was.is_sealed() { @route.steps.has(was) }
   }
 
   (index, _) = @admit(person, stamp)
@@ -162,6 +172,9 @@ pub fn Proposal.seal(edit self, chart: Chart, person: Str, stamp: Stamp, now: Mo
   @seal_count += 1
   if stamp.kind is :rejection { @ending = :rejected }
   if stamp.kind is :objection { @has_objection = true }
+
+  // A proxy's seal frees the person whom the step was waiting on.
+  if @is_open() and @route.is_stalled() { @route.restaff(chart) }
 
   Seal {
     kind: stamp.kind,

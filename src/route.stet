@@ -140,24 +140,72 @@ fn staff(drafter: Str, needed: [Check], earlier: [Step]) -> Route {
       route.offer(index, sealed.progress)
     }
 
-    person = people[index] else continue
-    if check.holder == person {
-      route.offer(index, :waiting(Signer { person, post: check.post.id, capacity: :holder }))
-    } else if route.steps[index].proxies.first_where(it => it.person == person) is some(proxy) {
-      route.offer(index, :waiting(proxy))
-    } else if check.seniors.first_where(it => it.person == person) is some(senior) {
-      route.offer(index, :waiting(senior))
-    }
+    signer = route.steps[index].signer_for(check, people[index] else continue) else continue
+    route.offer(index, :waiting(signer))
   }
 
   route
 }
 
-// The decision comes before a check of any rank, and its seal is never given up.
-const decision_level = Rank.president.level + 1
+// How this person would answer for the step, in the first capacity that its check gives them.
+fn Step.signer_for(self, check: Check, person: Str) -> Signer? {
+  if check.holder == person {
+    return Signer { person, post: check.post.id, capacity: :holder }
+  }
 
-// Returns the person for each of this route's steps, which are for these checks.
-fn Route.choose_people(self, needed: [Check], earlier: [Step]) -> List<Text?> {
+  (@proxies + check.seniors).first_where(it => it.person == person)
+}
+
+// Chooses people for the unsealed steps again, as a revision would if no seal could lapse.
+pub fn Route.restaff(edit self, chart: Chart) {
+  claim @drafter == old @drafter and @has_checks_and_seals_of(old @steps)
+  claim if chart.is_sound() and (old self).is_current(chart) { @is_current(chart) }
+
+  needed = @steps.map(step => step.check(chart))
+  people = @choose_people(needed, @steps, keeps_seals: true)
+  self = Route { drafter: @drafter, steps: @steps.map(step => step.vacated()) }
+  for index, check in needed {
+    invariant @drafter == old @drafter and @has_checks_and_seals_of(old @steps)
+    invariant if chart.is_sound() and (old self).is_current(chart) { @is_current(chart) }
+
+    signer = @steps[index].signer_for(check, people[index] else continue) else continue
+    @offer(index, :waiting(signer))
+  }
+}
+
+// Whether it differs from the earlier steps only in whom it's waiting on.
+spec fn Route.has_checks_and_seals_of(self, earlier: [Step]) -> Bool {
+  @steps.size == earlier.size
+    and every i in 0..earlier.size { @steps[i].vacated() == earlier[i].vacated() }
+}
+
+fn Step.vacated(self) -> Step {
+  if @is_sealed() { self } else { Step { ..self, progress: :unstaffed } }
+}
+
+// Who could answer for this step today. A sealed one needs nobody, and its post may be abolished.
+fn Step.check(self, chart: Chart) -> Check {
+  Check {
+    post: @post,
+    duty: @duty,
+    is_consulted: @duty is :consultation,
+    holder: if @is_sealed() { none } else { chart.posts[@post.id].holder },
+    proxies: @proxies,
+    seniors: if @is_sealed() { [] } else { checks.seniors_of(chart, @post) },
+  }
+}
+
+// The decision comes before a check of any rank, and so does a seal that can't be given up.
+const top_level = Rank.president.level + 1
+
+// Returns the person for each of this route's steps, which are for these checks. The decision's
+// seal is never given up, and with `keeps_seals` nor is any other.
+fn Route.choose_people(
+  self,
+  needed: [Check],
+  earlier: [Step],
+  keeps_seals: Bool = false,
+) -> List<Text?> {
   var numbers = Map<Text, Person>()
   var seats = List<Seat>()
   for at, check in needed {
@@ -168,14 +216,15 @@ fn Route.choose_people(self, needed: [Check], earlier: [Step]) -> List<Text?> {
       none
     }
 
+    is_settled = owner is not none and (keeps_seals or check.duty is :decision)
     seats.push(Seat {
-      level: if check.duty is :decision { decision_level } else { check.post.rank.level },
+      level: if is_settled or check.duty is :decision { top_level } else { check.post.rank.level },
       owner,
       holder: if check.holder is some(it) { @number_of(it, edit numbers) } else { none },
       stand_ins: (@steps[at].proxies + check.seniors).filter_map(
         it => @number_of(it.person, edit numbers)
       ),
-      is_settled: check.duty is :decision and owner is not none,
+      is_settled,
     })
   }
 
