@@ -189,6 +189,25 @@ test "a new account for the secretariat shuts the earlier ones, and leaves their
   })
 }
 
+test "a start that shuts an account ends its unused codes, and new ones can be given" {
+  with_house(firm => {
+    reset = firm.reset("mori")
+    (kimura, mita) = (scene.invite(firm.office, "kimura"), scene.invite(firm.office, "mita"))
+    restart_with_admin("office")
+    expect scene.join(mita).status() == 204
+
+    restart_with_admin("office2")
+    for unused in [reset, kimura] { expect refusal(scene.join(unused)) == "403 bad_code" }
+    expect firm.by("sato").get("/chart").status() == 200
+
+    renewed = House { ..firm, office: scene.log_in("office2") }
+    again = scene.invite(renewed.office, "kimura")
+    expect again.text_at("id") == kimura.text_at("id")
+    for given in [again, renewed.reset("mori")] { expect scene.join(given).status() == 204 }
+    expect firm.listing("mori").1.size == 2
+  })
+}
+
 test "a start that can't add an account shuts none, and takes none over" {
   with_house(firm => {
     start(
