@@ -208,6 +208,58 @@ test "a start that shuts an account ends its unused codes, and new ones can be g
   })
 }
 
+type Newcomer = kimura | mita
+type Act = invite(Newcomer) | reset(Newcomer) | join(Newcomer) | restart | replace_secretariat
+type Acts = List<Act> where it.size <= 8
+
+// A code works just if it's its person's latest, is unused and came from today's secretariat.
+test "no way in that a secretariat made outlasts its account" (acts: Acts) {
+  with_server(() => {
+    var names: List<Text> = ["office"]
+    var offices: List<scenarios.TestClient> = [scene.log_in("office")]
+    var given = List<scenarios.Reply>(), ids = Map<Text, Text>(), working = Map<Text, Text>()
+    for act in acts + [:replace_secretariat, :invite(:mita)] {
+      office = copy offices[offices.size - 1]
+      match act {
+        :invite(who) | :reset(who) => {
+          reply = if act is :reset(_) and ids.get(who.name) is some(id) {
+            office.post("/people/{id}/reset", "")
+          } else {
+            scene.invite(office, who.name)
+          }
+
+          if reply.status() == 409 { continue }  // They've joined.
+          expect ids.get_or_insert(who.name, reply.text_at("id")) == reply.text_at("id")
+          working[who.name] = reply.text_at("code")
+          given.push(reply)
+        }
+        :join(who) => {
+          latest = given.last_where(it => it.text_at("name") == who.name) else continue
+          expect (scene.join(latest).status() == 204) == (working.swap_remove(who.name) is not none)
+        }
+        :restart => start([])
+        :replace_secretariat => {
+          name = "office{names.size + 1}"
+          restart_with_admin(name)
+          offices.push(scene.log_in(name))
+          names.push(name)
+          working = Map()
+        }
+      }
+    }
+
+    for reply in given {
+      works = working.values().has(reply.text_at("code"))
+      expect scene.join(reply).status() == if works { 204 } else { 403 }
+    }
+
+    for at in 0..names.size - 1 {
+      expect offices[at].get("/chart").status() == 401
+      expect refusal(try_login(names[at])) == "403 shut_out"
+    }
+  })
+}
+
 test "a start that can't add an account shuts none, and takes none over" {
   with_house(firm => {
     start(
