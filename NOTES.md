@@ -31,6 +31,8 @@
     seal or whether it stands.
 13. Paging through that list never gives a seal twice, even if its owner seals something meanwhile.
 14. A proposal is never stalled for want of someone whom a seal has freed.
+15. Once the server is serving under a new `ADMIN_NAME`, no earlier secretariat's session, password
+    or unused code works.
 
 ## Other rules that a user would notice
 
@@ -41,8 +43,9 @@
   and no route changes. A secretariat's account can't be reset.
 - Inviting a name again while its reset is unused replaces the code, and is recorded as a reset too.
 - A start that adds a secretariat's account shuts all the earlier ones for good: their sessions end,
-  and they can't log in. Their scheduled orders stand, as do the codes that they gave out and any
-  post that they hold. A start that adds none shuts none.
+  and they can't log in. Every unused code, of an invitation or a reset, then gets 403 `bad_code`.
+  Its person keeps their id and `resets`, and can be given a new one. Scheduled orders stand, as does
+  any post that a shut account holds. A start that adds none shuts none, and ends no code.
 - Someone who holds no post can't read or do anything with a proposal, even one that they drafted.
   It stays with its department, and the secretariat can withdraw it.
 - A closed proposal can be read by everyone who was on its route when it closed, while they hold any

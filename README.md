@@ -11,9 +11,16 @@ drafter to amend.
     stet build
     ADMIN_NAME=office ADMIN_PASSWORD='a long password' tmp/main
 
-Those two settings make the secretariat's account, which invites people and keeps the chart. If it's
-lost or stolen, start with a new `ADMIN_NAME`, which shuts the earlier ones. The server listens on
-`HOST` and `PORT` (127.0.0.1:8080), and keeps its data in the folder `DATA` (data/).
+Those two settings make the secretariat's account, which invites people and keeps the chart. The
+server listens on `HOST` and `PORT` (127.0.0.1:8080), and keeps its data in the folder `DATA` (data/).
+
+If that account is lost or stolen, start with a new `ADMIN_NAME`. That shuts the earlier ones, and
+ends every unused code of an invitation or a reset. After a theft, this is left to do:
+
+1. Reset anyone whose code the thief may have used. `GET /people` shows when each person was reset.
+2. Vacate any posts that the shut account holds.
+3. Look over the people, the chart and the schedule, for accounts, appointments and orders that the
+   thief made.
 
 Every proposal stays in memory. `STET_MEMORY` sets how much the server may use, as in
 `STET_MEMORY=1G`, and is otherwise all that the machine or its container has. **Give it twice the
@@ -268,7 +275,7 @@ limits:
   when a `returned` one is stalled. That data from before there were editions still works.
 - That a reset is shown with its time, and ends the old password, sessions and codes. That an
   invitation can't open an account that has a password, and that a new account for the secretariat
-  shuts the earlier ones.
+  shuts the earlier ones and ends every unused code.
 - That a person's list has all of their seals, old ones too, in order and as `stands` asks, and that
   paging gives none twice while they go on sealing.
 - That a valid request is accepted, and that a route which isn't stalled can be finished.

@@ -28,7 +28,7 @@ pub fn add_routes(edit router: http.Router<Text>) {
 }
 
 // Adds the account that the settings name, if it's new. That shuts the secretariat's earlier ones,
-// which may be lost or stolen.
+// which may be lost or stolen, and ends the unused codes that they gave out.
 pub fn add_secretariat() {
   members.add_admin_from_env_with(
     "ADMIN_NAME",
@@ -39,6 +39,9 @@ pub fn add_secretariat() {
       for member in draft.tx.members.list().items {
         if member.role >= secretariat_role and member.id != added.id {
           members.disable(edit draft.tx, member.id, members.allowed_by_app(), database)
+        } else if member.invited {
+          // Someone who is invited or reset has no session, so this ends just their code.
+          members.end_sessions(edit draft.tx, member.id, members.allowed_by_app(), database)
         }
       }
     },
