@@ -172,7 +172,7 @@ test "a new account for the secretariat shuts the earlier ones, and leaves their
 
     restart_with_admin("office2")
     second = scene.log_in("office2")
-    for name in ["office2", "office"] {
+    for name in ["office2", ""] {
       restart_with_admin(name)
       expect firm.office.get("/chart").status() == 401
       expect refusal(try_login("office")) == "403 shut_out"
@@ -260,16 +260,33 @@ test "no way in that a secretariat made outlasts its account" (acts: Acts) {
   })
 }
 
-test "a start that can't add an account shuts none, and takes none over" {
-  with_house(firm => {
-    start(
-      each<List<Text>>(
-        ["ADMIN_NAME=sato", "ADMIN_PASSWORD=a longer one"],
-        ["ADMIN_NAME=office2", "ADMIN_PASSWORD=short"],
-      )
-    )
+// Stops the server, and tries a start that has to fail. Returns what it says.
+fn refused_start(name: Str, password: Str = "a longer one") -> Text {
+  if scenarios.program_is_running() { scenarios.send_sigterm() }
+  attempt = scenarios.start_command("ADMIN_NAME='{name}' ADMIN_PASSWORD='{password}'")
+  expect attempt.wait_for_exit(10s) == 2
+  expect not attempt.stdout().contains("listening") and not attempt.stderr().contains("listening")
+  attempt.stderr()
+}
 
+test "a start that can't add an account exits, and shuts none and takes none over" {
+  with_house(firm => {
+    invitation = scene.invite(firm.office, "office2")
+    for name in ["office2", "sato"] { expect refused_start(name).contains("isn't a secretariat's") }
+    expect refused_start("office3", "short").contains("ADMIN_PASSWORD: it has to be 8")
+
+    restart_with_admin("office")
     expect firm.office.get("/reorganizations").status() == 200
     expect scene.log_in("sato").get("/reorganizations").status() == 403
+    expect scene.join(invitation).status() == 204
+
+    restart_with_admin("office3")
+    expect firm.office.get("/chart").status() == 401
+    expect refused_start("office", "office password").contains("has been shut")
+    for name in ["office3", ""] {
+      restart_with_admin(name)
+      expect scene.log_in("office3").get("/reorganizations").status() == 200
+      expect refusal(try_login("office")) == "403 shut_out"
+    }
   })
 }
