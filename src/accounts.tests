@@ -290,3 +290,48 @@ test "a start that can't add an account exits, and shuts none and takes none ove
     }
   })
 }
+
+test "a start either serves with the named account as the only secretariat, or changes nothing" {
+  set_time_limit(2m)
+  too_long = "x".repeat(65)
+  name = each<Text>(
+    "office",
+    "office2",
+    "OFFICE2",
+    "office3",
+    "sato",
+    "Sato",
+    "kimura",
+    "mita@example.jp",
+    "office@example.jp",
+    " office3",
+    too_long,
+  )
+
+  password = each("a longer one", "short", "password", "")
+  with_server(() => {
+    restart_with_admin("office2")
+    office = scene.log_in("office2")
+    _ = scene.join(scene.invite(office, "sato"))
+    invitations = ["kimura", "mita@example.jp"].map(it => scene.invite(office, it))
+    people = office.get("/people").body
+    scenarios.send_sigterm()
+
+    attempt = scenarios.start_command("ADMIN_NAME='{name}' ADMIN_PASSWORD='{password}'")
+    is_current = name.lower_ascii() == "office2"
+    if attempt.wait_for_exit(10s) is some(code) {
+      expect code != 0 and not is_current and attempt.stderr().contains("ADMIN_NAME")
+      start([])
+    } else if not is_current {
+      login = anonymous()
+        .post("/login", json.object().put("name", name).put("password", password).finish())
+      expect login.status() == 200
+      expect as_user("new").with_login(login).get("/reorganizations").status() == 200
+      expect office.get("/chart").status() == 401
+      return
+    }
+
+    expect office.get("/people").body == people
+    for it in invitations { expect scene.join(it).status() == 204 }
+  })
+}
