@@ -46,6 +46,8 @@
   and they can't log in. Every unused code, of an invitation or a reset, then gets 403 `bad_code`.
   Its person keeps their id and `resets`, and can be given a new one. Scheduled orders stand, as does
   any post that a shut account holds. A start that adds none shuts none, and ends no code.
+- An `ADMIN_NAME` that's empty counts as not set. One that names a working secretariat's account, in
+  any case of letters, serves whatever `ADMIN_PASSWORD` is, and doesn't change that password.
 - Someone who holds no post can't read or do anything with a proposal, even one that they drafted.
   It stays with its department, and the secretariat can withdraw it.
 - A closed proposal can be read by everyone who was on its route when it closed, while they hold any

@@ -15,7 +15,9 @@ Those two settings make the secretariat's account, which invites people and keep
 server listens on `HOST` and `PORT` (127.0.0.1:8080), and keeps its data in the folder `DATA` (data/).
 
 If that account is lost or stolen, start with a new `ADMIN_NAME`. That shuts the earlier ones, and
-ends every unused code of an invitation or a reset. After a theft, this is left to do:
+ends every unused code of an invitation or a reset. If the name is taken or shut, or the account
+can't be added, as with too short a password, the server says why and exits with an error. It has
+then changed no account. After a theft, this is left to do:
 
 1. Reset anyone whose code the thief may have used. `GET /people` shows when each person was reset.
 2. Vacate any posts that the shut account holds.
@@ -275,7 +277,7 @@ limits:
   when a `returned` one is stalled. That data from before there were editions still works.
 - That a reset is shown with its time, and ends the old password, sessions and codes. That an
   invitation can't open an account that has a password, and that a new account for the secretariat
-  shuts the earlier ones and ends every unused code.
+  shuts the earlier ones and ends every unused code. That a start which can't add one exits.
 - That a person's list has all of their seals, old ones too, in order and as `stands` asks, and that
   paging gives none twice while they go on sealing.
 - That a valid request is accepted, and that a route which isn't stalled can be finished.

@@ -2,6 +2,7 @@
 // by themselves, since a second account would let one person pass for two.
 import error
 import json { Json }
+import settings
 import client/new_token
 import server/account
 import server/auth
@@ -46,6 +47,32 @@ pub fn add_secretariat() {
       }
     },
   )
+
+  check_named_account()
+}
+
+// The library only warns of an account that it can't add. To serve then would look as if a stolen
+// one had been shut.
+fn check_named_account() {
+  name = settings.text("ADMIN_NAME") else return
+  named = database.members().any_by_name(name) else fail settings.invalid(
+    "ADMIN_NAME",
+    "that account couldn't be added, as the warning above says",
+  )
+
+  if named.role < secretariat_role {
+    fail settings.invalid(
+      "ADMIN_NAME",
+      "that name is taken by an account that isn't a secretariat's",
+    )
+  }
+
+  if named.disabled {
+    fail settings.invalid(
+      "ADMIN_NAME",
+      "that account has been shut, so give the current name or a new one",
+    )
+  }
 }
 
 data Person is Json { id: Text, name: Text, has_joined: Bool, resets: List<Moment> }
