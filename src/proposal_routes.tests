@@ -357,3 +357,41 @@ test "a senior whom a proxy's seal has freed stands in for a vacant post" {
     expect firm.seal("kato", id, "metals-director").text_at("status") == "approved"
   })
 }
+
+fn House.status_for(self, name: Str, id: Str) -> Int { @by(name).get("/proposals/{id}").status() }
+
+test "a holder whose proxy sealed for them keeps the closed proposal, while they hold any post" {
+  with_house(firm => {
+    id = firm.submit(house.sale(20 * million))
+    _ = firm.seal("ono", id, "plate-chief")
+    _ = firm.seal("ito", id, "steel-manager")
+    _ = firm.reorganize([house.vacate("plate-chief"), house.appoint("pipe-chief", "suzuki")])
+    for _ in 0..2 {
+      expect firm.status_for("suzuki", id) == 200 and firm.status_for("ueda", id) == 404
+      expect firm.by("suzuki").get("/proposals").text_at("proposals.0.id") == id
+      start([])
+    }
+
+    _ = firm.reorganize([house.vacate("pipe-chief")])
+    expect refusal(firm.by("suzuki").get("/proposals/{id}")) == "403 no_post"
+  })
+}
+
+fn House.swap_chief(self, to_plate: Str, to_other: Str, other: Id) {
+  swap = [house.appoint("plate-chief", to_plate), house.appoint(other, to_other)]
+  expect @reorganize(swap).status() == 201
+}
+
+test "a holder keeps a closed proposal only if they held the post as it closed" {
+  with_house(firm => {
+    id = firm.submit(house.sale(20 * million))
+    _ = firm.seal("ono", id, "plate-chief")
+    firm.swap_chief("endo", "suzuki", "pipe-chief")
+    _ = firm.seal("ito", id, "steel-manager")
+    firm.swap_chief("ueda", "endo", "pipe-clerk")
+    expect ["endo", "ueda", "suzuki"].map(name => firm.status_for(name, id)) == [200, 200, 404]
+
+    _ = firm.reorganize([house.vacate("plate-chief"), house.appoint("legal-manager", "ueda")])
+    expect firm.status_for("ueda", id) == 404
+  })
+}
