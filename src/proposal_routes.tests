@@ -395,3 +395,45 @@ test "a holder keeps a closed proposal only if they held the post as it closed" 
     expect firm.status_for("ueda", id) == 404
   })
 }
+
+type Closing = approval | rejection | withdrawal | early_approval | last_review | reorganization
+
+// Closes a sale that still needs the seals of Noda and Ito.
+fn House.close(self, id: Str, how: Closing) {
+  if how is :approval | :early_approval { _ = @seal("noda", id, "credit-manager") }
+  if how is :last_review | :reorganization { _ = @approve_early("ito", id, "steel-manager") }
+  _ = match how {
+    :approval => @seal("ito", id, "steel-manager")
+    :rejection => @seal("noda", id, "credit-manager", :rejection)
+    :withdrawal => @by("sato").post("/proposals/{id}/withdrawal", "")
+    :early_approval => @approve_early("ito", id, "steel-manager")
+    :last_review => @seal("noda", id, "credit-manager", :concurrence)
+    :reorganization => @reorganize([house.sales_rules([])])
+  }
+
+  expect @show(id).text_at("status") is "approved" | "rejected" | "withdrawn"
+}
+
+test "however a proposal closed, just those who then had a part in it keep it after a transfer" {
+  (how, sealer, is_replaced) = (each(Closing.all), each("suzuki", "ono"), each(true, false))
+  with_house(firm => {
+    id = firm.submit(house.sale(50 * million))
+    _ = firm.seal(sealer, id, "plate-chief")
+    if is_replaced { firm.swap_chief("endo", "suzuki", "pipe-chief") }
+    firm.close(id, how)
+
+    // Ueda holds one of its posts for a while, and then everyone leaves for a desk in Legal.
+    _ = firm.reorganize([house.appoint("plate-chief", "ueda")])
+    _ = firm.reorganize(house.staff.flat_map(((name, post)) => {
+      [house.vacate(post), house.post(name, "legal", :staff), house.appoint(name, name)]
+    }))
+
+    var kept =
+      Set.of<Text>(["sato", "ono", "ito", sealer, if is_replaced { "endo" } else { "suzuki" }])
+    if how is not :reorganization { kept.add("noda") }
+    for (name, _) in house.staff {
+      expect firm.status_for(name, id) == if kept.has(name) { 200 } else { 404 }
+      expect firm.by(name).get("/proposals").contains(id) == kept.has(name)
+    }
+  })
+}
