@@ -51,7 +51,10 @@
 - Someone who holds no post can't read or do anything with a proposal, even one that they drafted.
   It stays with its department, and the secretariat can withdraw it.
 - A closed proposal can be read by everyone who was on its route when it closed, while they hold any
-  post. That includes a proxy or a holder who never sealed.
+  post. That includes a proxy who never sealed, and whoever then held one of its posts, whoever sealed
+  for it. If a reorganization closed it, that goes by the new chart. A proposal that closed before
+  holders were recorded keeps the readers that it had, which leave out a holder for whom someone else
+  sealed, once they've left the post.
 - A proposal is edited only by an amendment, after it's sent back. A rejection is final. One that
   has been approved early can't be withdrawn or sent back.
 - A `returned` proposal is open, so it counts toward the limits and is revised by reorganizations.

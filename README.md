@@ -148,8 +148,8 @@ as that person. So `GET /people` gives each person's `resets`, the time of every
 That records the risk, and doesn't remove it.
 
 A proposal's readers are the secretariat and, while they hold any post: its drafter, the people and
-proxies that its route names, whoever holds one of the route's posts today, and today's head of its
-department and every head above, up to the president.
+proxies that its route names, whoever holds one of the route's posts today or held one when it
+closed, and today's head of its department and every head above, up to the president.
 
 A proposal's `status` is `circulating`, `returned`, `under_review`, `approved`, `rejected` or
 `withdrawn`. A seal's `kind` is `approval` or `rejection`, or in a review `concurrence` or
@@ -243,6 +243,8 @@ saved.
   early approval itself stands whatever becomes of its post.
 - The explanation of a reorganization or an amendment has each seal that stood, and says `stands` of
   just those that are still on the route.
+- A seal, an early approval, a withdrawal or a reorganization that closes a proposal records just
+  those who then hold its route's posts.
 - Looking a proposal up by its id succeeds for its readers, and for nobody else. Anyone else gets
   the very refusal that they'd get if it didn't exist. Looking it up to amend it succeeds only for
   its drafter. A write that's repeated with its `idempotency-key` isn't looked up again, and gets
@@ -252,8 +254,8 @@ saved.
   Finding the seals and their proposals is only tested.
 
 **Checked on every change,** which isn't saved if it fails: only the secretariat changes the chart,
-except as a scheduled order falls due; and only a reorganization or a new amount takes a check off a
-route.
+except as a scheduled order falls due; only a reorganization or a new amount takes a check off a
+route; and a proposal that closes other than by a reorganization records who holds its posts.
 
 **Checked on every request** for a list of seals: each one that's shown is the caller's own.
 

@@ -23,12 +23,13 @@ pub fn Viewer.may_read(self, chart: Chart, proposal: Proposal) -> Bool {
 
   @is_secretariat
     or proposal.route.names(@id)
+    or (not proposal.is_open() and proposal.closing_holders.has(@id))
     or proposal.route.steps.any(step => chart.holds(@id, step.post.id))
     or chart.line(proposal.deal.department).any(post => chart.holds(@id, post.id))
 }
 
-// Whether they drafted it, are on its route or head its line. This is for the proofs, and doesn't
-// use the route's own helpers, so that a slip in those is caught.
+// Whether they drafted it, are on its route, were as it closed, or head its line. This is for the
+// proofs, and doesn't use the route's own helpers, so that a slip in those is caught.
 fn has_part(chart: Chart, proposal: Proposal, person: Str) -> Bool {
   is_on_route = proposal.route.steps.any(step => {
     (step.progress is :waiting(it) | :sealed(it, _) and it.person == person)
@@ -38,6 +39,7 @@ fn has_part(chart: Chart, proposal: Proposal, person: Str) -> Bool {
 
   proposal.route.drafter == person
     or is_on_route
+    or (not proposal.is_open() and proposal.closing_holders.any(holder => holder == person))
     or chart.line(proposal.deal.department).any(head => chart.holds(person, head.id))
 }
 

@@ -29,6 +29,7 @@ pub type Proposal {
   pub readonly seal_count: Int = 0,
   pub readonly revision_count: Int = 0,
   pub readonly has_objection: Bool = false,
+  pub readonly closing_holders: List<Text> = [],  // who held its route's posts as it closed
   is_returned: Bool = false,
   ending: Ending? = none,
 }
@@ -76,6 +77,24 @@ pub fn Proposal.is_open(self) -> Bool { @status() is :circulating | :returned | 
 pub fn Proposal.is_stalled(self, chart: Chart) -> Bool {
   (@is_open() and @route.is_stalled())
     or (@status() is :returned and not chart.employs(@route.drafter))
+}
+
+// Whatever may close a proposal ends with this, since a sealed step names only the seal's owner.
+fn Proposal.note_closing(edit self, chart: Chart) {
+  claim @knows_holders(chart)
+  claim identical(self, Proposal { ..old self, closing_holders: @closing_holders })
+
+  if @is_open() { return }
+  @closing_holders = @route.steps.filter_map(step => chart.posts.get(step.post.id)?.holder)
+}
+
+// Whether it's open, or else has on record just those who hold its route's posts in this chart.
+pub fn Proposal.knows_holders(self, chart: Chart) -> Bool {
+  @is_open()
+    or (@closing_holders.all(person => @route.steps.any(step => chart.holds(person, step.post.id)))
+      and @route.steps.all(step => {
+        @closing_holders.has(chart.posts.get(step.post.id)?.holder else return true)
+      }))
 }
 
 // Whether these are the same edition of the same proposal.
@@ -149,7 +168,7 @@ pub fn Proposal.seal(edit self, chart: Chart, person: Str, stamp: Stamp, now: Mo
     }
   }
 
-  claim if succeeds { @adds_only(result, old @route) }
+  claim if succeeds { @adds_only(result, old @route) and @knows_holders(chart) }
   claim if succeeds { (result.kind is :rejection) == (@status() is :rejected) }
 
   // The seal has the post that its owner holds, the one that they answer for, and their capacity.
@@ -175,6 +194,7 @@ pub fn Proposal.seal(edit self, chart: Chart, person: Str, stamp: Stamp, now: Mo
 
   // A proxy's seal frees the person whom the step was waiting on.
   if @is_open() and @route.is_stalled() { @route.restaff(chart) }
+  @note_closing(chart)
 
   Seal {
     kind: stamp.kind,
@@ -367,9 +387,12 @@ pub fn Proposal.amend(
   (made, Revision { ..explanation, findings, edition: @edition })
 }
 
-pub fn Proposal.withdraw(edit self) {
+pub fn Proposal.withdraw(edit self, chart: Chart) {
+  claim if succeeds { @knows_holders(chart) }
+
   if @status() is not :circulating | :returned { fail Refusal.not_circulating }
   @ending = :withdrawn
+  @note_closing(chart)
 }
 
 // Gives an open proposal the route that it would get under this chart. Returns the explanation to
@@ -409,6 +432,9 @@ pub fn Proposal.revise(edit self, chart: Chart, reorganization: Str, now: Moment
   claim @status() is not :rejected | :withdrawn
   claim @route.has_only_seals_of((old @route).steps)
 
+  // If that ends its review, it closes under the new chart.
+  claim @knows_holders(chart)
+
   // Each seal that stood is explained, and is said to stand just if it's still on the route.
   claim every was in (old @route).steps {
     if was.progress is :sealed(_, number) {
@@ -435,6 +461,7 @@ fn Proposal.reroute(
   explanation = revision.explain(chart, @route, revised, reorganization, now)
   @route = revised
   @revision_count += 1
+  @note_closing(chart)
   explanation
 }
 
@@ -483,6 +510,8 @@ pub fn Proposal.approve_early(
   claim if succeeds {
     (old self).status() is :circulating and @adds_only(result.0, old @route)
   }
+
+  claim if succeeds { @knows_holders(chart) }
 
   claim if succeeds and chart.is_sound() { @route.is_current(chart) }
 

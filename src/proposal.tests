@@ -24,7 +24,7 @@ test "those who were skipped review afterward, in any order" {
   _ = it.hurry("ito", "steel-manager")
   expect it.status() == :under_review and it.waiting_on() == ["suzuki", "ono", "noda"]
   expect it.stamp("noda", "credit-manager", each(Kind.approval, :rejection)) fails :not_circulating
-  expect it.withdraw() fails :not_circulating
+  expect it.withdraw(house.after([])) fails :not_circulating
   expect it.hurry("mori", "president") fails :not_circulating
 
   it.stamp("noda", "credit-manager", :objection)

@@ -227,7 +227,7 @@ fn amend(caller: SignedIn<Text>, request: Request, id: Str, sent: Amendment) -> 
 fn withdraw(caller: SignedIn<Text>, request: Request, id: Str) -> Response {
   database.write(request, caller, (state, _) => {
     var found = access.find_to_withdraw(state, caller, id)
-    found.withdraw() catch why { fail refused(why) }
+    found.withdraw(state.chart()) catch why { fail refused(why) }
     state.proposals.put(id, found)
     http.json_of(200, views.details(state, id, found))
   })

@@ -283,6 +283,10 @@ pub State is saved_state.Stored {
     proved require are_in_force
 
     tx.guard_rule(
+      "a proposal that closes records who holds its posts",
+      after.records_closing_holders(before),
+    )
+    tx.guard_rule(
       "only a reorganization or a new amount takes a check off a route",
       after.keeps_checks(before),
     )
@@ -459,6 +463,17 @@ fn State.keeps_checks(self, before: State) -> Bool {
     now.deal.amount_yen != was.deal.amount_yen
       or was.route.steps.all(step => now.route.has_post(step.post.id))
   })
+}
+
+// One change may carry out several orders, so the chart that a proposal closed under may be gone by
+// its end. `Proposal.revise` claims this instead.
+fn State.records_closing_holders(self, before: State) -> Bool {
+  chart = @chart()
+  @carries_out_order(before)
+    or @proposals.all_changes(
+      before.proposals,
+      (_, _, row) => (row else return true).knows_holders(chart),
+    )
 }
 
 fn State.explains_reorganization(self, before: State) -> Bool {

@@ -38,7 +38,7 @@ fn sample() -> State {
   state.seals.insert(("a", 1), first)
 
   var withdrawn = sale(50)
-  withdrawn.withdraw()
+  withdrawn.withdraw(state.chart())
   state.proposals.insert("w", withdrawn)
   state
 }
@@ -80,6 +80,19 @@ test "an edition is never rewritten or removed" {
 test "a closed proposal never changes" {
   expect broken_rule("sato", state => state.proposals.put("w", sale(50)))
     == "a closed proposal never changes"
+}
+
+test "a proposal that closes records who holds its posts" {
+  rule = "a proposal that closes records who holds its posts"
+  for (later, broken) in [
+    (house.vacate("pipe-chief"), "none"),
+    (house.vacate("plate-chief"), rule),
+    (house.appoint("plate-chief", "ueda"), rule),
+  ] {
+    expect broken == broken_rule("sato", state => {
+      _ = state.proposals.update("a", it => it.withdraw(house.after([later])))
+    })
+  }
 }
 
 test "a seal is never rewritten or removed" {
