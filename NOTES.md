@@ -2,10 +2,7 @@
 
 ## Open questions for the owner
 
-- Should giving a seal let its owner read the proposal for good? Today it doesn't: once their seal
-  has lapsed and they're off its route and its line, they get 404. `GET /seals` was asked to show
-  each seal's proposal, which would tell them its later titles, amounts and outcome, against rule 6.
-  So such an entry has the seal and a `proposal_id`, and no `proposal`.
+None.
 
 ## Rules that must always hold
 
@@ -46,10 +43,16 @@
   and they can't log in. Every unused code, of an invitation or a reset, then gets 403 `bad_code`.
   Its person keeps their id and `resets`, and can be given a new one. Scheduled orders stand, as does
   any post that a shut account holds. A start that adds none shuts none, and ends no code.
+- A check still goes to a shut account that holds its post, and isn't `is_stalled`. `GET /people`
+  shows that account like any other.
 - An `ADMIN_NAME` that's empty counts as not set. One that names a working secretariat's account, in
   any case of letters, serves whatever `ADMIN_PASSWORD` is, and doesn't change that password.
 - Someone who holds no post can't read or do anything with a proposal, even one that they drafted.
   It stays with its department, and the secretariat can withdraw it.
+- A write that's repeated with its `idempotency-key` within a day gets its first reply, even if the
+  caller has since lost their last post, or can no longer read the proposal.
+- Giving a seal doesn't let its owner read the proposal for good. Once it has lapsed and they're off
+  the route and the line, they get 404, and its entry in `GET /seals` has a `proposal_id` alone.
 - A closed proposal can be read by everyone who was on its route when it closed, while they hold any
   post. That includes a proxy who never sealed, and whoever then held one of its posts, whoever sealed
   for it. If a reorganization closed it, that goes by the new chart. A proposal that closed before
@@ -63,6 +66,10 @@
 - An amendment never changes the type or the proposing department, or removes a department. Only
   those that it adds have to exist today. An eleventh, or a null, gets 400, as at submission. A note
   that's blank or missing gets 422 `needs_comment`.
+- A drafter who has moved to another department may still amend. A lower amount may drop the very
+  consultation that sent the proposal back, whose head is then no longer a reader for it.
+- `keep_seals` keeps everyone's seals through any rewording, on the word of whoever sent it back.
+- A comment is blank only if it's all white space, which a zero-width space isn't.
 - Only an amendment's revision has an `edition`.
 - In `GET /seals`, `stands` is exactly `true` or `false`, so `1` or an empty value gets 400. A
   `from` out of someone else's list gives the caller's own first page.
@@ -92,6 +99,8 @@
 - A seal that has lapsed never stands again, even if its check, amount or wording is restored.
 - Only the holder of the deciding post, or of a post above it in the proposal's own line, approves
   early. A proxy never does. An objection in the review is recorded, and doesn't undo the approval.
+- An early approval is taken even if it leaves a review with nobody, as when the approver had sealed
+  that check as a senior.
 - An early approval stands whatever becomes of its post. The reviews that are owed follow the chart:
   they're the consultations, even one whose post has since joined the line, and the line below the
   rank that approved. A skipped post that's regraded to that rank or above still owes its review. If
@@ -117,5 +126,6 @@
   200 types of deal, a post 3 proxies, and a type 20 tiers and 10 consultations. A deal involves up
   to 10 other departments, and is worth up to 10^15 yen. An order has up to 2,000 changes, and 50
   may be scheduled.
-- In bytes, an id takes up to 40, a name 120, a proposal's title 300, a comment or a note 3,000
-  and a description 30,000.
+- In bytes, an id takes up to 40, a name or a title in the chart or of an order 120, a proposal's
+  title 300, a comment or a note 3,000 and a description 30,000.
+- A person's name takes up to 64 bytes, and no full-width space.
