@@ -41,8 +41,9 @@ None.
 - Inviting a name again while its reset is unused replaces the code, and is recorded as a reset too.
 - A start that adds a secretariat's account shuts all the earlier ones for good: their sessions end,
   and they can't log in. Every unused code, of an invitation or a reset, then gets 403 `bad_code`.
-  Its person keeps their id and `resets`, and can be given a new one. Scheduled orders stand, as does
-  any post that a shut account holds. A start that adds none shuts none, and ends no code.
+  Its person keeps their id and `resets`, and can be given a new one. Scheduled orders stand, as
+  does any post that a shut account holds. A start that adds none shuts none, and ends no code, even
+  one from an account that an earlier version shut.
 - A check still goes to a shut account that holds its post, and isn't `is_stalled`. `GET /people`
   shows that account like any other.
 - An `ADMIN_NAME` that's empty counts as not set. One that names a working secretariat's account, in
@@ -54,10 +55,10 @@ None.
 - Giving a seal doesn't let its owner read the proposal for good. Once it has lapsed and they're off
   the route and the line, they get 404, and its entry in `GET /seals` has a `proposal_id` alone.
 - A closed proposal can be read by everyone who was on its route when it closed, while they hold any
-  post. That includes a proxy who never sealed, and whoever then held one of its posts, whoever sealed
-  for it. If a reorganization closed it, that goes by the new chart. A proposal that closed before
-  holders were recorded keeps the readers that it had, which leave out a holder for whom someone else
-  sealed, once they've left the post.
+  post. That includes a proxy who never sealed, and whoever then held one of its posts, whoever
+  sealed for it. If a reorganization closed it, that goes by the new chart. A proposal that closed
+  before holders were recorded keeps the readers that it had, which leave out a holder for whom
+  someone else sealed, once they've left the post.
 - A proposal is edited only by an amendment, after it's sent back. A rejection is final. One that
   has been approved early can't be withdrawn or sent back.
 - A `returned` proposal is open, so it counts toward the limits and is revised by reorganizations.

@@ -12,7 +12,8 @@ drafter to amend.
     ADMIN_NAME=office ADMIN_PASSWORD='a long password' tmp/main
 
 Those two settings make the secretariat's account, which invites people and keeps the chart. The
-server listens on `HOST` and `PORT` (127.0.0.1:8080), and keeps its data in the folder `DATA` (data/).
+server listens on `HOST` and `PORT` (127.0.0.1:8080), and keeps its data in the folder `DATA`
+(data/).
 
 If that account is lost or stolen, start with a new `ADMIN_NAME`. That shuts the earlier ones, and
 ends every unused code of an invitation or a reset. If the name is taken or shut, or the account
@@ -34,15 +35,15 @@ Count what's still to come as well. As measured:
 
 - 10,000 ordinary proposals take about 30 MB, each with a description of 1 KB and five seals. 2,000
   on the longest routes take 84 MB with no descriptions, and so call for 768 MB.
-- Each order, scheduled ones too, leaves an explanation with every open proposal for good. With 2,000
-  open, that's 0.2 MB an order if they have few seals and keep their posts, 4 MB if they have 27
-  seals each, and 9 MB more if every post of the longest routes is replaced.
+- Each order, scheduled ones too, leaves an explanation with every open proposal for good. With
+  2,000 open, that's 0.2 MB an order if they have few seals and keep their posts, 4 MB if they have
+  27 seals each, and 9 MB more if every post of the longest routes is replaced.
 - A drafter may make 300 submissions and amendments in any 24 hours, which add about 15 MB if each
   has the longest texts.
 
 With too little memory, an order changes nothing. One that's scheduled then holds up submitting and
-sealing, which get 503 `reorganization_overdue` from a minute after its time. Cancel it, or start the
-server with more.
+sealing, which get 503 `reorganization_overdue` from a minute after its time. Cancel it, or start
+the server with more.
 
 With curl and jq, this takes a proposal through a merger:
 

@@ -1,8 +1,8 @@
 # Reviews
 
-Nothing below is still open. Bugs 1, 2 and 4 are fixed, and the owner has let 3 and 5 stand. Shutting
-a secretariat's account now ends its codes, a start that can't replace it fails, and README.md's
-advice on memory counts orders. The other questions stand as built, as NOTES.md says.
+Nothing below is still open. Bugs 1, 2 and 4 are fixed, and the owner has let 3 and 5 stand.
+Shutting a secretariat's account now ends its codes, a start that can't replace it fails, and
+README.md's advice on memory counts orders. The other questions stand as built, as NOTES.md says.
 
 ## 2027-01-07, of 125f1cc
 
