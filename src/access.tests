@@ -5,7 +5,7 @@ import server/two_worlds
 import ./checks { Deal }
 import ./edition { Amendment }
 import ./house { million }
-import ./scene { House, answer, found_house, with_server }
+import ./scene { House, answer, found_house, refusal, with_house, with_server }
 
 with scenarios
 
@@ -119,5 +119,20 @@ test "someone whose seal lapsed after their transfer can't tell what becomes of 
     )
 
     firm.pry("suzuki", id)
+  })
+}
+
+test "a repeated write gets its first reply, even once the caller holds no post" {
+  with_house(firm => {
+    id = firm.submit(house.sale(200 * million))
+    suzuki = firm.by("suzuki").with_header("idempotency-key", "seal")
+    stamp = `{"post":"plate-chief","kind":"approval"}`
+    first = suzuki.post("/proposals/{id}/seals", stamp)
+    _ = firm.reorganize([house.vacate("plate-chief")])
+
+    repeated = suzuki.post("/proposals/{id}/seals", stamp)
+    expect repeated.status() == 201 and repeated.body == first.body
+    expect refusal(firm.by("suzuki").get("/proposals/{id}")) == "403 no_post"
+    expect firm.show(id).int_at("seals.size") == 1
   })
 }

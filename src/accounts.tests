@@ -29,6 +29,16 @@ test "a lost invitation can be replaced" {
   })
 }
 
+test "a name takes up to 64 bytes, and no full-width space" {
+  with_server(() => {
+    office = scene.log_in("office")
+    longest = "鋼".repeat(21) + "a"
+    expect scene.invite(office, longest).status() == 201
+    expect scene.invite(office, "{longest}a").status() == 400
+    expect scene.invite(office, "佐藤\u{3000}太郎").status() == 400
+  })
+}
+
 test "an account without a post gives no rights" {
   with_server(() => {
     _ = scene.join(scene.invite(scene.log_in("office"), "sato"))
@@ -186,6 +196,25 @@ test "a new account for the secretariat shuts the earlier ones, and leaves their
 
     restart_with_admin("office3")
     for name in ["office", "office2"] { expect refusal(try_login(name)) == "403 shut_out" }
+  })
+}
+
+test "a check goes to a shut account until its post is vacated" {
+  with_house(firm => {
+    var renewed = copy firm
+    renewed.ids["office"] = try_login("office").text_at("id")
+    _ = renewed.reorganize([house.appoint("credit-manager", "office")])
+    restart_with_admin("office2")
+    renewed.office = scene.log_in("office2")
+
+    submitted = renewed.propose("sato", house.sale(200 * house.million))
+    expect submitted.status() == 201 and submitted.json_at("is_stalled") == "false"
+    expect renewed.candidates(submitted, "credit-manager") == ["office"]
+
+    _ = renewed.reorganize([house.vacate("credit-manager")])
+    shown = renewed.show(submitted.text_at("id"))
+    expect renewed.candidates(shown, "credit-manager") == ["mori"]
+    expect scene.capacity(shown, "credit-manager") == "senior"
   })
 }
 

@@ -1,4 +1,5 @@
 import server/scenarios { kill, start }
+import ./changes { SetDealType }
 import ./house
 import ./scene { refusal, with_house }
 
@@ -40,5 +41,26 @@ test "not even the president can reorganize, or read the orders" {
     sent = `{"title":"Coup","changes":[{"type":"vacate","post":"legal-manager"}]}`
     expect firm.by("mori").post("/reorganizations", sent).status() == 403
     expect firm.by("mori").get("/reorganizations").status() == 403
+  })
+}
+
+test "an order has 1 to 2,000 changes" {
+  with_house(firm => {
+    for (count, status) in [(2_000, 201), (2_001, 400), (0, 400)] {
+      expect firm.reorganize(List.filled(count, house.vacate("pipe-clerk"))).status() == status
+    }
+  })
+}
+
+fn new_deal_type(number: Int) -> Change {
+  :set_deal_type(SetDealType { deal_type: "type-{number}", name: "More", tiers: house.sales_tiers })
+}
+
+test "a chart has up to 200 types of deal, which can still be redefined" {
+  with_house(firm => {
+    expect firm.reorganize(List.filled_by(199, new_deal_type)).status() == 201
+    one_more = firm.reorganize([new_deal_type(199)])
+    expect refusal(one_more) == "422 too_many" and one_more.text_at("field") == "deal_types"
+    expect firm.reorganize([house.sales_rules([])]).status() == 201
   })
 }

@@ -191,6 +191,27 @@ test "a smaller amount costs every seal too" {
   })
 }
 
+test "a zero-width space is a comment but no title, and a yen less drops whoever sent it back" {
+  with_house(firm => {
+    id = firm.submit(house.sale(50 * million))
+    path = "/proposals/{id}"
+    _ = firm.seal("suzuki", id, "plate-chief")
+    returned = firm.by("noda").post("{path}/return", `{"post":"credit-manager","comment":"\u200b"}`)
+    expect returned.text_at("status") == "returned"
+    untitled = `{"note":"So","title":"\u200b"}`
+    expect firm.by("sato").post("{path}/amendments", untitled).status() == 400
+
+    amended = firm.amend("sato", id, Amendment { ..answer, amount_yen: 49_999_999 })
+    expect outcomes(amended) == ["amended"]
+    expect amended.json_at("last_revision.removed_posts") == `["credit-manager"]`
+    expect firm.by("noda").get(path).status() == 404
+    expect firm.by("noda").get("{path}/editions").status() == 404
+
+    editions = firm.by("sato").get("{path}/editions")
+    expect editions.text_at("editions.0.sent_back.owner") == firm.ids["noda"]
+  })
+}
+
 test "adding a department costs no seal" {
   with_returned_sale(false, (firm, id) => {
     expect refusal(firm.amend("sato", id, Amendment { ..answer, also_involves: ["nowhere"] }))

@@ -7,7 +7,7 @@
 //         steel    ito, general manager, and abe, deputy and proxy
 //           plate  suzuki, section chief; ono, supervisor and proxy; and sato, clerk
 //           pipe   endo, section chief, and ueda, clerk
-import ./authority { Consultation, Consultations, Tier, Yen }
+import ./authority { Consultation, Consultations, Tier, Tiers, Yen }
 import ./changes { Appoint, Change, Merge, OnePost, SetDealType, SetDepartment, SetPost }
 import ./chart { Chart, Id, Proxies, Rank }
 import ./checks { Deal, Departments }
@@ -30,14 +30,16 @@ pub fn merge(id: Id, into: Id) -> Change { :merge(Merge { department: id, into }
 
 pub const million = 1_000_000
 
-pub fn sales_rules(consultations: Consultations) -> Change {
-  tiers: List<Tier> = [
-    Tier { from_yen: 0, decided_by: :section_chief, proxies: :allowed },
-    Tier { from_yen: 10 * million, decided_by: :general_manager, proxies: :except_decision },
-    Tier { from_yen: 100 * million, decided_by: :director, proxies: :except_decision },
-    Tier { from_yen: 1_000 * million, decided_by: :president, proxies: :forbidden },
-  ]
+pub const sales_tiers: List<Tier> = [
+  Tier { from_yen: 0, decided_by: :section_chief, proxies: :allowed },
+  Tier { from_yen: 10 * million, decided_by: :general_manager, proxies: :except_decision },
+  Tier { from_yen: 100 * million, decided_by: :director, proxies: :except_decision },
+  Tier { from_yen: 1_000 * million, decided_by: :president, proxies: :forbidden },
+]
 
+pub const credit_check = Consultation { department: "credit", from_yen: 50 * million }
+
+pub fn sales_rules(consultations: Consultations, tiers: Tiers = sales_tiers) -> Change {
   :set_deal_type(SetDealType { deal_type: "sale", name: "Sales", tiers, consultations })
 }
 
@@ -90,7 +92,7 @@ pub fn founding() -> List<Change> {
     department("pipe", "steel", "pipe-chief"),
     post("pipe-chief", "pipe", :section_chief),
     post("pipe-clerk", "pipe", :staff),
-    sales_rules([Consultation { department: "credit", from_yen: 50 * million }]),
+    sales_rules([credit_check]),
   ]
 
   structure + staff.map(((name, id)) => appoint(id, name))

@@ -72,6 +72,23 @@ test "a proposal goes from inbox to inbox until it's approved" {
   })
 }
 
+fn listed(page: scenarios.Reply) -> List<Text> {
+  List.filled_by(page.int_at("proposals.size"), at => page.text_at("proposals.{at}.id"))
+}
+
+test "a drafter drafts in their highest post, and an inbox lists the oldest first, unlike the list" {
+  with_house(firm => {
+    _ = firm.reorganize([house.appoint("plate-supervisor", "sato")])
+    ids = List.filled_by(3, _ => firm.submit(house.sale(million)))
+    for id in ids {
+      expect firm.show(id).text_at("drafted_as.id") == "plate-supervisor"
+    }
+
+    expect listed(firm.by("suzuki").get("/inbox")) == ids
+    expect listed(firm.by("suzuki").get("/proposals")) == ids.reversed()
+  })
+}
+
 test "a rejection needs a reason, and ends the proposal" {
   with_house(firm => {
     id = firm.submit(house.sale(10 * million))
@@ -355,6 +372,33 @@ test "a senior whom a proxy's seal has freed stands in for a vacant post" {
     _ = firm.seal("ito", id, "steel-manager")
     _ = firm.seal("noda", id, "credit-manager")
     expect firm.seal("kato", id, "metals-director").text_at("status") == "approved"
+  })
+}
+
+test "a senior whom a proxy's seal has freed takes over a check, so that another can be staffed" {
+  with_house(firm => {
+    id = firm.submit(Deal { ..house.sale(million), involves: ["pipe", "legal", "steel"] })
+    _ = firm.reorganize([
+      house.post("pipe-chief", "pipe", :section_chief, ["pipe-clerk"]),
+      house.appoint("pipe-chief", "kato"),
+      house.vacate("legal-manager"),
+      house.vacate("steel-manager"),
+      house.vacate("steel-deputy"),
+    ])
+
+    stalled = firm.show(id)
+    expect firm.candidates(stalled, "legal-manager").is_empty()
+    expect firm.candidates(stalled, "steel-manager") == ["mori"]
+    expect scene.capacity(stalled, "steel-manager") == "senior"
+    for yes in ["true", "1"] {
+      expect firm.office.get("/proposals?is_stalled={yes}").text_at("proposals.0.id") == id
+    }
+
+    freed = firm.seal("ueda", id, "pipe-chief")
+    expect freed.json_at("is_stalled") == "false" and freed.int_at("last_revision.number") == 1
+    for (post, name) in [("steel-manager", "kato"), ("legal-manager", "mori")] {
+      expect firm.candidates(freed, post) == [name] and scene.capacity(freed, post) == "senior"
+    }
   })
 }
 

@@ -1,5 +1,6 @@
 import tasks
 import server/scenarios { day, kill, start, wait }
+import ./authority { Tier }
 import ./house { million }
 import ./scene { refusal, with_house }
 
@@ -33,6 +34,30 @@ test "a merger reroutes an open proposal and explains its seals, which stay as t
     _ = firm.seal("hara", id, "legal-manager")
     expect firm.seal("kato", id, "metals-director").text_at("status") == "approved"
     expect refusal(firm.propose("sato", house.sale(1))) == "422 no_such_department"
+  })
+}
+
+test "a proxy's seal outlasts a ban on proxies, and a lapsed seal doesn't come back with its check" {
+  with_house(firm => {
+    id = firm.submit(house.sale(50 * million))
+    _ = firm.seal("ono", id, "plate-chief")
+    _ = firm.seal("noda", id, "credit-manager")
+
+    no_proxies = house.sales_tiers.map(tier => Tier { ..tier, proxies: :forbidden })
+    _ = firm.reorganize([house.sales_rules([], no_proxies)])
+    changed = firm.show(id)
+    expect changed.text_at("last_revision.seals.0.outcome") == "stands"
+    expect changed.text_at("last_revision.seals.1.outcome") == "not_required"
+    expect firm.inboxes(id) == ["ito"]
+
+    _ = firm.reorganize([house.sales_rules([house.credit_check])])
+    restored = firm.show(id)
+    expect firm.inboxes(id) == ["noda"] and restored.json_at("seals.1.stands") == "false"
+    expect restored.int_at("last_revision.seals.size") == 1
+    expect restored.int_at("last_revision.seals.0.seal") == 1
+
+    again = firm.seal("noda", id, "credit-manager")
+    expect List.filled_by(3, at => again.json_at("seals.{at}.stands")) == ["true", "false", "true"]
   })
 }
 

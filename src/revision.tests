@@ -1,8 +1,10 @@
+import server/scenarios
 import ./authority
 import ./changes { Change }
 import ./checks
 import ./house { million }
 import ./proposal
+import ./scene { with_house }
 import ./seal { Stamp }
 
 // Suzuki and Noda have sealed a sale that Ito is to decide, and then these changes are made.
@@ -89,4 +91,33 @@ test "a seal survives a sideways transfer if a proxy can take its owner's new ch
   swap = [house.appoint("legal-manager", "noda"), house.appoint("credit-manager", "hara")]
   outcomes = loan.revise(changes.applied(chart, swap), "r", now).findings.map(it => it.outcome)
   expect outcomes == [:stands, :stands] and loan.waiting_on() == ["ito", "abe", "endo"]
+}
+
+test "a proposal's revisions are listed in order, and each says what caused it" with scenarios {
+  with_house(firm => {
+    id = firm.submit(house.sale(200 * million))
+    _ = firm.seal("suzuki", id, "plate-chief")
+    _ = firm.reorganize([house.merge("credit", "legal")])
+    _ = firm.send_back("ito", id, "steel-manager")
+    _ = firm.amend("sato", id)
+    expect firm.approve_early("mori", id, "president", edition: 2).status() == 201
+
+    path = "/proposals/{id}/revisions?limit=2"
+    first = firm.by("sato").get(path)
+    second = firm.by("sato").get("{path}&from={first.text_at("next")}")
+    expect first.int_at("revisions.size") == 2 and second.int_at("revisions.size") == 1
+    expect not second.contains(`"next"`) and first.int_at("revisions.1.edition") == 2
+
+    for (page, at, number, added) in [
+      (first, "revisions.0", 1, `["legal-manager"]`),
+      (first, "revisions.1", 2, `[]`),
+      (second, "revisions.0", 3, `["president"]`),
+    ] {
+      expect page.int_at("{at}.number") == number and page.json_at("{at}.added_posts") == added
+      expect page.json_at(at).contains(`"reorganization"`) == (number == 1)
+      expect page.json_at(at).contains(`"edition"`) == (number == 2)
+      expect page.int_at("{at}.seals.0.seal") == 1
+      expect page.text_at("{at}.seals.0.outcome") == "stands"
+    }
+  })
 }

@@ -107,12 +107,21 @@ pub fn House.inboxes(self, id: Str) -> List<Text> {
   house.staff.map(((name, _)) => name).filter(name => @by(name).get("/inbox").contains(id))
 }
 
-// The names of the candidates for this post's step, in a reply that shows a proposal.
-pub fn House.candidates(self, shown: Reply, post: Str) -> List<Text> {
+// The path of this post's step, in a reply that shows a proposal.
+fn step_for(shown: Reply, post: Str) -> Text {
   steps = List.filled_by(shown.int_at("route.size"), at => "route.{at}")
-  step = steps.first_where(it => shown.text_at("{it}.post.id") == post)
+  steps.first_where(it => shown.text_at("{it}.post.id") == post)
     else panic("that post isn't on the route")
+}
 
+// The capacity of the first candidate for this post's step.
+pub fn capacity(shown: Reply, post: Str) -> Text {
+  shown.text_at("{step_for(shown, post)}.candidates.0.capacity")
+}
+
+// The names of the candidates for this post's step.
+pub fn House.candidates(self, shown: Reply, post: Str) -> List<Text> {
+  step = step_for(shown, post)
   List.filled_by(shown.int_at("{step}.candidates.size"), at => {
     person = shown.text_at("{step}.candidates.{at}.person")
     @ids.keys().first_where(name => @ids[name] == person) else panic("they aren't in the house")
