@@ -8,14 +8,14 @@
 pub type Person = Size
 
 // Who could answer for one check. Its holder never passes it over for one of a lower `level`.
-// `owner` has sealed it, and `stand_ins` are in order of preference. A seat that `is_settled` stays
-// with the person whose first choice it is.
+// `owner` has sealed it, and `stand_ins` are in order of preference. The search marks a seat as
+// `is_settled` to keep it with the person whose first choice it is.
 pub data Seat {
   level: Size,
-  owner: Person?,
-  holder: Person?,
-  stand_ins: List<Person>,
-  is_settled: Bool,
+  owner: Person? = none,
+  holder: Person? = none,
+  stand_ins: List<Person> = [],
+  is_settled: Bool = false,
 }
 
 // Returns the person for each seat, if it has one. A seal stands if that's its owner.

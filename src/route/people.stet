@@ -1,7 +1,7 @@
 // Puts people on a route, when it's made or revised and when a seal has freed someone.
 part of route
 
-pub fn Route.new(drafter: Str, needed: [Check]) -> Route { staff(drafter, needed, []) }
+pub fn Route.new(drafter: Str, needed: [Check]) -> Route { from_checks(drafter, needed, []) }
 
 // Returns the route for these checks, with those of this one's seals that still stand. A decision
 // that has been made stands whatever became of its post, since the deal has gone ahead on it.
@@ -15,8 +15,8 @@ pub fn Route.revised(self, needed: [Check]) -> Route {
     if @has_post(check.post.id) { result.has_post(check.post.id) }
   }
 
-  if not @is_decided() { return staff(@drafter, needed, @steps) }
-  staff(@drafter, checks.after_decision(needed, @decision().post, @posts()), @steps)
+  if not @is_decided() { return from_checks(@drafter, needed, @steps) }
+  from_checks(@drafter, checks.after_decision(needed, @decision().post, @posts()), @steps)
 }
 
 // Returns the route on which this person's seal, in their own post, is the decision.
@@ -44,28 +44,11 @@ pub fn Route.decided_early(
   if person == @drafter { fail Refusal.not_independent }
   signer = Signer { person, post: post.id, capacity: :holder }
   decision = Step { post, duty: :decision, progress: :sealed(signer, number), proxies: [] }
-  staff(@drafter, checks.after_decision(needed, post, @posts()), [decision] + @steps)
-}
-
-// Chooses people for the unsealed steps again, as a revision would if no seal could lapse.
-pub fn Route.restaff(edit self, chart: Chart) {
-  claim @drafter == old @drafter and @has_checks_and_seals_of(old @steps)
-  claim if chart.is_sound() and (old self).is_current(chart) { @is_current(chart) }
-
-  needed = @steps.map(step => step.check(chart))
-  people = @choose_people(needed, @steps, keeps_seals: true)
-  self = Route { drafter: @drafter, steps: @steps.map(step => step.vacated()) }
-  for index, check in needed {
-    invariant @drafter == old @drafter and @has_checks_and_seals_of(old @steps)
-    invariant if chart.is_sound() and (old self).is_current(chart) { @is_current(chart) }
-
-    signer = @steps[index].signer_for(check, people[index] else continue) else continue
-    @offer(index, :waiting(signer))
-  }
+  from_checks(@drafter, checks.after_decision(needed, post, @posts()), [decision] + @steps)
 }
 
 // Returns the route for these checks, with the earlier seals that stand.
-fn staff(drafter: Str, needed: [Check], earlier: [Step]) -> Route {
+fn from_checks(drafter: Str, needed: [Check], earlier: [Step]) -> Route {
   require checks.ends_in_decision(needed)
   claim result.drafter == drafter and result.follows(needed)
   claim result.has_only_seals_of(earlier)
@@ -73,25 +56,16 @@ fn staff(drafter: Str, needed: [Check], earlier: [Step]) -> Route {
   claim result.has_only_people_of(needed)
 
   var route = Route { drafter, steps: needed.map(check => unstaffed_step(check, needed)) }
-  people = route.choose_people(needed, earlier)
-  for index, check in reverse needed {
-    invariant if index == needed.size {
-      every step in route.steps { step.progress is :unstaffed }
-    } else {
-      route.keeps_decision(needed, earlier)
-    }
+  pools = List.filled_by(needed.size, at => Pool {
+    sealed: earlier.first_where(step => step.satisfies(needed[at]))?.progress,
+    holder: needed[at].holder,
+    stand_ins: route.steps[at].proxies + needed[at].seniors,
+  })
 
-    invariant route.has_only_people_of(needed)
-
-    if earlier.first_where(step => step.satisfies(check)) is some(sealed)
-        and (check.duty is :decision or (people[index] is some(it) and sealed.belongs_to(it))) {
-      route.offer(index, sealed.progress)
-    }
-
-    signer = route.steps[index].signer_for(check, people[index] else continue) else continue
-    route.offer(index, :waiting(signer))
-  }
-
+  // Any other seal may be given up to staff more checks, but a decision never is.
+  last = needed.size - 1
+  if pools[last].sealed is some(decision) { route.offer(last, decision) }
+  route.staff(pools)
   route
 }
 
@@ -108,13 +82,13 @@ fn Step.satisfies(self, check: Check) -> Bool {
     and (@duty is :decision) == (check.duty is :decision)
 }
 
-// How this person would answer for the step, in the first capacity that its check gives them.
-fn Step.signer_for(self, check: Check, person: Str) -> Signer? {
-  if check.holder == person {
-    return Signer { person, post: check.post.id, capacity: :holder }
-  }
+// Chooses people for the unsealed steps again, as a revision would if no seal could lapse.
+pub fn Route.restaff(edit self, chart: Chart) {
+  claim @drafter == old @drafter and @has_checks_and_seals_of(old @steps)
+  claim if chart.is_sound() and (old self).is_current(chart) { @is_current(chart) }
 
-  (@proxies + check.seniors).first_where(it => it.person == person)
+  self = Route { drafter: @drafter, steps: @steps.map(step => step.vacated()) }
+  @staff(@steps.map(step => step.pool(chart)))
 }
 
 fn Step.vacated(self) -> Step {
@@ -122,57 +96,72 @@ fn Step.vacated(self) -> Step {
 }
 
 // Who could answer for this step today. A sealed one needs nobody, and its post may be abolished.
-fn Step.check(self, chart: Chart) -> Check {
-  Check {
-    post: @post,
-    duty: @duty,
-    is_consulted: @duty is :consultation,
-    holder: if @is_sealed() { none } else { chart.posts[@post.id].holder },
-    proxies: @proxies,
-    seniors: if @is_sealed() { [] } else { checks.seniors_of(chart, @post) },
+fn Step.pool(self, chart: Chart) -> Pool {
+  if @is_sealed() { return Pool {} }
+  Pool {
+    holder: chart.posts[@post.id].holder,
+    stand_ins: @proxies + checks.seniors_of(chart, @post),
   }
 }
 
-// The decision comes before a check of any rank, and so does a seal that can't be given up.
-const top_level = Rank.president.level + 1
+// Who could answer for a step. `sealed` is an earlier seal that's good for it, and stands if its
+// owner is chosen. The `stand_ins` are in order of preference.
+data Pool { sealed: Progress? = none, holder: Text? = none, stand_ins: List<Signer> = [] }
 
-// Returns the person for each of this route's steps, which are for these checks. The decision's
-// seal is never given up, and with `keeps_seals` nor is any other.
-fn Route.choose_people(
-  self,
-  needed: [Check],
-  earlier: [Step],
-  keeps_seals: Bool = false,
-) -> List<Text?> {
-  var numbers = Map<Text, Person>()
+// Gives as many as possible of the unstaffed steps someone from their pools. A step that has
+// someone already keeps them.
+fn Route.staff(edit self, pools: [Pool]) {
+  require pools.size == @steps.size
+  claim @drafter == old @drafter and @is_staffed_from(old @steps, pools)
+
+  people = @choose_people(pools)
+  for index, pool in pools {
+    invariant @drafter == old @drafter and @is_staffed_from(old @steps, pools)
+
+    person = people[index] else continue
+    @offer(index, pool.progress_with(person, @steps[index].post.id))
+  }
+}
+
+// What a step becomes with this person, in the first capacity that its pool gives them.
+fn Pool.progress_with(self, person: Str, post: Id) -> Progress {
+  claim @offers(result, post)
+
+  if @sealed is some(seal) and seal.signer()?.person == person { return seal }
+  if @holder == person { return :waiting(Signer { person, post, capacity: :holder }) }
+  :waiting(@stand_ins.first_where(it => it.person == person) else panic("they came from this pool"))
+}
+
+// The decision comes before a check of any rank.
+const decision_level = Rank.president.level + 1
+
+// Returns the person for each step that's unstaffed, if one can be found.
+fn Route.choose_people(self, pools: [Pool]) -> List<Text?> {
+  var roll = Roll { busy: [@drafter] + @steps.filter_map(step => step.progress.signer()?.person) }
   var seats = List<Seat>()
-  for at, check in needed {
-    sealed = earlier.first_where(step => step.satisfies(check))
-    owner = if sealed?.progress is some(:sealed(it, _)) {
-      @number_of(it.person, edit numbers)
-    } else {
-      none
+  for at, step in @steps {
+    var seat = Seat {
+      level: if step.duty is :decision { decision_level } else { step.post.rank.level },
     }
 
-    is_settled = owner is not none and (keeps_seals or check.duty is :decision)
-    seats.push(Seat {
-      level: if is_settled or check.duty is :decision { top_level } else { check.post.rank.level },
-      owner,
-      holder: if check.holder is some(it) { @number_of(it, edit numbers) } else { none },
-      stand_ins: (@steps[at].proxies + check.seniors).filter_map(
-        it => @number_of(it.person, edit numbers)
-      ),
-      is_settled,
-    })
+    if step.progress is :unstaffed {
+      if pools[at].sealed is some(:sealed(owner, _)) { seat.owner = roll.number_of(owner.person) }
+      if pools[at].holder is some(holder) { seat.holder = roll.number_of(holder) }
+      seat.stand_ins = pools[at].stand_ins.filter_map(it => roll.number_of(it.person))
+    }
+
+    seats.push(seat)
   }
 
-  people = numbers.keys()
+  people = roll.numbers.keys()
   staffing.choose(seats, people.size).map(chosen => chosen.map(number => people[number]))
 }
 
-// Numbers people as they're met. The drafter gets no number, and so no step.
-fn Route.number_of(self, person: Str, edit numbers: Map<Text, Person>) -> Person? {
-  if person == @drafter { none } else { numbers.get_or_insert(person, numbers.size) }
+// Numbers people as they're met. Those who are `busy` get no number, and so no step.
+data Roll { busy: List<Text>, numbers: Map<Text, Person> = Map() }
+
+fn Roll.number_of(edit self, person: Str) -> Person? {
+  if @busy.has(person) { none } else { @numbers.get_or_insert(person, @numbers.size) }
 }
 
 // Gives an unstaffed step to someone, unless they have one already.

@@ -47,6 +47,24 @@ spec fn Route.has_checks_and_seals_of(self, earlier: [Step]) -> Bool {
     and every i in 0..earlier.size { @steps[i].vacated() == earlier[i].vacated() }
 }
 
+// Whether it differs from the earlier steps only where one had nobody, and now has someone from its
+// pool.
+spec fn Route.is_staffed_from(self, earlier: [Step], pools: [Pool]) -> Bool {
+  @steps.size == earlier.size and pools.size == earlier.size and every i in 0..earlier.size {
+    @steps[i] == Step { ..earlier[i], progress: @steps[i].progress }
+      and (@steps[i].progress == earlier[i].progress
+        or (earlier[i].progress is :unstaffed
+          and pools[i].offers(@steps[i].progress, earlier[i].post.id)))
+  }
+}
+
+spec fn Pool.offers(self, progress: Progress, post: Id) -> Bool {
+  @sealed == some(progress)
+    or (progress is :waiting(it)
+      and (@stand_ins.has(it)
+        or (it.capacity is :holder and it.post == post and @holder == some(it.person))))
+}
+
 // Whether this route suits any chart that these checks do.
 pub spec fn Route.is_current_if(self, needed: [Check]) -> Bool {
   every chart: Chart {
