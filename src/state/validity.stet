@@ -1,0 +1,28 @@
+// What the proofs know about the saved data, from one change to the next.
+part of state
+
+// What's true of a new server, and stays true through every change.
+pub spec fn State.is_valid(self) -> Bool {
+  @chart().is_sound() and every id: Text {
+    if @proposals.row(id) is some(row) {
+      waits_on_posts_of(@chart(), row) and @has_seals_of(id, row)
+    }
+  }
+}
+
+pub proof fn new_state_is_valid() { claim State {}.is_valid() }
+
+// Of the saved seals that a reader is told still stand, no two have one owner, and none is the
+// drafter's. Only a rejected proposal has a rejection among them.
+pub proof fn standing_seals_are_independent(state: State, id: Str, first: Int, second: Int) {
+  require state.is_valid()
+
+  claim if state.proposals.row(id) is some(row) and row.route.counts(first) {
+    state.seals.row((id, first)) is some(seal)
+      and seal.owner != row.route.drafter
+      and (seal.kind is not :rejection or row.status() is :rejected)
+      and if second != first and row.route.counts(second) {
+        state.seals.row((id, second)) is some(other) and other.owner != seal.owner
+      }
+  }
+}
