@@ -1,8 +1,9 @@
 // The records that sending a proposal back and amending it leave.
 import json { Json }
-import ./chart { Chart, Id, PostRecord }
+import ./act { Act }
+import ./chart { Id, PostRecord }
 import ./authority { Yen }
-import ./checks { Capacity, Deal, Departments, Signer }
+import ./checks { Capacity, Deal, Departments }
 import ./proposal { Title }
 import ./seal { Comment }
 
@@ -35,12 +36,8 @@ pub data SentBack {
 
 pub SentBack is Json
 
-// Whether it has both posts as this chart does, and the chart entitles its owner to act.
-pub fn SentBack.is_true_to(self, chart: Chart) -> Bool {
-  signer = Signer { person: @owner, post: @held.id, capacity: @capacity }
-  chart.agrees_with(@held)
-    and chart.agrees_with(@for_post)
-    and signer.may_answer_for(chart, @for_post)
+pub fn SentBack.act(self) -> Act {
+  Act { owner: @owner, held: @held, capacity: @capacity, for_post: @for_post, at: @sent_at }
 }
 
 // The drafter's answer to being sent back. What it leaves out stays as it is.

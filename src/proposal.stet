@@ -173,7 +173,7 @@ pub fn Proposal.seal(edit self, chart: Chart, person: Str, stamp: Stamp, now: Mo
 
   // The seal has the post that its owner holds, the one that they answer for, and their capacity.
   claim if succeeds and (old @route).is_current(chart) {
-    result.is_true_to(chart) and result.sealed_at == now
+    result.act().is_true_to(chart) and result.sealed_at == now
   }
 
   claim if succeeds and chart.is_sound() and (old @route).is_current(chart) {
@@ -260,7 +260,7 @@ pub fn Proposal.send_back(
       and sent.edition == @edition
   }
 
-  claim if succeeds and @route.is_current(chart) { result.is_true_to(chart) }
+  claim if succeeds and @route.is_current(chart) { result.act().is_true_to(chart) }
 
   rejection = Stamp {
     post: sent.post,
@@ -500,7 +500,7 @@ pub fn Proposal.approve_early(
       and made.edition == emergency.edition
       and made.edition == @edition
       and made.sealed_at == now
-      and made.is_true_to(chart)
+      and made.act().is_true_to(chart)
   }
 
   claim if succeeds {

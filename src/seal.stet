@@ -1,7 +1,8 @@
 // The record that a seal leaves.
 import json { Json }
-import ./chart { Chart, Id, PostRecord }
-import ./checks { Capacity, Duty, Signer }
+import ./act { Act }
+import ./chart { Id, PostRecord }
+import ./checks { Capacity, Duty }
 import ./route { Step }
 
 // The last two are for the review that follows an early approval.
@@ -23,8 +24,7 @@ pub Stamp is Json
 pub data Emergency { post: Id, reason: Comment, edition: Int = 1 }
 pub Emergency is Json
 
-// A proposal's seals are numbered from 1. `held` is the owner's own post at that moment, and
-// `for_post` is the one that they answered for, which differs for a proxy or a senior.
+// A proposal's seals are numbered from 1. `Act` explains the two posts.
 pub data Seal {
   kind: Kind,
   is_early: Bool,
@@ -40,21 +40,14 @@ pub data Seal {
 
 pub Seal is Json  // Whoever may read a proposal may read all of each seal.
 
-pub fn Seal.signer(self) -> Signer {
-  Signer { person: @owner, post: @held.id, capacity: @capacity }
-}
-
-// Whether it has both posts as this chart does, and the chart entitles its owner to give it.
-pub fn Seal.is_true_to(self, chart: Chart) -> Bool {
-  chart.agrees_with(@held)
-    and chart.agrees_with(@for_post)
-    and @signer().may_answer_for(chart, @for_post)
+pub fn Seal.act(self) -> Act {
+  Act { owner: @owner, held: @held, capacity: @capacity, for_post: @for_post, at: @sealed_at }
 }
 
 // Whether this is the record of how that step was sealed.
 pub fn Seal.is_for(self, step: Step) -> Bool {
   step.progress is :sealed(signer, _)
-    and signer == @signer()
+    and signer == @act().signer()
     and @for_post.has_authority_of(step.post)
     and (@duty is :decision) == (step.duty is :decision)
 }

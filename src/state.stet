@@ -3,6 +3,7 @@ part state/rules, state/validity
 
 import server/saved_state { Tx }
 import server/store
+import ./act { Act }
 import ./changes { Change }
 import ./chart { Chart, Name }
 import ./edition { Description, Edition, SentBack }

@@ -63,10 +63,16 @@ pub State is saved_state.Stored {
     saves_current_routes = after.saves_current_routes(before)
     tx.guard_rule("a route is saved only with posts that exist", saves_current_routes)
 
-    has_true_seals = after.has_true_seals(before, tx)
+    has_true_seals = seals.all_changes(
+      before.seals,
+      (_, _, added) => after.is_genuine((added else return true).act(), tx),
+    )
     tx.guard_rule("a seal records its owner, and the post that they hold", has_true_seals)
 
-    has_true_returns = after.has_true_returns(before, tx)
+    has_true_returns = returns.all_changes(
+      before.returns,
+      (_, _, added) => after.is_genuine((added else return true).act(), tx),
+    )
     tx.guard_rule("sending back records its owner, and the post that they hold", has_true_returns)
 
     backs_routes = after.backs_saved_routes(before)
@@ -193,27 +199,13 @@ fn State.follows_schedule(self, before: State, now: Moment) -> Bool {
     })
 }
 
-// While a reorganization is overdue, the chart doesn't say truly who holds a post.
-fn State.has_true_seals(self, before: State, tx: Tx) -> Bool {
-  chart = @chart()
-  @seals.all_changes(before.seals, (_, _, added) => {
-    seal = added else return true
-    not @has_reorganization_due(tx.now)
-      and seal.owner == tx.user_id
-      and seal.sealed_at == tx.now
-      and seal.is_true_to(chart)
-  })
-}
-
-fn State.has_true_returns(self, before: State, tx: Tx) -> Bool {
-  chart = @chart()
-  @returns.all_changes(before.returns, (_, _, added) => {
-    record = added else return true
-    not @has_reorganization_due(tx.now)
-      and record.owner == tx.user_id
-      and record.sent_at == tx.now
-      and record.is_true_to(chart)
-  })
+// Whether it's the caller's own act, done now and as the chart entitles them. While a
+// reorganization is overdue, the chart doesn't say truly who holds a post.
+fn State.is_genuine(self, act: Act, tx: Tx) -> Bool {
+  not @has_reorganization_due(tx.now)
+    and act.owner == tx.user_id
+    and act.at == tx.now
+    and act.is_true_to(@chart())
 }
 
 fn State.backs_saved_routes(self, before: State) -> Bool {
