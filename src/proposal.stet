@@ -79,6 +79,11 @@ pub fn Proposal.is_stalled(self, chart: Chart) -> Bool {
     or (@status() is :returned and not chart.employs(@route.drafter))
 }
 
+// Whether the chart has each post that it waits on, and entitles each holder, proxy and senior.
+pub fn Proposal.is_current(self, chart: Chart) -> Bool {
+  not @is_open() or @route.is_current(chart)
+}
+
 // Whatever may close a proposal ends with this, since a sealed step names only the seal's owner.
 fn Proposal.note_closing(edit self, chart: Chart) {
   claim @knows_holders(chart)

@@ -3,7 +3,7 @@ import error
 import server/saved_state { Tx }
 import ./changes
 import ./chart { Chart, Invalid }
-import ./state { Reorganization, State, waits_on_posts_of }
+import ./state { Reorganization, State }
 
 // A reorganization that wouldn't fit the chart when its time came.
 pub data Misfit { id: Text, invalid: Invalid }
@@ -67,7 +67,7 @@ fn carry_out(edit state: State, id: Str, now: Moment) {
   for done, key in open {
     invariant every other: Text {
       if state.proposals.row(other) is some(row) {
-        open[done..].has(other) or waits_on_posts_of(chart, row)
+        open[done..].has(other) or row.is_current(chart)
       }
     }
 
@@ -125,7 +125,7 @@ spec fn explanations(state: State, id: Text) -> Int { state.revisions.count_in(:
 
 spec fn is_rerouted(state: State) -> Bool {
   every key: Text {
-    if state.proposals.row(key) is some(row) { waits_on_posts_of(state.chart(), row) }
+    if state.proposals.row(key) is some(row) { row.is_current(state.chart()) }
   }
 }
 

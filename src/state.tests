@@ -67,14 +67,16 @@ test "only the secretariat reorganizes" {
   expect broken_rule("sato", state => make(edit state, coup)) == "only the secretariat reorganizes"
 }
 
-test "an edition is never rewritten or removed" {
-  rule = "an edition is never rewritten or removed"
+const terms_rule = "a proposal stays, and keeps its terms unless it's amended after being sent back"
+
+test "what was proposed is never rewritten or removed" {
   expect broken_rule("sato", state => state.proposals.insert("b", sale(60))) == "none"
-  expect broken_rule("sato", state => state.proposals.put("a", sale(60))) == rule
-  expect broken_rule("sato", state => state.proposals.remove("a")) == rule
+  expect broken_rule("sato", state => state.proposals.put("a", sale(60))) == terms_rule
+  expect broken_rule("sato", state => state.proposals.remove("a")) == terms_rule
   later = proposal.submit(house.after([]), "sato", "Plate", sale(50).deal, Moment.epoch() + 1h)
-  expect broken_rule("sato", state => state.proposals.put("a", later)) == rule
-  expect broken_rule("sato", state => state.descriptions.put("a", "More")) == rule
+  expect broken_rule("sato", state => state.proposals.put("a", later)) == terms_rule
+  expect broken_rule("sato", state => state.descriptions.put("a", "More"))
+    == "an edition is never rewritten or removed"
 }
 
 test "a closed proposal never changes" {
@@ -111,6 +113,16 @@ test "a reset is never rewritten or removed" {
   expect broken_rule("office", before, state => state.record_reset("suzuki", later)) == "none"
   expect broken_rule("office", before, state => state.resets.put(("suzuki", 0), later)) == rule
   expect broken_rule("office", before, state => state.resets.remove(("suzuki", 0))) == rule
+}
+
+test "a revision is never rewritten or removed" {
+  rule = "a revision is never rewritten or removed"
+  var before = sample()
+  make(edit before, house.vacate("pipe-clerk"))
+  expect broken_rule("office", before, state => state.revisions.remove(("a", 1))) == rule
+  expect rule == broken_rule("office", before, state => {
+    _ = state.revisions.update(("a", 1), it => it.findings.clear())
+  })
 }
 
 // Records Noda's seal as `person`, after `forge` has edited it.
@@ -178,12 +190,12 @@ test "a new seal goes on its proposal's route" {
     state.seals.insert(key, made)
   })
 
-  expect rule == "a new seal goes on its proposal's route"
+  expect rule == "a new seal goes on its proposal's route, and is for its current edition"
 }
 
 test "a new seal is for its proposal's current edition" {
   expect rule_against_seal("noda", it => it.edition = 2)
-    == "a new seal goes on its proposal's route"
+    == "a new seal goes on its proposal's route, and is for its current edition"
 }
 
 test "only a reorganization or a new amount takes a check off a route" {
@@ -206,7 +218,7 @@ test "only a reorganization or a new amount takes a check off a route" {
 }
 
 test "no open proposal waits on an abolished post" {
-  rule = "a new chart leaves no open proposal waiting on an abolished post"
+  rule = "a new chart has every post that an open proposal waits on, and entitles every person"
   merger = house.merge("credit", "legal")
   expect broken_rule("office", state => make(edit state, merger)) == "none"
   expect broken_rule("office", state => state.set_chart(Frozen.of(house.after([merger])))) == rule
@@ -217,7 +229,7 @@ test "no open proposal waits on an abolished post" {
   ])
   stray = proposal.submit(other_chart, "sato", "Plate", house.sale(1), Moment.epoch())
   expect broken_rule("sato", state => state.proposals.insert("b", stray))
-    == "a route is saved only with posts that exist"
+    == "a saved route waits only on posts that exist, and on people whom the chart entitles"
 }
 
 test "no open proposal waits on a proxy, a senior or a holder who has lost their right to seal" {
@@ -244,13 +256,13 @@ test "no open proposal waits on a proxy, a senior or a holder who has lost their
 
   unrevised = Frozen.of(changes.applied(before.chart(), lost))
   expect broken_rule("office", before, state => state.set_chart(unrevised))
-    == "a new chart leaves no open proposal waiting on an abolished post"
+    == "a new chart has every post that an open proposal waits on, and entitles every person"
 }
 
-test "each open proposal keeps an explanation of each reorganization" {
+test "each open proposal gets an explanation of each reorganization" {
   transferred = Frozen.of(house.after([house.vacate("pipe-clerk")]))
   expect broken_rule("office", state => state.set_chart(transferred))
-    == "each open proposal keeps an explanation of each reorganization"
+    == "each open proposal gets an explanation of each reorganization"
 }
 
 test "a reorganization is explained even if it leaves the chart as it was" {
@@ -259,7 +271,7 @@ test "a reorganization is explained even if it leaves the chart as it was" {
   expect broken_rule("office", state => state.reorganizations.insert("r", Reorganization {
     ..idle,
     stage: :in_effect,
-  })) == "each open proposal keeps an explanation of each reorganization"
+  })) == "each open proposal gets an explanation of each reorganization"
 }
 
 // The sample, in which Noda's post is to be vacated at this time.
@@ -401,11 +413,16 @@ test "an amendment leaves both editions on record as they are" {
     if is_removed { state.editions.remove(key) }
   })
 
-  expect rule == "an edition is never rewritten or removed"
+  expect rule
+    == if is_later {
+      "an edition is never rewritten or removed"
+    } else {
+      "an amendment records the edition that it replaces and the one that it makes"
+    }
 }
 
 test "a proposal is amended only once it has been sent back" {
-  expect "an edition is never rewritten or removed" == broken_rule("noda", state => {
+  expect terms_rule == broken_rule("noda", state => {
     send_back(edit state, _ => {})
     amend(edit state, retitling)
   })

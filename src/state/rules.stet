@@ -1,4 +1,9 @@
-// The rules that every change to the tables has to pass.
+// The rules that every change to the tables has to pass. They come in five groups, and each group
+// is followed by its predicates, in the same order.
+//
+// Every rule is checked on every change. A `keeps_rule` is also proved. A `guard_rule` that rests
+// on what earlier changes saved is proved of a valid state, and one with no `proved require` isn't
+// proved.
 part of state
 
 pub State is saved_state.Stored {
@@ -11,136 +16,223 @@ pub State is saved_state.Stored {
     State {
       charts: _,
       reorganizations: _,
-      proposals,
+      proposals: _,
       descriptions: _,
-      seals,
+      seals: _,
       revisions: _,
-      returns,
+      returns: _,
       editions: _,
-      resets,
+      resets: _,
     } = after
 
-    keeps_seals = tx.keeps_rule(
-      "a seal is never rewritten or removed",
-      seals.all_old_rows(before.seals, _ => false),
-    )
-    proved require keeps_seals
-
-    keeps_resets = tx.keeps_rule(
-      "a reset is never rewritten or removed",
-      resets.all_old_rows(before.resets, _ => false),
-    )
-    proved require keeps_resets
-
-    keeps_returns = tx.keeps_rule(
-      "a record of sending back is never rewritten or removed",
-      returns.all_old_rows(before.returns, _ => false),
-    )
-    proved require keeps_returns
-
-    keeps_terms =
-      tx.keeps_rule("an edition is never rewritten or removed", after.is_as_proposed(before))
-    proved require keeps_terms
-
-    stays_closed = tx.keeps_rule(
-      "a closed proposal never changes",
-      proposals.all_old_rows(before.proposals, was => was.is_open()),
-    )
-    proved require stays_closed
-
-    is_current = tx.keeps_rule(
-      "a new chart leaves no open proposal waiting on an abolished post",
-      after.has_current_routes(before),
-    )
-    proved require is_current
-
-    is_explained = tx.keeps_rule(
-      "each open proposal keeps an explanation of each reorganization",
-      after.explains_reorganization(before),
-    )
-    proved require is_explained
-
-    saves_current_routes = after.saves_current_routes(before)
-    tx.guard_rule("a route is saved only with posts that exist", saves_current_routes)
-
-    has_true_seals = seals.all_changes(
-      before.seals,
-      (_, _, added) => after.is_genuine((added else return true).act(), tx),
-    )
-    tx.guard_rule("a seal records its owner, and the post that they hold", has_true_seals)
-
-    has_true_returns = returns.all_changes(
-      before.returns,
-      (_, _, added) => after.is_genuine((added else return true).act(), tx),
-    )
-    tx.guard_rule("sending back records its owner, and the post that they hold", has_true_returns)
-
-    backs_routes = after.backs_saved_routes(before)
-    tx.guard_rule("a sealed step has its seal on record", backs_routes)
-
-    // Those depend on what earlier changes saved, so they're proved of a valid state.
+    record_rules(before, after, edit tx)
+    proposal_rules(before, after, edit tx)
+    route_rules(before, after, edit tx)
+    seal_rules(before, after, edit tx)
+    reorganization_rules(before, after, edit tx)
     if not tx.skips_proof {
-      proved require if before.is_valid() { saves_current_routes }
-      proved require if before.is_valid() { has_true_seals }
-      proved require if before.is_valid() { has_true_returns }
-      proved require if before.is_valid() { backs_routes }
       proved require if before.is_valid() { after.is_valid() }
     }
-
-    are_counted =
-      tx.keeps_rule("a new seal goes on its proposal's route", after.counts_new_seals(before))
-    proved require are_counted
-
-    are_in_force = tx.keeps_rule(
-      "a seal counts only for what it was given on, or was to be kept for",
-      after.keeps_seals_to_their_terms(before),
-    )
-    proved require are_in_force
-
-    tx.guard_rule(
-      "a proposal that closes records who holds its posts",
-      after.records_closing_holders(before),
-    )
-    tx.guard_rule(
-      "only a reorganization or a new amount takes a check off a route",
-      after.keeps_checks(before),
-    )
-    tx.guard_rule(
-      "only the secretariat reorganizes",
-      tx.role >= secretariat_role or after.follows_schedule(before, tx.now),
-    )
   }
 }
 
-fn State.has_same_chart(self, before: State) -> Bool {
-  @charts.all_changes(before.charts, (_, _, _) => false)
+// What's on record stays as it is.
+inline fn record_rules(before: State, after: State, edit tx: Tx) {
+  seals_stay = tx.keeps_rule(
+    "a seal is never rewritten or removed",
+    after.seals.all_old_rows(before.seals, _ => false),
+  )
+  proved require seals_stay
+
+  resets_stay = tx.keeps_rule(
+    "a reset is never rewritten or removed",
+    after.resets.all_old_rows(before.resets, _ => false),
+  )
+  proved require resets_stay
+
+  returns_stay = tx.keeps_rule(
+    "a record of sending back is never rewritten or removed",
+    after.returns.all_old_rows(before.returns, _ => false),
+  )
+  proved require returns_stay
+
+  editions_stay = tx.keeps_rule(
+    "an edition is never rewritten or removed",
+    after.editions.all_old_rows(before.editions, _ => false)
+      and after.descriptions.all_old_rows(before.descriptions, _ => false),
+  )
+  proved require editions_stay
+
+  revisions_stay = tx.keeps_rule(
+    "a revision is never rewritten or removed",
+    after.revisions.all_old_rows(before.revisions, _ => false),
+  )
+  proved require revisions_stay
 }
 
-// Whether a reorganization takes effect in this change. It may leave the chart as it was.
-fn State.carries_out_order(self, before: State) -> Bool {
-  not @reorganizations.all_changes(
-    before.reorganizations,
-    (_, _, later) => later?.stage != some(:in_effect),
+// How a proposal may change.
+inline fn proposal_rules(before: State, after: State, edit tx: Tx) {
+  keeps_terms = tx.keeps_rule(
+    "a proposal stays, and keeps its terms unless it's amended after being sent back",
+    after.keeps_terms(before),
+  )
+  proved require keeps_terms
+
+  records_editions = tx.keeps_rule(
+    "an amendment records the edition that it replaces and the one that it makes",
+    after.records_editions(before),
+  )
+  proved require records_editions
+
+  stays_closed = tx.keeps_rule(
+    "a closed proposal never changes",
+    after.proposals.all_old_rows(before.proposals, was => was.is_open()),
+  )
+  proved require stays_closed
+
+  tx.guard_rule(
+    "a proposal that closes records who holds its posts",
+    after.records_closing_holders(before),
   )
 }
 
-fn State.is_as_proposed(self, before: State) -> Bool {
-  @descriptions.all_old_rows(before.descriptions, _ => false)
-    and @editions.all_old_rows(before.editions, _ => false)
-    and @proposals.all_changes(before.proposals, (id, earlier, later) => {
-      was = earlier else return true
-      now = later else return false
-      now.has_terms_of(was)
-        or (now.amends(was)
-          and @editions.get((id, was.edition)) == some(before.latest_edition(id, was))
-          and @editions.get((id, now.edition)) is some(made)
-          and made.title == now.title
-          and made.deal == now.deal)
-    })
+fn State.keeps_terms(self, before: State) -> Bool {
+  @proposals.all_changes(before.proposals, (_, earlier, later) => {
+    was = earlier else return true
+    now = later else return false
+    now.has_terms_of(was) or now.amends(was)
+  })
+}
+
+fn State.records_editions(self, before: State) -> Bool {
+  @proposals.all_changes(before.proposals, (id, earlier, later) => {
+    was = earlier else return true
+    now = later else return true
+    now.edition == was.edition
+      or (@editions.get((id, was.edition)) == some(before.latest_edition(id, was))
+        and @editions.get((id, now.edition)) is some(made)
+        and made.title == now.title
+        and made.deal == now.deal)
+  })
+}
+
+// One change may carry out several orders, so the chart that a proposal closed under may be gone by
+// its end. `Proposal.revise` claims this instead.
+fn State.records_closing_holders(self, before: State) -> Bool {
+  chart = @chart()
+  @carries_out_order(before)
+    or @proposals.all_changes(
+      before.proposals,
+      (_, _, row) => (row else return true).knows_holders(chart),
+    )
+}
+
+// What a saved route has to have.
+inline fn route_rules(before: State, after: State, edit tx: Tx) {
+  suits_new_chart = tx.keeps_rule(
+    "a new chart has every post that an open proposal waits on, and entitles every person",
+    after.suits_new_chart(before),
+  )
+  proved require suits_new_chart
+
+  saves_current_routes = after.saves_current_routes(before)
+  tx.guard_rule(
+    "a saved route waits only on posts that exist, and on people whom the chart entitles",
+    saves_current_routes,
+  )
+  if not tx.skips_proof {
+    proved require if before.is_valid() { saves_current_routes }
+  }
+
+  tx.guard_rule(
+    "only a reorganization or a new amount takes a check off a route",
+    after.keeps_checks(before),
+  )
+}
+
+// A new chart has to suit every open proposal, and not just those that the change touched. They're
+// read one at a time, since a list of them all can take 100 MB.
+fn State.suits_new_chart(self, before: State) -> Bool {
+  chart = @chart()
+  @has_same_chart(before)
+    or @open_proposals().all(id => @proposals.get(id) is some(row) and row.is_current(chart))
+}
+
+fn State.saves_current_routes(self, before: State) -> Bool {
+  // `suits_new_chart` reads them all in that case, and other writers are waiting.
+  if not @has_same_chart(before) { return true }
+
+  chart = @chart()
+  @proposals.all_changes(before.proposals, (_, _, row) => (row else return true).is_current(chart))
+}
+
+// So an early approval leaves each check that it skips on the route, as a review, and a drafter
+// can't amend one away except by changing the amount.
+fn State.keeps_checks(self, before: State) -> Bool {
+  @carries_out_order(before) or @proposals.all_changes(before.proposals, (_, earlier, later) => {
+    was = earlier else return true
+    now = later else return false
+    now.deal.amount_yen != was.deal.amount_yen
+      or was.route.steps.all(step => now.route.has_post(step.post.id))
+  })
+}
+
+// What a new seal or record of sending back has to say, and when a seal counts.
+inline fn seal_rules(before: State, after: State, edit tx: Tx) {
+  has_genuine_seals = after.seals.all_changes(before.seals, (_, _, seal) => {
+    after.is_genuine((seal else return true).act(), tx)
+  })
+
+  has_genuine_returns = after.returns.all_changes(before.returns, (_, _, sent_back) => {
+    after.is_genuine((sent_back else return true).act(), tx)
+  })
+
+  backs_sealed_steps = after.backs_sealed_steps(before)
+  tx.guard_rule("a seal records its owner, and the post that they hold", has_genuine_seals)
+  tx.guard_rule("sending back records its owner, and the post that they hold", has_genuine_returns)
+  tx.guard_rule("a sealed step has its seal on record", backs_sealed_steps)
+  if not tx.skips_proof {
+    proved require if before.is_valid() { has_genuine_seals }
+    proved require if before.is_valid() { has_genuine_returns }
+    proved require if before.is_valid() { backs_sealed_steps }
+  }
+
+  counts_new_seals = tx.keeps_rule(
+    "a new seal goes on its proposal's route, and is for its current edition",
+    after.counts_new_seals(before),
+  )
+  proved require counts_new_seals
+
+  binds_seals_to_terms = tx.keeps_rule(
+    "a seal counts only for what it was given on, or was to be kept for",
+    after.binds_seals_to_terms(before),
+  )
+  proved require binds_seals_to_terms
+}
+
+// Whether it's the caller's own act, done now and as the chart entitles them. While a
+// reorganization is overdue, the chart doesn't say truly who holds a post.
+fn State.is_genuine(self, act: Act, tx: Tx) -> Bool {
+  not @has_reorganization_due(tx.now)
+    and act.owner == tx.user_id
+    and act.at == tx.now
+    and act.is_true_to(@chart())
+}
+
+fn State.backs_sealed_steps(self, before: State) -> Bool {
+  @proposals.all_changes(before.proposals, (id, _, row) => @has_seals_of(id, row else return true))
+}
+
+fn State.counts_new_seals(self, before: State) -> Bool {
+  @seals.all_changes(before.seals, ((id, number), _, seal) => {
+    @proposals.get(id) is some(proposal)
+      and proposal.route.counts(number)
+      and seal?.edition == some(proposal.edition)
+  })
 }
 
 // Each seal that counts is a new one, or else counted before and may outlast this change.
-fn State.keeps_seals_to_their_terms(self, before: State) -> Bool {
+fn State.binds_seals_to_terms(self, before: State) -> Bool {
   @proposals.all_changes(before.proposals, (id, earlier, later) => {
     was = earlier else return true
     now = later else return true
@@ -162,30 +254,24 @@ fn State.spares_seals(self, before: State, id: Str, was: Proposal, now: Proposal
     and (has_same_wording or before.returns.get((id, was.edition))?.keep_seals == some(true))
 }
 
-// A new chart has to suit every open proposal, and not just those that the change touched. They're
-// read one at a time, since a list of them all can take 100 MB.
-fn State.has_current_routes(self, before: State) -> Bool {
-  chart = @chart()
-  @has_same_chart(before)
-    or @open_proposals()
-      .all(id => @proposals.get(id) is some(row) and waits_on_posts_of(chart, row))
-}
+// Who may change the chart, and what has to come with that.
+inline fn reorganization_rules(before: State, after: State, edit tx: Tx) {
+  explains_reorganization = tx.keeps_rule(
+    "each open proposal gets an explanation of each reorganization",
+    after.explains_reorganization(before),
+  )
+  proved require explains_reorganization
 
-fn State.saves_current_routes(self, before: State) -> Bool {
-  // `has_current_routes` reads them all in that case, and other writers are waiting.
-  if not @has_same_chart(before) { return true }
-
-  chart = @chart()
-  @proposals.all_changes(
-    before.proposals,
-    (_, _, row) => waits_on_posts_of(chart, row else return true),
+  tx.guard_rule(
+    "only the secretariat reorganizes",
+    tx.role >= secretariat_role or after.follows_schedule(before, tx.now),
   )
 }
 
-// This covers the posts of the holders, proxies and seniors that it waits on, as well as the
-// steps'.
-pub fn waits_on_posts_of(chart: Chart, proposal: Proposal) -> Bool {
-  not proposal.is_open() or proposal.route.is_current(chart)
+fn State.explains_reorganization(self, before: State) -> Bool {
+  (@has_same_chart(before) and not @carries_out_order(before))
+    or before.open_proposals()
+      .all(id => @revisions.count_under(id) > before.revisions.count_under(id))
 }
 
 // Whether the change does no more to the chart than carry out an order whose time has come.
@@ -199,61 +285,14 @@ fn State.follows_schedule(self, before: State, now: Moment) -> Bool {
     })
 }
 
-// Whether it's the caller's own act, done now and as the chart entitles them. While a
-// reorganization is overdue, the chart doesn't say truly who holds a post.
-fn State.is_genuine(self, act: Act, tx: Tx) -> Bool {
-  not @has_reorganization_due(tx.now)
-    and act.owner == tx.user_id
-    and act.at == tx.now
-    and act.is_true_to(@chart())
+fn State.has_same_chart(self, before: State) -> Bool {
+  @charts.all_changes(before.charts, (_, _, _) => false)
 }
 
-fn State.backs_saved_routes(self, before: State) -> Bool {
-  @proposals.all_changes(before.proposals, (id, _, row) => @has_seals_of(id, row else return true))
-}
-
-pub fn State.has_seals_of(self, id: Str, proposal: Proposal) -> Bool {
-  proposal.route.steps.all(step => {
-    number = step.seal_number() else return true
-    @seals.get((id, number)) is some(seal)
-      and seal.is_for(step)
-      and (seal.kind is not :rejection or proposal.status() is :rejected)
-  })
-}
-
-fn State.counts_new_seals(self, before: State) -> Bool {
-  @seals.all_changes(before.seals, ((id, number), _, seal) => {
-    @proposals.get(id) is some(proposal)
-      and proposal.route.counts(number)
-      and seal?.edition == some(proposal.edition)
-  })
-}
-
-// So an early approval leaves each check that it skips on the route, as a review, and a drafter
-// can't amend one away except by changing the amount.
-fn State.keeps_checks(self, before: State) -> Bool {
-  @carries_out_order(before) or @proposals.all_changes(before.proposals, (_, earlier, later) => {
-    was = earlier else return true
-    now = later else return false
-    now.deal.amount_yen != was.deal.amount_yen
-      or was.route.steps.all(step => now.route.has_post(step.post.id))
-  })
-}
-
-// One change may carry out several orders, so the chart that a proposal closed under may be gone by
-// its end. `Proposal.revise` claims this instead.
-fn State.records_closing_holders(self, before: State) -> Bool {
-  chart = @chart()
-  @carries_out_order(before)
-    or @proposals.all_changes(
-      before.proposals,
-      (_, _, row) => (row else return true).knows_holders(chart),
-    )
-}
-
-fn State.explains_reorganization(self, before: State) -> Bool {
-  @revisions.all_old_rows(before.revisions, _ => false)
-    and ((@has_same_chart(before) and not @carries_out_order(before))
-      or before.open_proposals()
-        .all(id => @revisions.count_under(id) > before.revisions.count_under(id)))
+// Whether a reorganization takes effect in this change. It may leave the chart as it was.
+fn State.carries_out_order(self, before: State) -> Bool {
+  not @reorganizations.all_changes(
+    before.reorganizations,
+    (_, _, later) => later?.stage != some(:in_effect),
+  )
 }

@@ -4,10 +4,18 @@ part of state
 // What's true of a new server, and stays true through every change.
 pub spec fn State.is_valid(self) -> Bool {
   @chart().is_sound() and every id: Text {
-    if @proposals.row(id) is some(row) {
-      waits_on_posts_of(@chart(), row) and @has_seals_of(id, row)
-    }
+    if @proposals.row(id) is some(row) { row.is_current(@chart()) and @has_seals_of(id, row) }
   }
+}
+
+// Whether each sealed step has its seal on record, and only a rejected proposal counts a rejection.
+pub fn State.has_seals_of(self, id: Str, proposal: Proposal) -> Bool {
+  proposal.route.steps.all(step => {
+    number = step.seal_number() else return true
+    @seals.get((id, number)) is some(seal)
+      and seal.is_for(step)
+      and (seal.kind is not :rejection or proposal.status() is :rejected)
+  })
 }
 
 pub proof fn new_state_is_valid() { claim State {}.is_valid() }
