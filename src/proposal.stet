@@ -5,7 +5,7 @@ import ./chart { Chart, PostRecord }
 import ./checks { Deal, Signer }
 import ./edition { Amendment, Description, Edition, Return, SentBack }
 import ./refusal { Refusal }
-import ./revision { Finding, Revision }
+import ./revision { Cause, Revision }
 import ./route { Route }
 import ./seal { Emergency, Seal, Stamp }
 
@@ -85,7 +85,7 @@ pub fn Proposal.is_current(self, chart: Chart) -> Bool {
 }
 
 // Whatever may close a proposal ends with this, since a sealed step names only the seal's owner.
-fn Proposal.note_closing(edit self, chart: Chart) {
+fn Proposal.record_holders_if_closed(edit self, chart: Chart) {
   claim @knows_holders(chart)
   claim identical(self, Proposal { ..old self, closing_holders: @closing_holders })
 
@@ -199,7 +199,7 @@ pub fn Proposal.seal(edit self, chart: Chart, person: Str, stamp: Stamp, now: Mo
 
   // A proxy's seal frees the person whom the step was waiting on.
   if @is_open() and @route.is_stalled() { @route.restaff(chart) }
-  @note_closing(chart)
+  @record_holders_if_closed(chart)
 
   Seal {
     kind: stamp.kind,
@@ -340,22 +340,7 @@ pub fn Proposal.amend(
     result.1.reorganization is none and result.1.edition == some(@edition)
   }
 
-  // Each seal that stood is explained, and is said to stand just if it's still on the route.
-  claim if succeeds {
-    every was in (old @route).steps {
-      if was.progress is :sealed(_, number) {
-        any finding in result.1.findings { finding.seal == number }
-      }
-    }
-  }
-
-  claim if succeeds {
-    every finding in result.1.findings {
-      (finding.outcome is :stands) == any step in @route.steps {
-        step.progress is :sealed(_, number) and number == finding.seal
-      }
-    }
-  }
+  claim if succeeds { result.1.accounts_for_seals(old @route, @route) }
 
   if is_blank(amendment.note) { fail Refusal.needs_comment }
   made = Edition {
@@ -373,23 +358,16 @@ pub fn Proposal.amend(
   }
 
   is_reworded = made.title != @title or made.description != description
-  loses_seals = made.deal.amount_yen != @deal.amount_yen or (is_reworded and not keep_seals)
+  voids_seals = made.deal.amount_yen != @deal.amount_yen or (is_reworded and not keep_seals)
   needed = checks.derive(chart, made.deal, @route.drafter)
-  route = if loses_seals { Route(@route.drafter, needed) } else { @route.revised(needed) }
+  route = if voids_seals { Route(@route.drafter, needed) } else { @route.revised(needed) }
   if route.is_stalled() { fail Refusal.unstaffed }
 
   @title = made.title
   @deal = made.deal
   @edition += 1
   @is_returned = false
-  explanation = @reroute(chart, route, none, now)
-  findings = explanation.findings.map(it => if loses_seals {
-    Finding { ..it, outcome: :amended }
-  } else {
-    it
-  })
-
-  (made, Revision { ..explanation, findings, edition: @edition })
+  (made, @reroute(chart, route, :amendment(@edition, voids_seals), now))
 }
 
 pub fn Proposal.withdraw(edit self, chart: Chart) {
@@ -397,7 +375,7 @@ pub fn Proposal.withdraw(edit self, chart: Chart) {
 
   if @status() is not :circulating | :returned { fail Refusal.not_circulating }
   @ending = :withdrawn
-  @note_closing(chart)
+  @record_holders_if_closed(chart)
 }
 
 // Gives an open proposal the route that it would get under this chart. Returns the explanation to
@@ -436,37 +414,28 @@ pub fn Proposal.revise(edit self, chart: Chart, reorganization: Str, now: Moment
   claim (@status() is :returned) == ((old self).status() is :returned)
   claim @status() is not :rejected | :withdrawn
   claim @route.has_only_seals_of((old @route).steps)
+  claim result.accounts_for_seals(old @route, @route)
 
   // If that ends its review, it closes under the new chart.
   claim @knows_holders(chart)
 
-  // Each seal that stood is explained, and is said to stand just if it's still on the route.
-  claim every was in (old @route).steps {
-    if was.progress is :sealed(_, number) {
-      any finding in result.findings { finding.seal == number }
-    }
-  }
-
-  claim every finding in result.findings {
-    (finding.outcome is :stands) == any step in @route.steps {
-      step.progress is :sealed(_, number) and number == finding.seal
-    }
-  }
-
-  @reroute(chart, @route.revised(checks.derive(chart, @deal, @route.drafter)), reorganization, now)
+  revised = @route.revised(checks.derive(chart, @deal, @route.drafter))
+  explanation = @reroute(chart, revised, :reorganization(reorganization), now)
+  @record_holders_if_closed(chart)
+  explanation
 }
 
+// Replaces the route, and returns the explanation.
 fn Proposal.reroute(
   edit self,
   chart: Chart,
   take revised: Route,
-  take reorganization: Text?,
+  cause: Cause,
   now: Moment,
 ) -> Revision {
-  explanation = revision.explain(chart, @route, revised, reorganization, now)
+  explanation = revision.explain(chart, @route, revised, cause, now)
   @route = revised
   @revision_count += 1
-  @note_closing(chart)
   explanation
 }
 
@@ -562,7 +531,9 @@ pub fn Proposal.approve_early(
     edition: @edition,
   }
 
-  (made, @reroute(chart, decided, none, now))
+  explanation = @reroute(chart, decided, :early_approval, now)
+  @record_holders_if_closed(chart)  // It closes at once if nobody was skipped.
+  (made, explanation)
 }
 
 fn Proposal.may_approve_early(self, chart: Chart, person: Str, post: Str) -> Bool {

@@ -26,32 +26,44 @@ pub data Revision {
   edition: Int? = none,
 }
 
-pub fn explain(
-  chart: Chart,
-  before: Route,
-  after: Route,
-  take reorganization: Text?,
-  now: Moment,
-) -> Revision {
+// Why a route is revised. An amendment that `voids_seals` leaves none standing, whatever the route.
+pub type Cause = reorganization(Str) | early_approval | amendment(edition: Int, voids_seals: Bool)
+
+pub fn explain(chart: Chart, before: Route, after: Route, cause: Cause, now: Moment) -> Revision {
   Revision {
-    reorganization,
+    reorganization: if cause is :reorganization(id) { id } else { none },
     revised_at: now,
-    findings: findings(chart, before, after),
+    findings: findings(chart, before, after, cause),
     added_posts: posts_only_in(after, before),
     removed_posts: posts_only_in(before, after),
-    edition: none,
+    edition: if cause is :amendment(edition, _) { edition } else { none },
   }
 }
 
-fn findings(chart: Chart, before: Route, after: Route) -> List<Finding> {
+// Whether it has each seal that stood, and says that one stands just if it's still on the route.
+pub spec fn Revision.accounts_for_seals(self, before: Route, after: Route) -> Bool {
+  (every was in before.steps {
+    if was.progress is :sealed(_, number) {
+      any finding in @findings { finding.seal == number }
+    }
+  })
+    and every finding in @findings {
+      (finding.outcome is :stands) == any step in after.steps {
+        step.progress is :sealed(_, number) and number == finding.seal
+      }
+    }
+}
+
+fn findings(chart: Chart, before: Route, after: Route, cause: Cause) -> List<Finding> {
   before.steps.filter_map(step => {
     seal = try step.seal_number()
-    Finding { seal, post: step.post.id, outcome: outcome(chart, step, seal, after) }
+    Finding { seal, post: step.post.id, outcome: outcome(chart, step, seal, after, cause) }
   })
 }
 
-fn outcome(chart: Chart, sealed: Step, seal: Int, after: Route) -> Outcome {
+fn outcome(chart: Chart, sealed: Step, seal: Int, after: Route, cause: Cause) -> Outcome {
   if after.counts(seal) { return :stands }
+  if cause is :amendment(_, voids_seals) and voids_seals { return :amended }
   if not chart.posts.has(sealed.post.id) { return :post_abolished }
   index = after.position(sealed.post.id) else return :not_required
   if not after.steps[index].post.has_authority_of(sealed.post) { return :post_changed }
