@@ -1,5 +1,4 @@
 // A proposal, from its submission to its end.
-import unicode
 import server/store
 import ./chart { Chart, PostRecord }
 import ./checks { Deal, Signer }
@@ -7,7 +6,7 @@ import ./edition { Amendment, Description, Edition, Return, SentBack }
 import ./refusal { Refusal }
 import ./revision { Cause, Revision }
 import ./route { Route }
-import ./seal { Emergency, Seal, Stamp }
+import ./seal { Emergency, Seal, Stamp, check_reason }
 
 pub type Title = Text where not it.is_blank() and it.size <= 300, "must be 1 to 300 bytes of text"
 
@@ -191,7 +190,11 @@ pub fn Proposal.seal(edit self, chart: Chart, person: Str, stamp: Stamp, now: Mo
     if was.is_sealed() { @route.steps.has(was) }
   }
 
-  (index, _) = @admit(person, stamp)
+  if stamp.kind.is_review and @status() is not :under_review { fail Refusal.not_under_review }
+  if not stamp.kind.is_review and @status() is not :circulating { fail Refusal.not_circulating }
+  if stamp.kind.needs_comment { check_reason(stamp.comment) }
+
+  (index, _) = @find_turn(person, stamp.post, stamp.edition)
   signer = @route.seal(index, person, @seal_count + 1)
   @seal_count += 1
   if stamp.kind is :rejection { @ending = :rejected }
@@ -215,15 +218,12 @@ pub fn Proposal.seal(edit self, chart: Chart, person: Str, stamp: Stamp, now: Mo
   }
 }
 
-// Fails unless this person may give this stamp now. Returns its step, and how they're entitled to.
-fn Proposal.admit(self, person: Str, stamp: Stamp) -> (Int, Signer) {
-  if stamp.kind.is_review and @status() is not :under_review { fail Refusal.not_under_review }
-  if not stamp.kind.is_review and @status() is not :circulating { fail Refusal.not_circulating }
-  if stamp.kind.needs_comment and is_blank(stamp.comment) { fail Refusal.needs_comment }
-
-  index = @route.position(stamp.post) else fail Refusal.not_on_route
+// Fails unless it's this person's turn to answer for the post, on this edition. Returns its step,
+// and how they're entitled to.
+fn Proposal.find_turn(self, person: Str, post: Str, edition: Int) -> (Int, Signer) {
+  index = @route.position(post) else fail Refusal.not_on_route
   signer = @route.signer_at(index, person)
-  if stamp.edition != @edition { fail Refusal.stale_edition }
+  if edition != @edition { fail Refusal.stale_edition }
   (index, signer)
 }
 
@@ -267,14 +267,10 @@ pub fn Proposal.send_back(
 
   claim if succeeds and @route.is_current(chart) { result.act().is_true_to(chart) }
 
-  rejection = Stamp {
-    post: sent.post,
-    kind: :rejection,
-    comment: sent.comment,
-    edition: sent.edition,
-  }
-
-  (index, signer) = @admit(person, rejection)
+  // It's open to whoever could reject, so it has a rejection's refusals first, in the same order.
+  if @status() is not :circulating { fail Refusal.not_circulating }
+  check_reason(sent.comment)
+  (index, signer) = @find_turn(person, sent.post, sent.edition)
   if @edition >= max_editions { fail Refusal.too_many_editions }
 
   @is_returned = true
@@ -342,7 +338,7 @@ pub fn Proposal.amend(
 
   claim if succeeds { result.1.accounts_for_seals(old @route, @route) }
 
-  if is_blank(amendment.note) { fail Refusal.needs_comment }
+  check_reason(amendment.note)
   made = Edition {
     title: amendment.title else @title,
     description: amendment.description else description,
@@ -501,7 +497,7 @@ pub fn Proposal.approve_early(
   }
 
   if @status() is not :circulating { fail Refusal.not_circulating }
-  if is_blank(emergency.reason) { fail Refusal.needs_comment }
+  check_reason(emergency.reason)
   if not @may_approve_early(chart, person, emergency.post) { fail Refusal.not_senior_enough }
 
   post = chart.record_of(emergency.post)
@@ -542,6 +538,3 @@ fn Proposal.may_approve_early(self, chart: Chart, person: Str, post: Str) -> Boo
     and chart.line(@deal.department)
       .any(head => head.id == post and head.rank.level >= lowest.level)
 }
-
-// Japanese text is often padded with full-width spaces.
-fn is_blank(comment: Str) -> Bool { unicode.trim(comment).is_empty() }

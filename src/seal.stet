@@ -1,8 +1,10 @@
 // The record that a seal leaves.
 import json { Json }
+import unicode
 import ./act { Act }
 import ./chart { Id, PostRecord }
 import ./checks { Capacity, Duty }
+import ./refusal { Refusal }
 import ./route { Step }
 
 // The last two are for the review that follows an early approval.
@@ -14,6 +16,13 @@ pub table Kind | is_review: Bool | needs_comment: Bool {
 }
 
 pub type Comment = Text where it.size <= 3_000
+
+// Fails if a comment that has to say why is all white space, such as the full-width spaces that pad
+// Japanese text. A zero-width space isn't white space, so it passes here, though `Str.is_blank`
+// refuses one as a title.
+pub fn check_reason(comment: Str) {
+  if unicode.trim(comment).is_empty() { fail Refusal.needs_comment }
+}
 
 // What someone asks to stamp. They name the post and the edition, so that a seal which crosses with
 // a reorganization or an amendment can't land on a check or a text that they didn't mean.
