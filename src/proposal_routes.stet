@@ -9,6 +9,7 @@ import ./checks { Deal }
 import ./edition { Amendment, Description, Return, TooManyDepartments }
 import ./paging { Paging }
 import ./proposal { Proposal, Status, Title }
+import ./quotas
 import ./refusal { Refusal }
 import ./register { Register, SealFilter }
 import ./reorganize
@@ -48,44 +49,12 @@ fn submit(caller: SignedIn<Text>, request: Request, sent: Submission) -> Respons
       fail refused(why)
     }
 
-    check_quotas(state, tx.user_id, tx.now)
+    quotas.check_submission(state, tx.user_id, tx.now)
     id = tx.new_id()
     state.proposals.insert(id, submitted)
     state.descriptions.insert(id, sent.description)
     Created(views.details(state, id, submitted)).respond()
   })
-}
-
-// A reorganization saves every open proposal in one change, which may write 64 MiB. This many take
-// two thirds of that on the longest routes, as test/largest.stet tries.
-const max_open = 2_000
-const max_open_per_drafter = 200
-
-// Closed proposals and old editions stay in memory, so this limits how fast a drafter can fill it.
-const max_daily_per_drafter = 300
-
-fn check_quotas(state: State, drafter: Str, now: Moment) {
-  if state.proposals.count_by(it => it.open_by_drafter, drafter) >= max_open_per_drafter {
-    fail error.conflict("you have {max_open_per_drafter} proposals open", code: "too_many_open")
-  }
-
-  if state.proposals.count_by(it => it.is_open, true) >= max_open {
-    fail error.conflict("the house has {max_open} proposals open", code: "too_many_open")
-  }
-
-  check_daily_quota(state, drafter, now)
-}
-
-fn check_daily_quota(state: State, drafter: Str, now: Moment) {
-  since = now - 24h
-  submitted = state.proposals.all_by(it => it.submitted).under(drafter).after((drafter, since))
-  amended = state.editions.all_by(it => it.amended).under(drafter).after((drafter, since))
-  if submitted.count() + amended.count() >= max_daily_per_drafter {
-    fail error.conflict(
-      "you have made {max_daily_per_drafter} submissions and amendments in 24 hours",
-      code: "too_many_today",
-    )
-  }
 }
 
 data Proposals is Json { proposals: List<Summary>, next: Text? }
@@ -217,7 +186,7 @@ fn amend(caller: SignedIn<Text>, request: Request, id: Str, sent: Amendment) -> 
       }
     }
 
-    check_daily_quota(state, tx.user_id, tx.now)
+    quotas.check_daily(state, tx.user_id, tx.now)
     state.revisions.insert((id, found.revision_count), explanation)
     state.save_amended(id, found, latest, made)
     Created(views.details(state, id, found)).respond()
