@@ -107,6 +107,6 @@ pub fn hidden_proposal_changes_no_lookup(
   if is_reader(state.chart(), proposal, caller) { return proof_only(true) }
 
   before = look_up(state, caller, asked)
-  state.proposals.remove(hidden)
+  state.imagine_without(hidden)
   proof_only(identical(before, look_up(state, caller, asked)))
 }

@@ -51,8 +51,7 @@ fn submit(caller: SignedIn<Text>, request: Request, sent: Submission) -> Respons
 
     quotas.check_submission(state, tx.user_id, tx.now)
     id = tx.new_id()
-    state.proposals.insert(id, submitted)
-    state.descriptions.insert(id, sent.description)
+    state.save_submitted(id, submitted, sent.description)
     Created(views.details(state, id, submitted)).respond()
   })
 }
@@ -151,8 +150,7 @@ fn approve_early(
       fail refused(why)
     }
 
-    state.revisions.insert((id, found.revision_count), explanation)
-    state.save_sealed(id, found, made)
+    state.save_approved_early(id, found, made, explanation)
     Created(views.details(state, id, found)).respond()
   })
 }
@@ -162,8 +160,7 @@ fn send_back(caller: SignedIn<Text>, request: Request, id: Str, sent: Return) ->
     chart = reorganize.settled_chart(state, tx.now)
     var found = access.find(state, caller, id)
     made = found.send_back(chart, tx.user_id, sent, tx.now) catch why { fail refused(why) }
-    state.returns.insert((id, found.edition), made)
-    state.proposals.put(id, found)
+    state.save_sent_back(id, found, made)
     Created(views.details(state, id, found)).respond()
   })
 }
@@ -187,8 +184,7 @@ fn amend(caller: SignedIn<Text>, request: Request, id: Str, sent: Amendment) -> 
     }
 
     quotas.check_daily(state, tx.user_id, tx.now)
-    state.revisions.insert((id, found.revision_count), explanation)
-    state.save_amended(id, found, latest, made)
+    state.save_amended(id, found, latest, made, explanation)
     Created(views.details(state, id, found)).respond()
   })
 }
@@ -197,7 +193,7 @@ fn withdraw(caller: SignedIn<Text>, request: Request, id: Str) -> Response {
   database.write(request, caller, (state, _) => {
     var found = access.find_to_withdraw(state, caller, id)
     found.withdraw(state.chart()) catch why { fail refused(why) }
-    state.proposals.put(id, found)
+    state.save_withdrawn(id, found)
     http.json_of(200, views.details(state, id, found))
   })
 }

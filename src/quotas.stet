@@ -25,10 +25,7 @@ pub fn check_submission(state: State, drafter: Str, now: Moment) {
 
 // Fails if they've used up the last 24 hours' submissions and amendments.
 pub fn check_daily(state: State, drafter: Str, now: Moment) {
-  since = now - 24h
-  submitted = state.proposals.all_by(it => it.submitted).under(drafter).after((drafter, since))
-  amended = state.editions.all_by(it => it.amended).under(drafter).after((drafter, since))
-  if submitted.count() + amended.count() >= max_daily_per_drafter {
+  if state.editions_made_since(drafter, now - 24h) >= max_daily_per_drafter {
     fail error.conflict(
       "you have made {max_daily_per_drafter} submissions and amendments in 24 hours",
       code: "too_many_today",

@@ -86,8 +86,7 @@ fn carry_out(edit state: State, id: Str, now: Moment) {
 
     // allow(slow-guard): the test that it is open reads one route, of at most 28 steps
     explanation = proposal.revise(chart, id, now)
-    state.revisions.insert((key, proposal.revision_count), explanation)
-    state.proposals.put(key, proposal)
+    state.save_revised(key, proposal, explanation)
   }
 }
 

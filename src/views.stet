@@ -115,12 +115,10 @@ pub data EditionView {
 }
 
 pub fn editions(state: State, id: Str, proposal: Proposal) -> List<EditionView> {
-  var shown = List<EditionView>()
-  for Edition { title, description, deal, note, made_at, .. } in state.editions_of(id, proposal) {
-    number = shown.size + 1
+  List.filled_by(proposal.edition, index => {
+    number = index + 1
+    Edition { title, description, deal, note, made_at, .. } = state.edition(id, proposal, number)
     sent_back = state.returns.get((id, number))
-    shown.push(EditionView { number, title, description, deal, note, made_at, sent_back })
-  }
-
-  shown
+    EditionView { number, title, description, deal, note, made_at, sent_back }
+  })
 }
