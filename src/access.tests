@@ -5,7 +5,7 @@ import server/two_worlds
 import ./checks { Deal }
 import ./edition { Amendment }
 import ./house { million }
-import ./scene { House, answer, found_house, refusal, with_house, with_server }
+import ./scene { House, answer, found_house, refusal, with_sale, with_server }
 
 with scenarios
 
@@ -54,7 +54,7 @@ fn House.pry(self, name: Str, id: Str) {
     _ = @send_back(name, id, post)
   }
 
-  _ = @by(name).post("/proposals/{id}/withdrawal", "")
+  _ = @withdraw(name, id)
   _ = @amend(name, id)
   _ = @by(name).get("/proposals/{id}/editions")
 }
@@ -123,8 +123,7 @@ test "someone whose seal lapsed after their transfer can't tell what becomes of 
 }
 
 test "a repeated write gets its first reply, even once the caller holds no post" {
-  with_house(firm => {
-    id = firm.submit(house.sale(200 * million))
+  with_sale((firm, id) => {
     suzuki = firm.by("suzuki").with_header("idempotency-key", "seal")
     stamp = `{"post":"plate-chief","kind":"approval"}`
     first = suzuki.post("/proposals/{id}/seals", stamp)

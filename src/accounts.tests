@@ -2,7 +2,7 @@ import json
 import tasks
 import server/scenarios { anonymous, as_user, kill, start, wait }
 import ./house
-import ./scene { House, refusal, with_house, with_loans, with_server }
+import ./scene { House, refusal, try_login, with_house, with_loans, with_server }
 
 with scenarios
 
@@ -62,18 +62,8 @@ test "a new password ends the old sessions" {
   })
 }
 
-fn try_login(name: Str) -> scenarios.Reply {
-  anonymous().post("/login", "name={name}&password={name}+password", :form)
-}
-
 // Someone's entry in the list of people, as Sato reads it.
-fn House.listing(self, name: Str) -> (Bool, List<Moment>) {
-  listed = @by("sato").get("/people")
-  entries = List.filled_by(listed.int_at("people.size"), at => "people.{at}")
-  entry = entries.first_where(it => listed.text_at("{it}.name") == name) else panic("it's listed")
-  resets = json.decode<List<Moment>>(listed.json_at("{entry}.resets"))
-  (listed.json_at("{entry}.has_joined") == "true", resets)
-}
+fn House.listing(self, name: Str) -> scene.Person { scene.look_up(@by("sato"), name) }
 
 test "a reset ends every way into an account but its own code, and leaves a trace" {
   with_loans(firm => {
@@ -84,7 +74,7 @@ test "a reset ends every way into an account but its own code, and leaves a trac
     wait(1h)
     second = firm.reset("suzuki")
     expect second.status() == 201 and second.text_at("id") == firm.ids["suzuki"]
-    expect second.json_at("has_joined") == "false" and not firm.listing("suzuki").0
+    expect second.json_at("has_joined") == "false" and not firm.listing("suzuki").has_joined
     expect firm.by("suzuki").get("/inbox").status() == 401
     expect refusal(try_login("suzuki")) == "401 bad_password"
     expect refusal(scene.join(first)) == "403 bad_code"
@@ -97,9 +87,9 @@ test "a reset ends every way into an account but its own code, and leaves a trac
     expect scene.log_in("suzuki").get("/proposals/{id}").body == sealed.body
     expect firm.by("suzuki").get("/inbox").status() == 401
 
-    (has_joined, resets) = firm.listing("suzuki")
+    scene.Person { has_joined, resets, .. } = firm.listing("suzuki")
     expect has_joined and resets.map(it => (it - began + 1s).seconds() / 60) == [0, 60]
-    expect firm.listing("ito").1.is_empty()
+    expect firm.listing("ito").resets.is_empty()
   })
 }
 
@@ -109,7 +99,10 @@ test "only the secretariat resets, and never an account of its own" {
     expect anonymous().post("/people/{firm.ids["sato"]}/reset", "").status() == 401
     expect firm.office.post("/people/{try_login("office").text_at("id")}/reset", "").status() == 403
     expect firm.office.post("/people/nobody/reset", "").status() == 404
-    for name in ["sato", "office"] { expect firm.listing(name) == (true, []) }
+    for name in ["sato", "office"] {
+      listed = firm.listing(name)
+      expect listed.has_joined and listed.resets.is_empty()
+    }
   })
 }
 
@@ -133,7 +126,7 @@ test "a reset replaces an invitation, and an invitation that replaces a reset is
     expect refusal(scene.join(reset)) == "403 bad_code"
     expect scene.join(again).status() == 204
     expect scene.invite(firm.office, "kudo").status() == 409
-    expect firm.listing("kudo").1.size == 2
+    expect firm.listing("kudo").resets.size == 2
   })
 }
 
@@ -165,7 +158,7 @@ test "no session or password that races with a reset outlasts it" {
     }
 
     expect anonymous().post("/login", "name=ito&password=a+longer+one", :form).status() == 401
-    expect firm.listing("ito").1.size == 2
+    expect firm.listing("ito").resets.size == 2
     expect replies[2..].map(reply => scene.join(reply).status()).sorted() == [204, 403]
   })
 }
@@ -233,7 +226,7 @@ test "a start that shuts an account ends its unused codes, and new ones can be g
     again = scene.invite(renewed.office, "kimura")
     expect again.text_at("id") == kimura.text_at("id")
     for given in [again, renewed.reset("mori")] { expect scene.join(given).status() == 204 }
-    expect firm.listing("mori").1.size == 2
+    expect firm.listing("mori").resets.size == 2
   })
 }
 

@@ -4,14 +4,9 @@ import server/scenarios { Reply, kill, move_clock, start, wait }
 import ./chart { Id }
 import ./checks { Deal }
 import ./house { million }
-import ./scene { House, answer, refusal, with_house }
+import ./scene { House, answer, refusal, with_house, with_sale }
 
 with scenarios
-
-// Sato's sale goes to Suzuki, then Ito and Noda, and then Kato.
-fn with_sale(scene: fn(House, Text)) {
-  with_house(firm => scene(firm, firm.submit(house.sale(200 * million))))
-}
 
 // Suzuki, Ito and Noda approve the sale, and Kato sends it back.
 fn with_returned_sale(keep_seals: Bool, scene: fn(House, Text)) {
@@ -50,7 +45,7 @@ test "a proposal that's sent back waits on its drafter alone, and can be withdra
     expect refusal(firm.approve_early("mori", id, "president")) == "409 not_circulating"
     expect refusal(firm.send_back("kato", id, "metals-director")) == "409 not_circulating"
 
-    withdrawn = firm.by("sato").post("/proposals/{id}/withdrawal", "")
+    withdrawn = firm.withdraw("sato", id)
     expect withdrawn.text_at("status") == "withdrawn" and not withdrawn.contains("sent_back")
     expect firm.inboxes(id).is_empty()
   })
@@ -315,7 +310,7 @@ test "each amendment builds on the last, and goes by how it was last sent back" 
     expect outcomes(restored) == ["amended", "amended", "amended"]
 
     _ = firm.send_back("suzuki", id, "plate-chief", edition: 4)
-    _ = firm.by("sato").post("/proposals/{id}/withdrawal", "")
+    _ = firm.withdraw("sato", id)
     listed = firm.office.get("/proposals/{id}/editions")
     expect List.filled_by(4, at => listed.text_at("editions.{at}.description"))
       == ["鋼板の販売", "厚板の販売", "厚板の販売", "鋼板の販売"]
@@ -394,23 +389,12 @@ test "a proposal can be amended after its departments have merged, but can't add
 
 test "a drafter who holds no post can't amend, even from the secretariat" {
   with_house(firm => {
-    people = firm.office.get("/people")
-    office = List
-        .filled_by(people.int_at("people.size"), at => people.text_at("people.{at}.id"))
-        .first_where(it => not firm.ids.values().has(it))
-      else panic("the secretariat is listed")
-
-    both = House {
-      ..firm,
-      clients: Map.of_pairs([("sato", firm.by("sato")), ("office", firm.office)]),
-    }
-
-    (name, holder) = each(("sato", "sato"), ("office", office))
-    _ = firm.reorganize([house.appoint("plate-clerk", holder)])
-    id = both.propose(name, house.sale(1)).text_at("id")
+    name = each("sato", "office")
+    _ = firm.reorganize([house.appoint("plate-clerk", scene.look_up(firm.office, name).id)])
+    id = firm.propose(name, house.sale(1)).text_at("id")
     _ = firm.reorganize([house.vacate("plate-clerk")])
     expect firm.send_back("suzuki", id, "plate-chief").json_at("is_stalled") == "true"
-    expect refusal(both.amend(name, id)) == "403 no_post"
+    expect refusal(firm.amend(name, id)) == "403 no_post"
   })
 }
 

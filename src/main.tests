@@ -99,7 +99,7 @@ fn busy_house(_name: Str) -> Customer {
   _ = firm.amend("sato", third)
   _ = firm.approve_early("kato", second, "metals-director")
   _ = firm.seal("ito", second, "steel-manager", :objection)
-  _ = firm.by("sato").post("/proposals/{firm.submit(house.sale(1))}/withdrawal", "")
+  _ = firm.withdraw("sato", firm.submit(house.sale(1)))
   _ = firm.by("endo")
     .post("/password", `{"old_password":"endo password","new_password":"a longer one"}`)
   _ = scene.join(firm.reset("abe"))

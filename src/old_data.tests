@@ -3,7 +3,7 @@
 // sealed it, and then a reorganization revised it.
 import server/scenarios { TestClient }
 import ./main
-import ./scene { join, log_in }
+import ./scene { join, log_in, look_up }
 
 with scenarios
 
@@ -27,14 +27,7 @@ fn with_old_data(scene: fn()) {
 // A scene can't check the passwords that a real build hashed, so a new secretariat resets them.
 fn reset_and_log_in(name: Str) -> TestClient {
   office = log_in("registry")
-  people = office.get("/people")
-  for at in 0..people.int_at("people.size") {
-    if people.text_at("people.{at}.name") == name {
-      expect join(office.post("/people/{people.text_at("people.{at}.id")}/reset", "")).status()
-        == 204
-    }
-  }
-
+  expect join(office.post("/people/{look_up(office, name).id}/reset", "")).status() == 204
   log_in(name)
 }
 

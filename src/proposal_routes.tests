@@ -67,7 +67,7 @@ test "a proposal goes from inbox to inbox until it's approved" {
     expect firm.seal("noda", id, "credit-manager").text_at("status") == "circulating"
     expect firm.seal("ito", id, "steel-manager").text_at("status") == "approved"
     expect firm.inboxes(id).is_empty()
-    expect refusal(firm.by("sato").post("/proposals/{id}/withdrawal", "")) == "409 not_circulating"
+    expect refusal(firm.withdraw("sato", id)) == "409 not_circulating"
   })
 }
 
@@ -103,10 +103,8 @@ test "a rejection needs a reason, and ends the proposal" {
 test "the drafter or the secretariat can withdraw a proposal" {
   with_house(firm => {
     id = firm.submit(house.sale(1))
-    path = "/proposals/{id}/withdrawal"
-    expect refusal(firm.by("suzuki").post(path, "")) == "403 not_drafter"
-    withdrawer = if each(true, false) { firm.by("sato") } else { firm.office }
-    expect withdrawer.post(path, "").text_at("status") == "withdrawn"
+    expect refusal(firm.withdraw("suzuki", id)) == "403 not_drafter"
+    expect firm.withdraw(each("sato", "office"), id).text_at("status") == "withdrawn"
     expect refusal(firm.seal("suzuki", id, "plate-chief")) == "409 not_circulating"
   })
 }
@@ -235,7 +233,7 @@ test "a proxy who is named twice is listed once" {
 // Ito holds two of the posts that owe a review, and nobody is left for the lower.
 fn House.stall_review(self) -> Text {
   _ = @reorganize([house.appoint("plate-chief", "ito"), house.vacate("plate-supervisor")])
-  id = @submit(house.sale(200 * million))
+  id = @submit_sale()
   expect @approve_early("mori", id, "president").json_at("is_stalled") == "true"
   id
 }
@@ -352,7 +350,7 @@ fn House.close(self, id: Str, how: Closing) {
   _ = match how {
     :approval => @seal("ito", id, "steel-manager")
     :rejection => @seal("noda", id, "credit-manager", :rejection)
-    :withdrawal => @by("sato").post("/proposals/{id}/withdrawal", "")
+    :withdrawal => @withdraw("sato", id)
     :early_approval => @approve_early("ito", id, "steel-manager")
     :last_review => @seal("noda", id, "credit-manager", :concurrence)
     :reorganization => @reorganize([house.sales_rules([])])

@@ -9,7 +9,7 @@ with scenarios
 
 fn House.submit_and_withdraw(self, count: Int) {
   for _ in 0..count {
-    expect @by("sato").post("/proposals/{@submit(house.loan())}/withdrawal", "").status() == 200
+    expect @withdraw("sato", @submit(house.loan())).status() == 200
   }
 }
 
@@ -71,7 +71,7 @@ test "an amendment counts as one of the 300, and a returned proposal as open" {
     expect refusal(firm.amend("sato", id, Amendment {})) == "422 needs_comment"
     expect firm.show(id).int_at("edition") == 2
 
-    expect firm.by("sato").post("/proposals/{id}/withdrawal", "").status() == 200
+    expect firm.withdraw("sato", id).status() == 200
     expect refusal(firm.propose("sato", house.loan())) == "409 too_many_today"
   })
 }

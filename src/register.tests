@@ -3,14 +3,9 @@ import tasks
 import server/scenarios { Reply, anonymous, kill, move_clock, start, wait }
 import ./edition { Amendment }
 import ./house { million }
-import ./scene { House, answer, refusal, with_house }
+import ./scene { House, answer, refusal, with_house, with_sale }
 
 with scenarios
-
-// Sato's sale goes to Suzuki, then Ito and Noda, and then Kato.
-fn House.submit_sale(self) -> Text { @submit(house.sale(200 * million)) }
-
-fn with_sale(scene: fn(House, Text)) { with_house(firm => scene(firm, firm.submit_sale())) }
 
 // Approves it later than any seal so far.
 fn House.approve(self, name: Str, id: Str, post: Str, edition: Int = 1) {

@@ -4,7 +4,7 @@ import ./changes { Change }
 import ./checks
 import ./house { million }
 import ./proposal
-import ./scene { with_house }
+import ./scene { with_sale }
 import ./seal { Stamp }
 
 // Suzuki and Noda have sealed a sale that Ito is to decide, and then these changes are made.
@@ -94,8 +94,7 @@ test "a seal survives a sideways transfer if a proxy can take its owner's new ch
 }
 
 test "a proposal's revisions are listed in order, and each says what caused it" with scenarios {
-  with_house(firm => {
-    id = firm.submit(house.sale(200 * million))
+  with_sale((firm, id) => {
     _ = firm.seal("suzuki", id, "plate-chief")
     _ = firm.reorganize([house.merge("credit", "legal")])
     _ = firm.send_back("ito", id, "steel-manager")

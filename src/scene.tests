@@ -1,5 +1,5 @@
 // Helpers for the tests that run the real server on a simulated network, disk and clock.
-import json
+import json { Json }
 import server/scenarios { Reply, TestClient, anonymous, as_user }
 import ./changes { Appoint, Change }
 import ./checks { Deal }
@@ -13,10 +13,12 @@ pub fn with_server(scene: fn()) {
   scenarios.run(main.main, settings: ["ADMIN_NAME=office", "ADMIN_PASSWORD=office password"], scene)
 }
 
-pub fn log_in(name: Str) -> TestClient {
-  as_user(name)
-    .with_login(anonymous().post("/login", "name={name}&password={name}+password", :form))
+// Everyone's password is their name, followed by " password".
+pub fn try_login(name: Str) -> Reply {
+  anonymous().post("/login", "name={name}&password={name}+password", :form)
 }
+
+pub fn log_in(name: Str) -> TestClient { as_user(name).with_login(try_login(name)) }
 
 pub fn invite(by: TestClient, name: Str) -> Reply {
   by.post("/people", json.object().put("name", name).finish())
@@ -27,6 +29,15 @@ pub fn join(invitation: Reply) -> Reply {
     .put("code", invitation.text_at("code"))
     .put("password", "{invitation.text_at("name")} password")
   anonymous().post("/join", form.finish())
+}
+
+pub data Person { id: Text, name: Text, has_joined: Bool, resets: List<Moment> }
+Person is Json
+
+// Someone's entry in `GET /people`, as this client reads it.
+pub fn look_up(by: TestClient, name: Str) -> Person {
+  people = json.decode<List<Person>>(by.get("/people").json_at("people"))
+  people.first_where(it => it.name == name) else panic("nobody of that name is listed")
 }
 
 // A refusal's status and code, as in "403 no_post".
@@ -59,7 +70,11 @@ pub fn with_loans(scene: fn(House)) {
   with_server(() => scene(found_house(house.founding() + [house.loan_rules()])))
 }
 
-pub fn House.by(self, name: Str) -> TestClient { @clients[name] }
+pub fn with_sale(scene: fn(House, Text)) { with_house(firm => scene(firm, firm.submit_sale())) }
+
+pub fn House.by(self, name: Str) -> TestClient {
+  if name == "office" { @office } else { @clients[name] }
+}
 
 // Sends these changes, with account ids in place of people's names.
 pub fn House.reorganize(self, changes: [Change], at: Moment? = none) -> Reply {
@@ -86,6 +101,9 @@ pub fn House.propose(self, name: Str, deal: Deal) -> Reply {
 
 // Sato submits this deal. Returns the proposal's id.
 pub fn House.submit(self, deal: Deal) -> Text { @propose("sato", deal).text_at("id") }
+
+// This sale goes to Suzuki, then Ito and Noda, and then Kato.
+pub fn House.submit_sale(self) -> Text { @submit(house.sale(200 * house.million)) }
 
 pub fn House.show(self, id: Str) -> Reply { @office.get("/proposals/{id}") }
 
@@ -161,4 +179,8 @@ pub const answer = Amendment { note: "修正済み" }
 
 pub fn House.amend(self, name: Str, id: Str, amendment: Amendment = answer) -> Reply {
   @by(name).post("/proposals/{id}/amendments", json.encode(amendment))
+}
+
+pub fn House.withdraw(self, name: Str, id: Str) -> Reply {
+  @by(name).post("/proposals/{id}/withdrawal", "")
 }
