@@ -1,15 +1,122 @@
-// Plays each scene twice, with a secret and without it, and compares all that outsiders are sent.
-// After the scene they also try every route by themselves, with the ids and words that were in it.
-import server/scenarios { anonymous }
+// Who may read a proposal, and then that nobody else can learn anything of it.
+import server/scenarios { anonymous, start }
 import server/two_worlds
+import ./chart { Id }
 import ./checks { Deal }
 import ./edition { Amendment }
 import ./house { million }
-import ./scene { House, answer, found_house, refusal, with_sale, with_server }
+import ./scene { House, answer, found_house, refusal, with_house, with_sale, with_server }
 
 with scenarios
 
-// The usual house gives the outsiders more to try than one test can hold.
+fn House.status_for(self, name: Str, id: Str) -> Int { @by(name).get("/proposals/{id}").status() }
+
+test "a proposal is read only by its drafter, its route, the line above it and the secretariat" {
+  with_house(firm => {
+    id = firm.submit(house.sale(50 * million))
+    for (name, _) in house.staff {
+      has_part = name is "sato" | "suzuki" | "ono" | "noda" | "ito" | "kato" | "mori"
+      expect firm.status_for(name, id) == if has_part { 200 } else { 404 }
+      expect firm.by(name).get("/proposals").contains(id) == has_part
+    }
+  })
+}
+
+test "a holder whose proxy sealed for them keeps the closed proposal, while they hold any post" {
+  with_house(firm => {
+    id = firm.submit(house.sale(20 * million))
+    _ = firm.seal("ono", id, "plate-chief")
+    _ = firm.seal("ito", id, "steel-manager")
+    _ = firm.reorganize([house.vacate("plate-chief"), house.appoint("pipe-chief", "suzuki")])
+    for _ in 0..2 {
+      expect firm.status_for("suzuki", id) == 200 and firm.status_for("ueda", id) == 404
+      expect firm.by("suzuki").get("/proposals").text_at("proposals.0.id") == id
+      start([])
+    }
+
+    _ = firm.reorganize([house.vacate("pipe-chief")])
+    expect refusal(firm.by("suzuki").get("/proposals/{id}")) == "403 no_post"
+  })
+}
+
+fn House.swap_chief(self, to_plate: Str, to_other: Str, other: Id) {
+  swap = [house.appoint("plate-chief", to_plate), house.appoint(other, to_other)]
+  expect @reorganize(swap).status() == 201
+}
+
+test "a holder keeps a closed proposal only if they held the post as it closed" {
+  with_house(firm => {
+    id = firm.submit(house.sale(20 * million))
+    _ = firm.seal("ono", id, "plate-chief")
+    firm.swap_chief("endo", "suzuki", "pipe-chief")
+    _ = firm.seal("ito", id, "steel-manager")
+    firm.swap_chief("ueda", "endo", "pipe-clerk")
+    expect ["endo", "ueda", "suzuki"].map(name => firm.status_for(name, id)) == [200, 200, 404]
+
+    _ = firm.reorganize([house.vacate("plate-chief"), house.appoint("legal-manager", "ueda")])
+    expect firm.status_for("ueda", id) == 404
+  })
+}
+
+type Closing = approval | rejection | withdrawal | early_approval | last_review | reorganization
+
+// Closes a sale that still needs the seals of Noda and Ito.
+fn House.close(self, id: Str, how: Closing) {
+  if how is :approval | :early_approval { _ = @seal("noda", id, "credit-manager") }
+  if how is :last_review | :reorganization { _ = @approve_early("ito", id, "steel-manager") }
+  _ = match how {
+    :approval => @seal("ito", id, "steel-manager")
+    :rejection => @seal("noda", id, "credit-manager", :rejection)
+    :withdrawal => @withdraw("sato", id)
+    :early_approval => @approve_early("ito", id, "steel-manager")
+    :last_review => @seal("noda", id, "credit-manager", :concurrence)
+    :reorganization => @reorganize([house.sales_rules([])])
+  }
+
+  expect @show(id).text_at("status") is "approved" | "rejected" | "withdrawn"
+}
+
+test "however a proposal closed, just those who then had a part in it keep it after a transfer" {
+  (how, sealer, is_replaced) = (each(Closing.all), each("suzuki", "ono"), each(true, false))
+  with_house(firm => {
+    id = firm.submit(house.sale(50 * million))
+    _ = firm.seal(sealer, id, "plate-chief")
+    if is_replaced { firm.swap_chief("endo", "suzuki", "pipe-chief") }
+    firm.close(id, how)
+
+    // Ueda holds one of its posts for a while, and then everyone leaves for a desk in Legal.
+    _ = firm.reorganize([house.appoint("plate-chief", "ueda")])
+    _ = firm.reorganize(house.staff.flat_map(((name, post)) => {
+      [house.vacate(post), house.post(name, "legal", :staff), house.appoint(name, name)]
+    }))
+
+    var kept =
+      Set.of<Text>(["sato", "ono", "ito", sealer, if is_replaced { "endo" } else { "suzuki" }])
+    if how is not :reorganization { kept.add("noda") }
+    for (name, _) in house.staff {
+      expect firm.status_for(name, id) == if kept.has(name) { 200 } else { 404 }
+      expect firm.by(name).get("/proposals").contains(id) == kept.has(name)
+    }
+  })
+}
+
+test "a repeated write gets its first reply, even once the caller holds no post" {
+  with_sale((firm, id) => {
+    suzuki = firm.by("suzuki").with_header("idempotency-key", "seal")
+    stamp = `{"post":"plate-chief","kind":"approval"}`
+    first = suzuki.post("/proposals/{id}/seals", stamp)
+    _ = firm.reorganize([house.vacate("plate-chief")])
+
+    repeated = suzuki.post("/proposals/{id}/seals", stamp)
+    expect repeated.status() == 201 and repeated.body == first.body
+    expect refusal(firm.by("suzuki").get("/proposals/{id}")) == "403 no_post"
+    expect firm.show(id).int_at("seals.size") == 1
+  })
+}
+
+// The tests from here on play each scene twice, with a secret and without it, and compare all that
+// outsiders are sent. After the scene the outsiders also try every route by themselves, with the
+// ids and words that were in it. The usual house would give them more to try than a test can hold.
 fn small_house() -> House {
   found_house([
     house.department("top", none, "president"),
@@ -119,19 +226,5 @@ test "someone whose seal lapsed after their transfer can't tell what becomes of 
     )
 
     firm.pry("suzuki", id)
-  })
-}
-
-test "a repeated write gets its first reply, even once the caller holds no post" {
-  with_sale((firm, id) => {
-    suzuki = firm.by("suzuki").with_header("idempotency-key", "seal")
-    stamp = `{"post":"plate-chief","kind":"approval"}`
-    first = suzuki.post("/proposals/{id}/seals", stamp)
-    _ = firm.reorganize([house.vacate("plate-chief")])
-
-    repeated = suzuki.post("/proposals/{id}/seals", stamp)
-    expect repeated.status() == 201 and repeated.body == first.body
-    expect refusal(firm.by("suzuki").get("/proposals/{id}")) == "403 no_post"
-    expect firm.show(id).int_at("seals.size") == 1
   })
 }

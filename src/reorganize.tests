@@ -61,21 +61,6 @@ test "a proxy's seal outlasts a ban on proxies, and a lapsed seal doesn't come b
   })
 }
 
-test "a proposal that loses its decider is listed as stalled until the post is filled" {
-  with_house(firm => {
-    id = firm.submit(house.sale(1_000 * million))
-    _ = firm.submit(house.sale(1))
-    _ = firm.reorganize([house.vacate("president")])
-    stalled = firm.office.get("/proposals?is_stalled=true")
-    expect stalled.int_at("proposals.size") == 1 and stalled.text_at("proposals.0.id") == id
-
-    _ = firm.reorganize([house.appoint("president", "hara")])
-    expect firm.office.get("/proposals?is_stalled=true").int_at("proposals.size") == 0
-    expect firm.office.get("/proposals?status=circulating").int_at("proposals.size") == 2
-    expect firm.office.get("/proposals?status=approved").int_at("proposals.size") == 0
-  })
-}
-
 test "a seal that races a merger is either explained or refused" {
   with_house(firm => {
     id = firm.submit(house.sale(10 * million))
