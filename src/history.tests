@@ -1,8 +1,13 @@
-// Takes one proposal through generated histories of seals, amendments and reorganizations. After
-// each event it checks the rules in NOTES.md from the chart and the seals, with none of the code's
-// own helpers.
+// Takes one proposal through histories of seals, amendments and reorganizations, some generated and
+// some fixed. After each event, a model works out from the chart and the seals what README.md and
+// NOTES.md call for. It has its own idea of the line, the tier and who may answer for a post, so
+// keep it apart from the code's.
+//
+// A few checks compare the code with itself instead. Sending back has to be refused as a rejection
+// is, and a route has to be staffed as fully as `revise` would staff it. It's staffing.tests that
+// checks `revise`'s choice of people.
 import ./authority { Consultation, ProxyRule, Tier, Yen }
-import ./changes { Change, SetDealType }
+import ./changes { Change }
 import ./chart { Chart, Id, PostRecord, Rank }
 import ./checks { Deal, Duty, Signer }
 import ./edition { Amendment, Description, Return }
@@ -13,7 +18,7 @@ import ./revision { Outcome }
 import ./route { Step }
 import ./seal { Emergency, Kind, Seal, Stamp }
 
-// Each of these picks an item of a list, counting round it.
+// A generated event picks an item of a list by its position, counting round the list.
 type Pick = Int where 0 <= it < 11
 
 // One item of an order, which may take several changes.
@@ -60,19 +65,14 @@ fn pick_post(chart: Chart, at: Pick) -> Id { pick(chart.posts.keys(), at) }
 
 // The changes that carry out a measure. They may not suit the chart.
 fn changes_for(chart: Chart, steps: [Step], measure: Measure) -> List<Change> {
-  rules = chart.deal_types["sale"]
   match measure {
     :appoint(post, person) => [house.appoint(pick_post(chart, post), pick(house.staff, person).0)]
     :give_second_post(from, to) => {
       person = chart.posts.get(pick(steps, from).post.id)?.holder else return []
       [house.appoint(pick(steps, to).post.id, person)]
     }
-    :swap_holders(step, other) => {
-      (first, second) = (pick(steps, step).post.id, pick(steps, other).post.id)
-      first_holder = chart.posts.get(first)?.holder else return []
-      second_holder = chart.posts.get(second)?.holder else return []
-      [house.appoint(first, second_holder), house.appoint(second, first_holder)]
-    }
+    :swap_holders(step, other) =>
+      swap_holders(chart, pick(steps, step).post.id, pick(steps, other).post.id)
     :vacate(post) => [house.vacate(pick_post(chart, post))]
     :regrade(post, rank) => {
       id = pick_post(chart, post)
@@ -101,25 +101,31 @@ fn changes_for(chart: Chart, steps: [Step], measure: Measure) -> List<Change> {
     :merge(from, into) => [house.merge(pick(departments, from), pick(departments, into))]
     :consult(id, from) => {
       rule = Consultation { department: pick(departments, id), from_yen: pick(amounts, from) }
-      [sales_rules(rules.tiers, [rule])]
+      [house.sales_rules([rule], chart.deal_types["sale"].tiers)]
     }
-    :set_tier(from, decided_by, proxies) => {
-      // The other tiers give way, so that the ranks still rise.
-      set = Tier { from_yen: pick(amounts, from), decided_by, proxies }
-      lower = rules.tiers
-        .filter(it => it.from_yen < set.from_yen)
-        .map(it => if it.decided_by.level > decided_by.level {
-          Tier { ..it, decided_by }
-        } else {
-          it
-        })
-
-      higher = rules.tiers.filter(
-        it => it.from_yen > set.from_yen and it.decided_by.level >= decided_by.level
-      )
-      [sales_rules(lower + [set] + higher, rules.consultations)]
-    }
+    :set_tier(from, decided_by, proxies) => [
+      set_tier(chart, Tier { from_yen: pick(amounts, from), decided_by, proxies }),
+    ]
   }
+}
+
+// The other tiers give way, so that the ranks still rise.
+fn set_tier(chart: Chart, set: Tier) -> Change {
+  rules = chart.deal_types["sale"]
+  level = set.decided_by.level
+  lower = rules.tiers.filter(it => it.from_yen < set.from_yen).map(it => {
+    if it.decided_by.level > level { Tier { ..it, decided_by: set.decided_by } } else { it }
+  })
+
+  higher = rules.tiers.filter(it => it.from_yen > set.from_yen and it.decided_by.level >= level)
+  house.sales_rules(rules.consultations, lower + [set] + higher)
+}
+
+// There's nothing to change unless both posts have a holder.
+fn swap_holders(chart: Chart, first: Id, second: Id) -> List<Change> {
+  first_holder = chart.posts.get(first)?.holder else return []
+  second_holder = chart.posts.get(second)?.holder else return []
+  [house.appoint(first, second_holder), house.appoint(second, first_holder)]
 }
 
 // Moves a department's head to a new post. The chart isn't valid until the last of these changes.
@@ -134,8 +140,16 @@ fn replace_head(chart: Chart, id: Id, abolishes_post: Bool) -> List<Change> {
   made
 }
 
-fn sales_rules(tiers: List<Tier>, consultations: List<Consultation>) -> Change {
-  :set_deal_type(SetDealType { deal_type: "sale", name: "Sales", tiers, consultations })
+const note = Amendment { note: "Mended" }
+
+fn Edit.amendment(self) -> Amendment {
+  Amendment {
+    ..note,
+    title: @title.map(at => pick(wordings, at)),
+    description: @description.map(at => pick(wordings, at)),
+    amount_yen: @amount.map(at => pick(amounts, at)),
+    also_involves: if @department is some(at) { [pick(departments, at)] } else { [] },
+  }
 }
 
 // What the proposal said in one edition, and whether it was sent back with `keep_seals`.
@@ -146,11 +160,14 @@ data History { chart: Chart, proposal: Proposal, editions: List<Terms>, seals: L
 fn History.new(amount: Yen, involved: Id) -> History {
   chart = house.after([])
   deal = Deal { ..house.sale(amount), involves: [involved] }
-  History {
+  history = History {
     chart,
     proposal: proposal.submit(chart, "sato", "Plate", deal, now),
     editions: [Terms { title: "Plate", description: "Plate", amount }],
   }
+
+  history.check_rules()
+  history
 }
 
 fn History.happen(edit self, event: Event) {
@@ -161,25 +178,26 @@ fn History.happen(edit self, event: Event) {
       _ = @stamp(pick(house.staff, person).0, pick(steps, step).post.id, kind)
     :approve_early(post) => @approve_early(pick_post(@chart, post))
     :send_back(step, keep_seals, meanwhile, asked) => {
-      @send_back(step, keep_seals)
-      if meanwhile is some(measure) { @reorganize([measure]) }
-      @check_rules()
-      @amend(asked)
+      @send_back(keep_seals, step)
+      if meanwhile is some(measure) { @take_measures([measure]) }
+      @amend(asked.amendment())
     }
-    :amend(asked) => @amend(asked)
-    :reorganize(measure) => @reorganize([measure])
-    :reorganize_widely(first, rest) => @reorganize([first] + rest)
+    :amend(asked) => @amend(asked.amendment())
+    :reorganize(measure) => @take_measures([measure])
+    :reorganize_widely(first, rest) => @take_measures([first] + rest)
   }
-
-  @check_rules()
 }
 
-// Returns false if no step would take a seal.
-fn History.seal_in_turn(edit self, first: Pick, candidate: Pick) -> Bool {
+// Positions among a step's candidates. Where there's no proxy, both are the same person.
+const assigned = 0
+const first_proxy = 1
+
+// Tries each step, going round the route from `from_step`. Returns false if none would take a seal.
+fn History.seal_in_turn(edit self, from_step: Pick = 0, candidate: Pick = assigned) -> Bool {
   route = copy @proposal.route
   kind: Kind = if @proposal.status() is :under_review { :concurrence } else { :approval }
   for offset in 0..route.steps.size {
-    step = route.steps[(first + offset) % route.steps.size]
+    step = route.steps[(from_step + offset) % route.steps.size]
     candidates = route.candidates(step)
     if not candidates.is_empty()
         and @stamp(pick(candidates, candidate).person, step.post.id, kind) {
@@ -251,11 +269,11 @@ fn History.approve_early(edit self, post: Id) {
 }
 
 // The first who could reject it sends it back, and those who couldn't are refused alike.
-fn History.send_back(edit self, first: Pick, keep_seals: Bool) {
+fn History.send_back(edit self, keep_seals: Bool, from_step: Pick = 0) {
   before = copy @proposal
   (steps, edition) = (before.route.steps, @editions.size)
   for offset in 0..steps.size {
-    step = steps[(first + offset) % steps.size]
+    step = steps[(from_step + offset) % steps.size]
     person = before.route.candidates(step).last()?.person else "mori"
     var rejected = copy before, objection: Refusal? = none
     rejection = Stamp { post: step.post.id, kind: :rejection, comment: "Why?", edition }
@@ -278,23 +296,16 @@ fn History.send_back(edit self, first: Pick, keep_seals: Bool) {
     )
     expect @proposal.status() == :returned and @proposal.route == before.route
     @editions[edition - 1].keep_seals = keep_seals
+    @check_rules()
     return
   }
 }
 
-fn History.amend(edit self, asked: Edit) {
+fn History.amend(edit self, amendment: Amendment) {
   if @proposal.status() is not :returned { return }
 
   (before, stood) = (copy @proposal, @standing())
   was = copy @editions[@editions.size - 1]
-  amendment = Amendment {
-    note: "Mended",
-    title: asked.title.map(at => pick(wordings, at)),
-    description: asked.description.map(at => pick(wordings, at)),
-    amount_yen: asked.amount.map(at => pick(amounts, at)),
-    also_involves: if asked.department is some(at) { [pick(departments, at)] } else { [] },
-  }
-
   added = amendment.also_involves.filter(id => not before.deal.involves.has(id))
   (_, explanation) = @proposal.amend(
     @chart, was.description, was.keep_seals, amendment, now,
@@ -321,6 +332,7 @@ fn History.amend(edit self, asked: Edit) {
   expect findings.map(it => it.seal).sorted() == stood
   expect findings.filter(it => it.outcome is :stands).map(it => it.seal).sorted() == @standing()
   expect findings.all(it => it.outcome == @fate_of(@seals[it.seal - 1]))
+  @check_rules()
 }
 
 // Whether the amount has stayed as it was since this seal was given, and the wording too, except
@@ -344,6 +356,7 @@ fn History.record(edit self, person: Str, made: Seal) {
   expect @may_answer(signer, made.for_post.id, made.duty)
   if made.duty is :decision { expect made.for_post.rank.level >= @tier().decided_by.level }
   @seals.push(made)
+  @check_rules()
 }
 
 fn History.is_as_charted(self, record: PostRecord) -> Bool {
@@ -377,7 +390,7 @@ fn History.standing(self) -> List<Int> {
 }
 
 // Orders those of these measures that the chart can take, all at once.
-fn History.reorganize(edit self, measures: [Measure]) {
+fn History.take_measures(edit self, measures: [Measure]) {
   var order = List<Change>(), next = copy @chart
   for measure in measures {
     longer = order + changes_for(next, @proposal.route.steps, measure)
@@ -385,9 +398,26 @@ fn History.reorganize(edit self, measures: [Measure]) {
     order = longer
   }
 
-  @chart = next
-  if not @proposal.is_open() { return }
+  @adopt(next)
+}
 
+// Orders those of these changes that the chart can take, all at once.
+fn History.reorganize(edit self, wanted: [Change]) {
+  var next = copy @chart
+  for change in wanted {
+    next = changes.applied(next, [change]) catch _ { continue }
+  }
+
+  @adopt(next)
+}
+
+fn History.adopt(edit self, take chart: Chart) {
+  @chart = chart
+  if @proposal.is_open() { @revise() }
+  @check_rules()
+}
+
+fn History.revise(edit self) {
   before = copy @proposal
   stood = @standing()
   findings = @proposal.revise(@chart, "r", now).findings
@@ -541,35 +571,40 @@ fn History.check_rules(self) {
   }
 }
 
-fn History.play(edit self, events: [Event], first: Pick, candidate: Pick) {
-  for event in events { @happen(event) }
+// Whoever seals first, a route that isn't stalled can be finished.
+fn History.finish(edit self, from_step: Pick = 0, candidate: Pick = assigned) {
+  if not @proposal.is_open() or @proposal.is_stalled(@chart) { return }
 
-  // Whoever seals first, a route that isn't stalled can be finished.
-  if @proposal.is_open() and not @proposal.is_stalled(@chart) {
-    @amend(Edit { title: none, description: none, amount: none, department: none })
-    while @seal_in_turn(first, candidate) { @check_rules() }
-    expect @proposal.status() == :approved
-  }
+  @amend(note)
+  while @seal_in_turn(from_step, candidate) {}
+  expect @proposal.status() == :approved
 }
 
 test "no history breaks a rule" (first: Pick, candidate: Pick, events: Events) {
   for amount in amounts {
     for involved in departments {
       var history = History(amount, involved)
-      history.play(events, first, candidate)
+      for event in events { history.happen(event) }
+      history.finish(first, candidate)
     }
   }
 }
 
+const plate_line: List<Id> = ["plate-chief", "steel-manager", "metals-director", "president"]
+
 // Generated histories seldom have an early approval and then just the change that matters to it.
 test "no merger or move after an early approval loses a review" {
   var approved = History(each(amounts), each(departments))
-  approved.approve_early(each<Id>("plate-chief", "steel-manager", "metals-director", "president"))
-  for from in 0..departments.size {
-    for to in 0..departments.size {
-      for measure in [Measure.merge(from, to), :move_department(from, to)] {
+  approved.approve_early(each(plate_line))
+
+  // The departments' positions only vary who seals first.
+  for from_step, moved in departments {
+    head = approved.chart.departments[moved].head
+    for candidate, target in departments {
+      for change in [house.merge(moved, target), house.department(moved, target, head)] {
         var history = copy approved
-        history.play([:reorganize(measure)], from, to)
+        history.reorganize([change])
+        history.finish(from_step, candidate)
       }
     }
   }
@@ -577,29 +612,38 @@ test "no merger or move after an early approval loses a review" {
 
 test "no regrading after an early approval loses a review" {
   var approved = History(each(amounts), "pipe")
-  approved.approve_early(each<Id>("plate-chief", "steel-manager", "metals-director", "president"))
-  head_office = departments.size - 1
-  for at, department in departments {
-    head = approved.chart.posts.keys().find(approved.chart.departments[department].head)
-      else panic("a head's post is in the chart")
-
+  approved.approve_early(each(plate_line))
+  for department in departments {
+    head = approved.chart.departments[department].head
     for rank in Rank.all {
       var history = copy approved
-      regrading = Event.reorganize_widely(:move_department(at, head_office), [:regrade(head, rank)])
-      history.play([regrading], 0, 0)
+      history.reorganize([
+        house.department(department, "head-office", head),
+        house.post(head, department, rank, approved.chart.posts[head].proxies),
+      ])
+
+      history.finish()
     }
   }
 }
 
+// This history, once the holders of two posts have changed places.
+fn History.after_swap(self, post: Id, other: Id) -> History {
+  var history = copy self
+  history.reorganize(swap_holders(@chart, post, other))
+  history
+}
+
 test "no swap of holders stalls a proposal, however far it has gone" {
   var begun = History(each(amounts), each(departments))
-  steps = begun.proposal.route.steps.size
-  for _ in 0..each(0..4) { _ = begun.seal_in_turn(each(0, 3), 0) }
+  for _ in 0..each(0..4) { _ = begun.seal_in_turn(from_step: each(0, 3)) }
   if each(true, false) { begun.approve_early("president") }
-  for step in 0..steps {
-    for other in 0..step {
-      var history = copy begun
-      history.play([:reorganize(:swap_holders(step, other))], 0, 0)
+
+  posts = begun.proposal.route.posts()
+  for at, post in posts {
+    for other in posts[..at] {
+      var history = begun.after_swap(post, other)
+      history.finish()
     }
   }
 }
@@ -608,40 +652,39 @@ test "no swap of holders stalls a proposal, however far it has gone" {
 test "no second post and vacancy leave a proposal stalled for want of someone who is free" {
   var begun = History(100 * million, "legal")
   if each(true, false) { begun.approve_early("president") }
-  (post, first) = (each(0..11), each(0..3))
-  for person in 0..11 {
-    for vacant in 0..11 {
+  ((_, second_post), from_step) = (each(house.staff), each(0..3))
+  for (person, _) in house.staff {
+    for (_, vacant) in house.staff {
       var history = copy begun
-      history.happen(:reorganize_widely(:appoint(post, person), [:vacate(vacant)]))
-      while history.seal_in_turn(first, 1) { history.check_rules() }
+      history.reorganize([house.appoint(second_post, person), house.vacate(vacant)])
+      while history.seal_in_turn(from_step, first_proxy) {}
     }
   }
 }
 
 test "a consultation is still owed when a merger and a new tier put its post in the line" {
   var history = History(50 * million, "plate")
-  history.reorganize([:merge(3, 6)])  // Credit into the head office
+  history.reorganize([house.merge("credit", "head-office")])
   history.approve_early("metals-director")
-  history.reorganize([:set_tier(0, :managing_director, :except_decision)])
+  stricter = Tier { from_yen: 0, decided_by: :managing_director, proxies: :except_decision }
+  history.reorganize([set_tier(history.chart, stricter)])
   expect history.proposal.waiting_on().has("mori")
 }
 
+fn History.most_junior_post(self) -> Id { @proposal.route.steps[0].post.id }
+
 test "a seal that's given up for a swap leaves nothing for the next reorganization to lapse" {
-  for amount in amounts {
-    for involved in departments {
-      var history = History(amount, involved)
-      history.play(
-        [
-          :seal_in_turn(0, 0),
-          :seal_in_turn(0, 0),
-          :approve_early(0),
-          :reorganize(:swap_holders(0, 1)),
-          :reorganize(:set_tier(1, :staff, :allowed)),
-          :reorganize(:swap_holders(0, 5)),
-        ],
-        0,
-        0,
-      )
+  var approved = History(each(amounts), each(departments))
+  for _ in 0..2 { _ = approved.seal_in_turn() }
+  approved.approve_early("president")
+
+  eased = Tier { from_yen: 10 * million, decided_by: :staff, proxies: :allowed }
+  for post in approved.proposal.route.posts() {
+    var swapped = approved.after_swap(approved.most_junior_post(), post)
+    swapped.reorganize([set_tier(swapped.chart, eased)])
+    for other in swapped.proposal.route.posts() {
+      var history = swapped.after_swap(swapped.most_junior_post(), other)
+      history.finish()
     }
   }
 }
@@ -649,21 +692,20 @@ test "a seal that's given up for a swap leaves nothing for the next reorganizati
 // Generated histories seldom have seals that last through more than one amendment.
 test "no three amendments break a rule" {
   var history = History(100 * million, "plate")
-  note = Edit { title: none, description: none, amount: none, department: none }
-  edits = [
+  amendments = [
     note,
-    Edit { ..note, title: 0 },
-    Edit { ..note, title: 1 },
-    Edit { ..note, description: 1 },
-    Edit { ..note, amount: 2 },
-    Edit { ..note, amount: 3, department: 4 },
+    Amendment { ..note, title: "Plate" },
+    Amendment { ..note, title: "Thick plate" },
+    Amendment { ..note, description: "Thick plate" },
+    Amendment { ..note, amount_yen: 50 * million },
+    Amendment { ..note, amount_yen: 100 * million, also_involves: ["legal"] },
   ]
 
-  var events = List<Event>()
   for _ in 0..3 {
-    events.push(:seal_in_turn(0, 0))
-    events.push(:send_back(0, each(true, false), none, each(edits)))
+    _ = history.seal_in_turn()
+    history.send_back(keep_seals: each(true, false))
+    history.amend(each(amendments))
   }
 
-  history.play(events, 0, 0)
+  history.finish()
 }
