@@ -7,7 +7,7 @@ import tasks
 import web
 import /test/large_house { approve, log_in, reorganize, start, stop }
 
-const too_little = 256
+const too_little = 256  // megabytes
 
 // Returns the refusal's message.
 fn expect_refusal(head: web.Client, id: Str, code: Str) -> Text {
@@ -23,7 +23,7 @@ fn expect_refusal(head: web.Client, id: Str, code: Str) -> Text {
 fn sleep_until(time: Moment) { _ = tasks.sleep(time - Clock.now()) }
 
 fn main() {
-  var server = large_house.start_full("data", large_house.sales_rules(:president, 10), 10)
+  var server = large_house.start_full("data", large_house.longest_routes)
   office = log_in("office")
   head = large_house.let_in(office, "line1")
   id = large_house.newest_proposal(office)

@@ -16,6 +16,13 @@ import /src/seal { Stamp }
 const password = "a long password"
 pub const clerk_count = 11  // Ten of them fill the house's quota.
 
+// What makes a sale's route as long as it is. Its line has a check for each rank up to
+// `decided_by`. Its type has it shown to `consulted` departments, and its drafter names `involved`
+// more.
+pub data RouteShape { decided_by: Rank, consulted: Size, involved: Size }
+
+pub const longest_routes = RouteShape { decided_by: :president, consulted: 10, involved: 10 }
+
 data Login is Json { name: Text, password: Text = password }
 data Session is Json { token: Text }
 data Invitation is Json { id: Text, name: Text, code: Text }
@@ -30,7 +37,7 @@ pub fn start(folder: Str = "data", megabytes: Int? = none) -> exec.Child {
   program = settings.program("PROGRAM") else panic("PROGRAM isn't set")
   admin: List<exec.EnvVar> = [
     exec.EnvVar { name: "ADMIN_NAME", value: "office" },
-    exec.EnvVar { name: "ADMIN_PASSWORD", value: "a long password" },
+    exec.EnvVar { name: "ADMIN_PASSWORD", value: password },
   ]
 
   var env: List<exec.Variable> = [exec.Variable { name: "DATA", value: folder }]
@@ -157,19 +164,24 @@ pub fn replace_everyone(office: web.Client, prefix: Str, former: Str = "") -> Li
   })
 }
 
-pub fn sales_rules(decided_by: Rank, consulted: Size) -> Change {
+pub fn sales_rules(shape: RouteShape) -> Change {
   :set_deal_type(SetDealType {
     deal_type: "sale",
     name: long_name(),
-    tiers: [Tier { from_yen: 0, decided_by, proxies: :allowed }],
-    consultations: List.filled_by(consulted, n => Consultation { department: long_id("side{n}") }),
+    tiers: [Tier { from_yen: 0, decided_by: shape.decided_by, proxies: :allowed }],
+    consultations: List.filled_by(shape.consulted, n => Consultation {
+      department: long_id("side{n}"),
+    }),
   })
 }
 
+// Gives an order for that time. With none, it has to take effect at once.
 pub fn reorganize(office: web.Client, changes: [Change], at: Moment? = none) -> Saved {
-  var order = json.object().put("title", "Spring").put("changes", changes)
-  if at is some(time) { order = order.put("effective_at", time) }
-  office.post_json<Saved>("/reorganizations", order.finish())
+  var body = json.object().put("title", "Spring").put("changes", changes)
+  if at is some(time) { body = body.put("effective_at", time) }
+  order = office.post_json<Saved>("/reorganizations", body.finish())
+  if at is none and order.stage != "in_effect" { panic("an order didn't take effect") }
+  order
 }
 
 pub fn wait_for_effect(office: web.Client, order: Saved) {
@@ -183,8 +195,8 @@ pub fn wait_for_effect(office: web.Client, order: Saved) {
 pub fn vacate(stem: Str) -> Change { :vacate(OnePost { post: long_id(stem) }) }
 
 // Makes a chart of 5,000 posts, and returns the clerks.
-pub fn found_house(office: web.Client, rules: Change) -> List<web.Client> {
-  var changes = new_heads(office, "") + [rules], clerks = List<web.Client>()
+pub fn found_house(office: web.Client, shape: RouteShape) -> List<web.Client> {
+  var changes = new_heads(office, "") + [sales_rules(shape)], clerks = List<web.Client>()
   for n in 0..clerk_count {
     changes.push(post("clerk{n}", "line1", :staff))
     invitation = hire(office, edit changes, "clerk{n}")
@@ -200,8 +212,8 @@ pub fn found_house(office: web.Client, rules: Change) -> List<web.Client> {
   clerks
 }
 
-fn submit(clerk: web.Client, involved: Size, description: Str) -> web.SendResult {
-  involves = List.filled_by(involved, n => long_id("side{10 + n}"))
+fn submit(clerk: web.Client, shape: RouteShape, description: Str) -> web.SendResult {
+  involves = List.filled_by(shape.involved, n => long_id("side{10 + n}"))
   deal = Deal {
     deal_type: "sale",
     amount_yen: 1_000_000_000_000_000,
@@ -214,21 +226,21 @@ fn submit(clerk: web.Client, involved: Size, description: Str) -> web.SendResult
   clerk.send("/proposals", web.Request { method: "POST", body: :json(body.finish()) })
 }
 
-// Opens 2,000 proposals, each of which involves this many departments.
-pub fn fill_quotas(clerks: [web.Client], involved: Size, description: Str = "") {
+// Opens 2,000 proposals, and checks that no more are taken.
+pub fn fill_quotas(clerks: [web.Client], shape: RouteShape, description: Str = "") {
   for clerk in clerks[1..] {
     for _ in 0..200 {
-      if submit(clerk, involved, description).status() != some(201) {
+      if submit(clerk, shape, description).status() != some(201) {
         panic("a proposal within the quotas was refused")
       }
     }
 
-    if submit(clerk, involved, description).status() != some(409) {
+    if submit(clerk, shape, description).status() != some(409) {
       panic("a clerk went over their quota")
     }
   }
 
-  if submit(clerks[0], involved, description).status() != some(409) {
+  if submit(clerks[0], shape, description).status() != some(409) {
     panic("the house went over its quota")
   }
 }
@@ -245,17 +257,9 @@ pub fn approve(head: web.Client, id: Str, stem: Str) -> web.Response {
 }
 
 // Opens 2,000 proposals, and then starts the server again with the memory that they call for.
-pub fn start_full(folder: Str, rules: Change, involved: Size) -> exec.Child {
+pub fn start_full(folder: Str, shape: RouteShape) -> exec.Child {
   server = start(folder)
-  fill_quotas(found_house(log_in("office"), rules), involved)
+  fill_quotas(found_house(log_in("office"), shape), shape)
   stop(server)
   start(folder, advised_memory(folder))
-}
-
-pub fn order_now(office: web.Client, changes: [Change]) {
-  if reorganize(office, changes).stage != "in_effect" { panic("an order didn't take effect") }
-}
-
-pub fn schedule(office: web.Client, changes: [Change]) {
-  wait_for_effect(office, reorganize(office, changes, Clock.now() + 2s))
 }

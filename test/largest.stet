@@ -8,7 +8,9 @@ import web
 import /src/changes { Change, Merge }
 import /src/edition { Amendment, Return }
 import /src/seal { Stamp }
-import ./large_house { Page, Saved, clerk_count, let_in, long_id, reorganize, start }
+import ./large_house {
+  Page, Saved, clerk_count, let_in, long_id, longest_routes, reorganize, start,
+}
 
 data Entry is Json { proposal: Saved }
 data Register is Json { seals: List<Entry>, next: Text? }
@@ -90,8 +92,8 @@ fn merger(from: Str, into: Str) -> List<Change> {
 fn main() {
   var server = start()
   office = large_house.log_in("office")
-  clerks = large_house.found_house(office, large_house.sales_rules(:president, 10))
-  large_house.fill_quotas(clerks, 10, "鋼".repeat(10_000))
+  clerks = large_house.found_house(office, longest_routes)
+  large_house.fill_quotas(clerks, longest_routes, description: "鋼".repeat(10_000))
 
   _ = reorganize(office, merger("side0", "side20"))
   scheduled = reorganize(office, merger("side20", "side1"), Clock.now() + 3s)
