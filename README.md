@@ -1,51 +1,33 @@
 # Ringi
 
-An HTTP service that circulates a trading house's proposals (*ringi*) for their seals. It derives
-each route from the deal's type, size and departments, and collects the seals from junior staff
-upward. When people are transferred or departments merge, it gives every open proposal a revised
-route, and says which seals still stand. A proposal can also be sent back (*sashimodoshi*) for its
-drafter to amend.
+Ringi is an HTTP service for a Japanese trading house. A clerk submits a written proposal (*ringi*)
+for a deal, and the service works out who has to approve it, and collects their seals from junior
+staff upward. When people are transferred or departments merge, it gives every open proposal a
+revised route, and says which seals still stand.
 
-## Running it
+This page and the code use a few words in a fixed sense:
+
+- The **chart** has the house's departments, their **posts**, who holds each post, and the rules for
+  each type of deal. Those rules have a **tier** for each range of amounts, which says what rank
+  decides the deal, and whether a **proxy** may seal in place of a post's holder.
+- The **secretariat** invites people and keeps the chart. It changes the chart by giving an
+  **order**, which takes effect at once or at a set time. That is a **reorganization**.
+- A **check** is a post that has to pass a deal. A proposal's **route** has a **step** for each
+  check, which names the **candidates** who may seal it, or else the seal that it has been given.
+- A seal **stands** while it counts for a step. Otherwise it has **lapsed**, but it stays on record.
+- A proposal can be **sent back** (*sashimodoshi*) to its **drafter**, whose amendment makes its
+  next **edition**.
+
+## Trying it
+
+Build the server and start it. The two settings make the secretariat's account.
 
     stet build
     ADMIN_NAME=office ADMIN_PASSWORD='a long password' tmp/main
 
-Those two settings make the secretariat's account, which invites people and keeps the chart. The
-server listens on `HOST` and `PORT` (127.0.0.1:8080), and keeps its data in the folder `DATA`
-(data/).
-
-If that account is lost or stolen, start with a new `ADMIN_NAME`. That shuts the earlier ones, and
-ends every unused code of an invitation or a reset. If the name is taken or shut, or the account
-can't be added, as with too short a password, the server says why and exits with an error. It has
-then changed no account. After a theft, this is left to do:
-
-1. Reset anyone whose code the thief may have used. `GET /people` shows when each person was reset.
-2. Vacate any posts that the shut account holds.
-3. Look over the people, the chart and the schedule, for accounts, appointments and orders that the
-   thief made.
-
-Every proposal stays in memory. `STET_MEMORY` sets how much the server may use, as in
-`STET_MEMORY=1G`, and is otherwise all that the machine or its container has. **Give it twice the
-size of its data, plus 600 MB.** The 600 MB is for an order, which saves every open route at once.
-It's enough for one that gives 2,000 proposals the longest routes, with new people for every check.
-
-With a `STET_MEMORY` under 2G, each start logs the data's size, as "Data and code now use 84 MB".
-Count what's still to come as well. As measured:
-
-- 10,000 ordinary proposals take about 30 MB, each with a description of 1 KB and five seals. 2,000
-  on the longest routes take 84 MB with no descriptions, and so call for 768 MB.
-- Each order, scheduled ones too, leaves an explanation with every open proposal for good. With
-  2,000 open, that's 0.2 MB an order if they have few seals and keep their posts, 4 MB if they have
-  27 seals each, and 9 MB more if every post of the longest routes is replaced.
-- A drafter may make 300 submissions and amendments in any 24 hours, which add about 15 MB if each
-  has the longest texts.
-
-With too little memory, an order changes nothing. One that's scheduled then holds up submitting and
-sealing, which get 503 `reorganization_overdue` from a minute after its time. Cancel it, or start
-the server with more.
-
-With curl and jq, this takes a proposal through a merger:
+Then run this in a second terminal. It needs curl and jq, and a server that has no data yet. It
+founds a small house, in which Sato submits a sale and Ito approves it. Ito's department then merges
+into Kato's, and Kato and Mori finish the revised route.
 
 ```sh
 call() { curl -sS "127.0.0.1:8080$2" -H "Authorization: Bearer $1" --json "$3"; }
@@ -86,6 +68,9 @@ call $(log_in kato) /proposals/$id/seals '{"post": "metals-manager", "kind": "ap
 call $(log_in mori) /proposals/$id/seals '{"post": "president", "kind": "approval"}' | jq .status
 ```
 
+The revision that it prints says that Ito's seal has lapsed as `post_abolished`, and that
+`metals-manager` has joined the route. The last line is `"approved"`.
+
 ## How a route works
 
 - **The line** is the head of the proposing department, and each head above, up to the first whose
@@ -93,26 +78,31 @@ call $(log_in mori) /proposals/$id/seals '{"post": "president", "kind": "approva
   starts with their superior.
 - **Consultations** are with the head of each department that the deal `involves`, or that its type
   names at that amount. A post is on a route only once.
-- **Order.** A check waits for those of a lower rank, and goes side by side with those of its own.
-  The decision waits for them all.
-- **Who seals.** A post's holder does, or one of its proxies if the tier permits. If the post is
-  vacant, or its holder is the drafter or has another check, it goes to a proxy, or else to the
-  nearest senior who has no check yet. A stand-in is moved to another check if that gets more
-  staffed, and so is someone who holds two posts of one rank. If nobody is left, a new proposal is
-  refused, and an open one `is_stalled` until a seal frees someone or the secretariat changes the
-  chart.
+- **A check waits its turn** behind those of a lower rank, and goes side by side with those of its
+  own. The decision waits for them all.
+- **A post's holder seals for it,** or one of its proxies if the tier permits. A proxy may rank
+  below the post. If the post is vacant, or its holder is the drafter or has another check, it goes
+  to a proxy, or else to the nearest senior who has no check yet. A stand-in is moved to another
+  check if that gets more staffed, and so is someone who holds two posts of one rank.
+- **If nobody is left for a check,** a new proposal is refused. An open one `is_stalled` until a
+  seal frees someone or the secretariat changes the chart.
 - **In an emergency,** the decider or a head above them approves early, and gives a reason. The
   proposal is then `under_review` until each check that was skipped has concurred or objected.
 - **A reorganization** derives each open proposal's route again. Each seal that stood then `stands`,
   or lapses as `post_abolished`, `not_required`, `post_changed`, `now_decides` or
-  `owner_needed_later`, which means that its owner has to take another check. A seal that lapses
-  stays on record.
+  `owner_needed_later`, which means that its owner has to take another check.
 - **Sending back** is open to whoever could reject, and uses up nobody's check. The proposal is then
   `returned`, and waits on its drafter alone. It also `is_stalled` while they hold no post.
 - **An amendment** makes the next edition, up to 10, which circulates on the route that its deal
   calls for today. Every seal lapses as `amended` if the amount changed, or if the title or the
   description did and it was last sent back without `keep_seals`. Otherwise the seals stand or lapse
   as after a reorganization.
+- **A proposal's readers** are the secretariat and those who have a part in it, while they hold any
+  post. They are its drafter, the people and proxies that its route names, whoever holds one of the
+  route's posts today or held one when it closed, and today's head of its department and every head
+  above, up to the president.
+
+NOTES.md has the finer rules, and the limits.
 
 ## The API
 
@@ -133,24 +123,16 @@ retried with an `idempotency-key` header. A list that has a `next` goes on at `?
 | `GET /reorganizations`, `GET /reorganizations/:id` | secretariat | |
 | `POST /reorganizations/:id/cancellation` | secretariat | |
 | `POST /proposals` | a member of its department | `title`, `description`?, and `deal`: `deal_type`, `amount_yen`, `department`, `involves`? |
-| `GET /proposals` | its readers | `status`?, `is_stalled`? |
+| `GET /proposals` | its readers | `status`?, `is_stalled`?. Lists the newest first |
 | `GET /proposals/:id`, `GET /proposals/:id/revisions` | its readers | |
 | `GET /proposals/:id/editions` | its readers | Lists them all, oldest first |
-| `GET /inbox` | any post's holder | Lists what the caller can seal or amend now |
+| `GET /inbox` | any post's holder | Lists what the caller can seal or amend now, oldest first |
 | `GET /seals` | any post's holder, secretariat | `stands`?. Lists the seals that the caller has given |
 | `POST /proposals/:id/seals` | a step's candidates | `post` (the step's), `kind`, `comment`?, `edition`? |
 | `POST /proposals/:id/early-approval` | the decider or above | `post` (the caller's), `reason`, `edition`? |
 | `POST /proposals/:id/return` | a step's candidates | `post` (the step's), `comment`, `keep_seals`?, `edition`? |
 | `POST /proposals/:id/amendments` | its drafter | `note`, `title`?, `description`?, `amount_yen`?, `also_involves`? |
 | `POST /proposals/:id/withdrawal` | its drafter, secretariat | |
-
-A reset is for a lost or stolen password. The secretariat could use its code itself, and then seal
-as that person. So `GET /people` gives each person's `resets`, the time of every one, oldest first.
-That records the risk, and doesn't remove it.
-
-A proposal's readers are the secretariat and, while they hold any post: its drafter, the people and
-proxies that its route names, whoever holds one of the route's posts today or held one when it
-closed, and today's head of its department and every head above, up to the president.
 
 A proposal's `status` is `circulating`, `returned`, `under_review`, `approved`, `rejected` or
 `withdrawn`. A seal's `kind` is `approval` or `rejection`, or in a review `concurrence` or
@@ -169,6 +151,8 @@ seal is listed for whoever gave it. The newest `sealed_at` comes first, and in a
 proposal, and then the higher `number`. `stands=true` or `stands=false` lists only those that stand,
 or that have lapsed.
 
+An order's `changes` are of these types:
+
 | A change's `type` | Fields | What it does |
 |-|-|-|
 | `set_department` | `department`, `name`, `parent`?, `head` | Adds or redefines a department |
@@ -181,112 +165,85 @@ or that have lapsed.
 The ranks are `staff`, `supervisor`, `section_chief`, `deputy_manager`, `general_manager`,
 `director`, `managing_director` and `president`.
 
-## What's proved, and what isn't
+## Running it for a house
 
-The proofs take the store and the rest of the server library on trust. They're about changes that
-finish: one that panics or runs out of memory saves nothing, and it's only tested that none panics.
-So it's only tested that an order takes effect, with the least memory that's asked for above.
+The server listens on `HOST` and `PORT` (127.0.0.1:8080), and keeps its data in the folder `DATA`
+(data/).
 
-**Proved of the saved data,** whichever route or job changes it:
+### Memory
 
-- No seal is rewritten or removed, no closed proposal changes, and nobody edits a proposal's drafter,
-  time, type of deal or proposing department.
-- No edition or record of sending back is rewritten or removed. A title, a description or a deal
-  changes only as a `returned` proposal gets its next edition, which removes no department from
-  `involves`. A lower amount can still drop a consultation that only the type of deal called for.
-- A new seal is for its proposal's current edition. A new amount makes every seal lapse, and so does
-  new wording unless the proposal was last sent back with `keep_seals`. A seal that has lapsed never
-  counts again.
-- A seal records who gave it and when, the post that they held and the post that they answered for,
-  as the chart had them at that moment. It says truly whether they acted as that post's holder, as
-  its proxy, or as a department's head of higher rank. So does a record of sending back. †
-- Each new seal goes on its proposal's route, and each sealed step has a saved seal with that
-  number, owner, posts and capacity. †
-- No account answers for two checks of a route, and the drafter's answers for none. The same goes
-  for the saved seals that stand. Giving each person just one account is up to the secretariat. †
-- After a reorganization, no open proposal waits on a post that isn't in the chart, or on someone
-  who is no longer that post's holder, proxy or senior. A check may be left with nobody, though.
-- A reorganization adds an explanation to each open proposal, and none is rewritten or removed.
-- The record of a reset is never rewritten or removed, and the change that clears a password adds
-  one.
+Every proposal stays in memory. `STET_MEMORY` sets how much the server may use, as in
+`STET_MEMORY=1G`, and is otherwise all that the machine or its container has. **Give it twice the
+size of its data, plus 600 MB.** The 600 MB is for an order, which saves every open route at once.
+It's enough for one that gives 2,000 proposals the longest routes, with new people for every check.
+
+With a `STET_MEMORY` under 2G, each start logs the data's size, as "Data and code now use 84 MB".
+Count what's still to come as well. As measured:
+
+- 10,000 ordinary proposals take about 30 MB, each with a description of 1 KB and five seals. 2,000
+  on the longest routes take 84 MB with no descriptions, and so call for 768 MB.
+- Each order, scheduled ones too, leaves an explanation with every open proposal for good. With
+  2,000 open, that's 0.2 MB an order if they have few seals and keep their posts, 4 MB if they have
+  27 seals each, and 9 MB more if every post of the longest routes is replaced.
+- A drafter may make 300 submissions and amendments in any 24 hours, which add about 15 MB if each
+  has the longest texts.
+
+With too little memory, an order changes nothing. One that's scheduled then holds up submitting and
+sealing, which get 503 `reorganization_overdue` from a minute after its time. Cancel it, or start
+the server with more.
+
+### A lost or stolen account
+
+If someone's password is lost or stolen, the secretariat resets their account. It could use the new
+code itself, and then seal as that person. So `GET /people` gives each person's `resets`, the time
+of every one, oldest first. That records the risk, and doesn't remove it.
+
+If the secretariat's own account is lost or stolen, start with a new `ADMIN_NAME`. That shuts the
+earlier ones, and ends every unused code of an invitation or a reset. If the name is taken or shut,
+or the account can't be added, as with too short a password, the server says why and exits with an
+error. It has then changed no account. After a theft, this is left to do:
+
+1. Reset anyone whose code the thief may have used. `GET /people` shows when each person was reset.
+2. Vacate any posts that the shut account holds.
+3. Look over the people, the chart and the schedule, for accounts, appointments and orders that the
+   thief made.
+
+## What's proved, and what's only tested
+
+`stet prove --thorough` runs the proofs, and `stet test --thorough --scripts` runs the tests. The
+table has a row for each rule that must always hold, numbered as in NOTES.md.
+
+| Rule | Proved | Not proved |
+|-|-|-|
+| 1. A seal is true | A saved seal or record of sending back has its owner, its time, both posts and the capacity, as the chart had them. † | It's tested that the tier permits a proxy, and that a senior is in the line above. |
+| 2. Records stay | No change rewrites or removes a seal, an edition, a record of sending back or a revision. | |
+| 3. One check each | No account has two steps of a route, or two saved seals that stand, and the drafter's has none. † | Giving each person just one account is up to the secretariat. |
+| 4. No abolished post | After a reorganization, no open proposal waits on a post that's gone, or on someone who has lost the right to seal for it. A check may be left with nobody. | |
+| 5. Approval | A new or amended route has the line, the consultations and a deciding post of high enough rank. Only that post's approval decides it, once every other check is sealed, unless its holder or a head above approves early. The consultations and the line below the approver then stay on the route. | It's tested that a route has no post that it doesn't need, and that lower ranks go first. Every change is checked for dropping a check, which only an order or a new amount may do. |
+| 6. Reorganizations | One never decides a circulating proposal or undoes an early approval. Each open proposal gets a revision, which says truly which seals stand. | The reason for a lapse is tested, and that no seal is lost needlessly. |
+| 7. A seal's terms | A new amount makes every seal lapse, and so does new wording without `keep_seals`. A lapsed seal never counts again. | |
+| 8. No needless stall | | It's tested by generated histories, and against a search of every way to staff up to six checks. |
+| 9. Who changes the chart | | Every change is checked, and isn't saved if it fails. |
+| 10. Who reads | Looking a proposal up by its id succeeds just for its readers. Others get the refusal that they'd get if it didn't exist. | Lists and whole replies are tested, by playing scenes with and without a secret proposal. That leaves out how long a reply takes, and the two exceptions in NOTES.md. |
+| 11. The list of seals | An entry shows its seal as it is, says truly whether it stands, and has a summary just for the proposal's readers. | Every request checks that each seal is the caller's own. Finding them, their order and paging are tested. |
+| 12. Resets | The change that clears a password records a reset, and no change rewrites or removes one. | It's tested that a reset is shown, that it ends the old ways in, and that an invitation can't open a joined account. |
+| 13. A new secretariat | | It's tested by examples, and by generated histories of codes and starts. |
 
 † These rest on what earlier changes saved, so they're proved of data that began empty under this
 code. With data from an earlier version, new seals and changed routes are still checked as they're
 saved.
 
-**Proved of the functions that decide.** That the handlers call them is only tested.
+It's also proved that a closed proposal never changes, and that an open one's wording and deal
+change only by an amendment. A seal, a record of sending back and an amendment are each proved to
+say what was asked for. `stet prove --list-claims` lists every claim.
 
-- A deal's deciding post is that of its department's head or a head above them, and has at least the
-  rank that the amount calls for. A proxy who seals for that post may rank lower.
-- A route has each head on the way up to the deciding post, unless they're the drafter, and the head
-  of every department that has to be consulted.
-- Nobody is listed twice among a step's candidates.
-- A seal has the kind, the comment, the post and the edition that its owner asked for. A record of
-  sending back has the comment, the post and the `keep_seals` that its owner asked for.
-- Sealing a check makes no other seal lapse, and adds no revision.
-- Sending back changes only the status, and a `returned` proposal takes no seal.
-- An amendment has the title, description, amount and departments that were asked for. Its route is
-  the one derived from the new deal and today's chart, with someone for every check.
-- Unless it's approved early, a proposal is approved only by an approval for the deciding post, once
-  every other check is sealed. One that's `approved` has a seal on every step, though after an early
-  approval some may be objections.
-- Only the deciding post's holder or a head above them approves early, and their seal says that it
-  was early. It seals no other step, and takes no check off an up-to-date route.
-- After an early approval, the route has every consultation, and each post of the line that ranks
-  below the approver. The line ends at the usual decider, so a head between them and the approver
-  owes no review, unless they're consulted.
-- A reorganization takes no post off a route if the deal still calls for it. That goes by the new
-  chart and tiers, so a reorganization can end a review that was never given (see NOTES.md).
-- A reorganization doesn't decide a circulating proposal, undo an early approval or put a `returned`
-  proposal back into circulation.
-- Until a proposal is decided, a seal stands after a reorganization only if its post is still on the
-  route, at the same rank and in the same department. During a review that's only tested, and the
-  early approval itself stands whatever becomes of its post.
-- The explanation of a reorganization or an amendment has each seal that stood, and says `stands` of
-  just those that are still on the route.
-- A seal, an early approval, a withdrawal or a reorganization that closes a proposal records just
-  those who then hold its route's posts.
-- Looking a proposal up by its id succeeds for its readers, and for nobody else. Anyone else gets
-  the very refusal that they'd get if it didn't exist. Looking it up to amend it succeeds only for
-  its drafter. A write that's repeated with its `idempotency-key` isn't looked up again, and gets
-  its first reply even if the caller is no longer a reader.
-- An entry in a list of seals has the seal that it was made from, and says that it `stands` just if
-  it's on the proposal's route. It has a summary for the proposal's readers, and for nobody else.
-  Finding the seals and their proposals is only tested.
+The proofs for rules 1 to 4 and 7 cover every change to the saved data, whichever handler or job
+makes it. Most of those for rules 5, 6, 10 and 11 are about the functions that decide, and it's only
+tested that the handlers call them. They all take the store and the rest of the server library on
+trust, and they're about changes that finish. One that panics or runs out of memory saves nothing.
 
-**Checked on every change,** which isn't saved if it fails: only the secretariat changes the chart,
-except as a scheduled order falls due; only a reorganization or a new amount takes a check off a
-route; and a proposal that closes other than by a reorganization records who holds its posts.
-
-**Checked on every request** for a list of seals: each one that's shown is the caller's own.
-
-**Only tested,** by examples, generated histories, simulated crashes and the built server at its
-limits:
-
-- What each change does to the chart, and the schedule.
-- That a route has no post that it doesn't need, and that lower ranks go first.
-- Who is chosen as a proxy or a senior: that the tier permits the proxy, and that the senior is in
-  the line above.
-- That a new or revised route has as many checks staffed as the rules allow, in whatever order
-  they're listed. Routes of up to six checks are compared with a search of every way. Nor is one
-  stalled if each of its posts has a different holder, none of whom drafted it or approved it early
-  in another post.
-- That no check is left with nobody while its holder or a stand-in is free, and that after a seal a
-  stalled route is staffed as a reorganization would staff it.
-- That a seal isn't lost needlessly, and the reason that's given when it lapses.
-- That a drafter belongs to the proposing department and keeps to the daily limit, and who may
-  withdraw a proposal.
-- That just those who could reject a proposal can send it back, that it has at most 10 editions, and
-  when a `returned` one is stalled. That data from before there were editions still works.
-- That a reset is shown with its time, and ends the old password, sessions and codes. That an
-  invitation can't open an account that has a password, and that a new account for the secretariat
-  shuts the earlier ones and ends every unused code. That a start which can't add one exits.
-- That a person's list has all of their seals, old ones too, in order and as `stands` asks, and that
-  paging gives none twice while they go on sealing.
-- That a valid request is accepted, and that a route which isn't stalled can be finished.
-- That a reply shows what was saved, and that an acknowledged write outlasts a crash.
-- That no reply to an outsider depends on a proposal that they have no part in. Each scene is played
-  with it and without it, and all their replies are compared, including lists, pages, the inbox,
-  seals, revisions, editions and refusals. That leaves out how long a reply takes, and the house's
-  limit on open proposals (see NOTES.md). Someone who sealed it and is now an outsider still sees
-  that seal, and nothing of what happens to the proposal.
+Everything else is only tested, by examples, generated histories, simulated crashes and the built
+server at its limits. That includes what an order does to the chart, the schedule and the quotas. It
+also includes that nothing panics, that a valid request is accepted, that a route which isn't
+stalled can be finished, that an acknowledged write outlasts a crash, and that an order takes effect
+with the memory that's asked for above.
