@@ -56,10 +56,10 @@ fn from_checks(drafter: Str, needed: [Check], earlier: [Step]) -> Route {
   claim result.has_only_people_of(needed)
 
   var route = Route { drafter, steps: needed.map(check => unstaffed_step(check, needed)) }
-  pools = List.filled_by(needed.size, at => Pool {
-    sealed: earlier.first_where(step => step.satisfies(needed[at]))?.progress,
-    holder: needed[at].holder,
-    stand_ins: route.steps[at].proxies + needed[at].seniors,
+  pools = needed.map(check => Pool {
+    sealed: earlier.first_where(step => step.satisfies(check))?.progress,
+    holder: check.holder,
+    seniors: check.seniors,
   })
 
   // Any other seal may be given up to staff more checks, but a decision never is.
@@ -98,15 +98,12 @@ fn Step.vacated(self) -> Step {
 // Who could answer for this step today. A sealed one needs nobody, and its post may be abolished.
 fn Step.pool(self, chart: Chart) -> Pool {
   if @is_sealed() { return Pool {} }
-  Pool {
-    holder: chart.posts[@post.id].holder,
-    stand_ins: @proxies + checks.seniors_of(chart, @post),
-  }
+  Pool { holder: chart.posts[@post.id].holder, seniors: checks.seniors_of(chart, @post) }
 }
 
-// Who could answer for a step. `sealed` is an earlier seal that's good for it, and stands if its
-// owner is chosen. The `stand_ins` are in order of preference.
-data Pool { sealed: Progress? = none, holder: Text? = none, stand_ins: List<Signer> = [] }
+// Who could answer for a step, besides its own proxies. `sealed` is an earlier seal that's good for
+// it, and stands if its owner is chosen.
+data Pool { sealed: Progress? = none, holder: Text? = none, seniors: List<Signer> = [] }
 
 // Gives as many as possible of the unstaffed steps someone from their pools. A step that has
 // someone already keeps them.
@@ -119,17 +116,21 @@ fn Route.staff(edit self, pools: [Pool]) {
     invariant @drafter == old @drafter and @is_staffed_from(old @steps, pools)
 
     person = people[index] else continue
-    @offer(index, pool.progress_with(person, @steps[index].post.id))
+    @offer(index, pool.progress_with(person, @steps[index]))
   }
 }
 
-// What a step becomes with this person, in the first capacity that its pool gives them.
-fn Pool.progress_with(self, person: Str, post: Id) -> Progress {
-  claim @offers(result, post)
+// What the step becomes with this person, in the first capacity that they have for it.
+fn Pool.progress_with(self, person: Str, step: Step) -> Progress {
+  claim @offers(result, step)
 
   if @sealed is some(seal) and seal.signer()?.person == person { return seal }
-  if @holder == person { return :waiting(Signer { person, post, capacity: :holder }) }
-  :waiting(@stand_ins.first_where(it => it.person == person) else panic("they came from this pool"))
+  if @holder == person {
+    return :waiting(Signer { person, post: step.post.id, capacity: :holder })
+  }
+
+  if step.proxies.first_where(it => it.person == person) is some(proxy) { return :waiting(proxy) }
+  :waiting(@seniors.first_where(it => it.person == person) else panic("they came from this pool"))
 }
 
 // The decision comes before a check of any rank.
@@ -147,7 +148,8 @@ fn Route.choose_people(self, pools: [Pool]) -> List<Text?> {
     if step.progress is :unstaffed {
       if pools[at].sealed is some(:sealed(owner, _)) { seat.owner = roll.number_of(owner.person) }
       if pools[at].holder is some(holder) { seat.holder = roll.number_of(holder) }
-      seat.stand_ins = pools[at].stand_ins.filter_map(it => roll.number_of(it.person))
+      seat.stand_ins = step.proxies.filter_map(it => roll.number_of(it.person))
+        + pools[at].seniors.filter_map(it => roll.number_of(it.person))
     }
 
     seats.push(seat)

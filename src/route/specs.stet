@@ -53,16 +53,16 @@ spec fn Route.is_staffed_from(self, earlier: [Step], pools: [Pool]) -> Bool {
   @steps.size == earlier.size and pools.size == earlier.size and every i in 0..earlier.size {
     @steps[i] == Step { ..earlier[i], progress: @steps[i].progress }
       and (@steps[i].progress == earlier[i].progress
-        or (earlier[i].progress is :unstaffed
-          and pools[i].offers(@steps[i].progress, earlier[i].post.id)))
+        or (earlier[i].progress is :unstaffed and pools[i].offers(@steps[i].progress, earlier[i])))
   }
 }
 
-spec fn Pool.offers(self, progress: Progress, post: Id) -> Bool {
+spec fn Pool.offers(self, progress: Progress, step: Step) -> Bool {
   @sealed == some(progress)
     or (progress is :waiting(it)
-      and (@stand_ins.has(it)
-        or (it.capacity is :holder and it.post == post and @holder == some(it.person))))
+      and ((it.capacity is :holder and it.post == step.post.id and @holder == some(it.person))
+        or step.proxies.has(it)
+        or @seniors.has(it)))
 }
 
 // Whether this route suits any chart that these checks do.
