@@ -53,7 +53,7 @@ fn from_checks(drafter: Str, needed: [Check], earlier: [Step]) -> Route {
   claim result.drafter == drafter and result.follows(needed)
   claim result.has_only_seals_of(earlier)
   claim result.keeps_decision(needed, earlier)
-  claim result.has_only_people_of(needed)
+  claim result.has_only_people_of(needed) and result.is_current_if(needed)
 
   var route = Route { drafter, steps: needed.map(check => unstaffed_step(check, needed)) }
   pools = needed.map(check => Pool {
