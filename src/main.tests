@@ -111,7 +111,7 @@ fn busy_house(_name: Str) -> Customer {
   }
 }
 
-// This fails if a generated request breaks a rule in state.stet, causes a panic or gets a 500.
+// This fails if a generated request breaks a rule in state/rules.stet, panics or gets a 500.
 test "no sequence of requests breaks a rule" (seed: request_search.Seed) {
   set_time_limit(5m)
   request_search.run(with_server, seed, busy_house, requests: 400)
