@@ -67,7 +67,8 @@ test "only the secretariat reorganizes" {
   expect broken_rule("sato", state => make(edit state, coup)) == "only the secretariat reorganizes"
 }
 
-const terms_rule = "a proposal stays, and keeps its terms unless it's amended after being sent back"
+const terms_rule =
+  "a proposal keeps its terms, unless it was returned and both editions are on record"
 
 test "what was proposed is never rewritten or removed" {
   expect broken_rule("sato", state => state.proposals.insert("b", sale(60))) == "none"
@@ -413,12 +414,7 @@ test "an amendment leaves both editions on record as they are" {
     if is_removed { state.editions.remove(key) }
   })
 
-  expect rule
-    == if is_later {
-      "an edition is never rewritten or removed"
-    } else {
-      "an amendment records the edition that it replaces and the one that it makes"
-    }
+  expect rule == if is_later { "an edition is never rewritten or removed" } else { terms_rule }
 }
 
 test "a proposal is amended only once it has been sent back" {

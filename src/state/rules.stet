@@ -73,16 +73,10 @@ inline fn record_rules(before: State, after: State, edit tx: Tx) {
 // How a proposal may change.
 inline fn proposal_rules(before: State, after: State, edit tx: Tx) {
   keeps_terms = tx.keeps_rule(
-    "a proposal stays, and keeps its terms unless it's amended after being sent back",
+    "a proposal keeps its terms, unless it was returned and both editions are on record",
     after.keeps_terms(before),
   )
   proved require keeps_terms
-
-  records_editions = tx.keeps_rule(
-    "an amendment records the edition that it replaces and the one that it makes",
-    after.records_editions(before),
-  )
-  proved require records_editions
 
   stays_closed = tx.keeps_rule(
     "a closed proposal never changes",
@@ -96,24 +90,21 @@ inline fn proposal_rules(before: State, after: State, edit tx: Tx) {
   )
 }
 
+// This is one rule, since each pass over the changed proposals slows a large order down.
 fn State.keeps_terms(self, before: State) -> Bool {
-  @proposals.all_changes(before.proposals, (_, earlier, later) => {
+  @proposals.all_changes(before.proposals, (id, earlier, later) => {
     was = earlier else return true
     now = later else return false
-    now.has_terms_of(was) or now.amends(was)
+    now.has_terms_of(was) or (now.amends(was) and @has_both_editions(before, id, was, now))
   })
 }
 
-fn State.records_editions(self, before: State) -> Bool {
-  @proposals.all_changes(before.proposals, (id, earlier, later) => {
-    was = earlier else return true
-    now = later else return true
-    now.edition == was.edition
-      or (@editions.get((id, was.edition)) == some(before.latest_edition(id, was))
-        and @editions.get((id, now.edition)) is some(made)
-        and made.title == now.title
-        and made.deal == now.deal)
-  })
+// Whether the edition that an amendment replaces is on record, and the one that it makes.
+fn State.has_both_editions(self, before: State, id: Str, was: Proposal, now: Proposal) -> Bool {
+  @editions.get((id, was.edition)) == some(before.latest_edition(id, was))
+    and @editions.get((id, now.edition)) is some(made)
+    and made.title == now.title
+    and made.deal == now.deal
 }
 
 // One change may carry out several orders, so the chart that a proposal closed under may be gone by
